@@ -1,0 +1,111 @@
+// The built-in answers, which are read from menu.txt.
+import ./craving { Craving }
+
+// One name for a dish. Only this file can make one, so every Answer is on the menu.
+pub type Answer {
+  // The letters to type, such as "icecream".
+  pub readonly word: Text,
+  // The name to show, such as "ice cream".
+  pub readonly label: Text,
+  // The dish's number, which its plural and its other names share.
+  pub readonly dish: Int,
+  // Every craving that a diner accepts it for.
+  pub readonly cravings: List<Craving>,
+  // The cravings that it's an obvious answer to. Only a dish's first name has any.
+  pub readonly classic_for: List<Craving>,
+}
+
+const source: Str = embed "menu.txt"
+
+// Every answer, by its word.
+pub const answers: Map<Text, Answer> = parse(source)
+
+pub fn find(word: Str) -> Answer? { try answers.get(word) }
+
+// A dish, as it's gathered from the sections that mention it.
+data Dish { labels: List<Text> = [], cravings: List<Craving> = [], classic_for: List<Craving> = [] }
+
+data Section { classics: List<Craving> = [], stretches: List<Craving> = [] }
+
+fn parse(text: Str) -> Map<Text, Answer> {
+  var found = Map<Text, Answer>()
+  for number, dish in gather_dishes(text) {
+    for place, label in dish.labels {
+      word = letters_of(label)
+      classic_for: List<Craving> = if place == 0 { dish.classic_for } else { [] }
+      found[word] = Answer { word, label, dish: number, cravings: dish.cravings, classic_for }
+    }
+  }
+
+  found
+}
+
+fn gather_dishes(text: Str) -> List<Dish> {
+  var dishes = List<Dish>(), numbers = Map<Text, Int>(), section = Section {}
+  for line in text.lines() {
+    if line.is_blank() or line.starts_with("#") { continue }
+    if line.strip_prefix("=") is some(heading) {
+      section = parse_section(heading)
+      continue
+    }
+
+    for item in (line.strip_prefix("~") else line).split(',') {
+      labels = parse_labels(item.trim())
+      number = labels.filter_map(label => numbers.get(letters_of(label))).first() else dishes.size
+      if number == dishes.size { dishes.push(Dish {}) }
+      for label in labels {
+        if numbers.get_or_insert(letters_of(label), number) != number {
+          panic("menu.txt gives one name to two dishes")
+        }
+      }
+
+      dishes[number].mention(labels, section, not line.starts_with("~"))
+    }
+  }
+
+  dishes
+}
+
+fn Dish.mention(edit self, labels: [Text], section: Section, is_familiar: Bool) {
+  add_new(edit @labels, labels)
+  add_new(edit @cravings, section.classics + section.stretches)
+  if is_familiar { add_new(edit @classic_for, section.classics) }
+}
+
+fn add_new<T: Equal + Copy>(edit list: List<T>, items: [T]) {
+  from items
+
+  for item in items {
+    if not list.has(item) { list.push(item) }
+  }
+}
+
+// Reads a heading such as "fish seafood (hot)".
+fn parse_section(heading: Str) -> Section {
+  (classics, stretches) = heading.replace(")", "").cut('(')
+  Section { classics: parse_cravings(classics), stretches: parse_cravings(stretches else "") }
+}
+
+fn parse_cravings(names: Str) -> List<Craving> {
+  names.words()
+    .list()
+    .map(name => Craving.from_name(name) else panic("unknown craving in menu.txt"))
+}
+
+// Reads an item such as "aubergine+/eggplant+".
+fn parse_labels(item: Str) -> List<Text> {
+  var labels = List<Text>()
+  for name in item.split('/') {
+    labels.push(name.strip_suffix("+") else name)
+    if name.strip_suffix("+") is some(singular) { labels.push(plural(singular)) }
+  }
+
+  labels
+}
+
+fn plural(name: Str) -> Text {
+  if name.strip_suffix("y") is some(stem) and not stem.ends_with("e") { return "{stem}ies" }
+  if name.ends_with("ch") or name.ends_with("sh") { "{name}es" } else { "{name}s" }
+}
+
+fn letters_of(label: Str) -> Text { label.replace(" ", "").replace("-", "") }
