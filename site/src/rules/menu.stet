@@ -22,6 +22,15 @@ pub const answers: Map<Text, Answer> = parse(source)
 
 pub fn find(word: Str) -> Answer? { try answers.get(word) }
 
+pub fn classics_for(craving: Craving) -> List<Answer> {
+  var found = List<Answer>()
+  for _, answer in answers {
+    if answer.classic_for.has(craving) { found.push(answer) }
+  }
+
+  found
+}
+
 // A dish, as it's gathered from the sections that mention it.
 data Dish { labels: List<Text> = [], cravings: List<Craving> = [], classic_for: List<Craving> = [] }
 

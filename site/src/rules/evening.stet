@@ -1,0 +1,98 @@
+// An evening's tickets. The chef first cooks a run of dishes in a real Kitchen, and each ticket is
+// written from one of them, so there's always a way to feed everyone.
+import random { Rng }
+import ./calendar { EveningNumber, Night }
+import ./craving { Craving }
+import ./kitchen { Kitchen }
+import ./menu { Answer }
+import ./wiring { Letter, Wiring }
+
+// The letters, from the most to the least useful on this menu.
+const letters_by_use = "earoitsnlcpmhubgdkfywvzqjx"
+
+pub data Ticket { craving: Craving, is_critic: Bool }
+
+// A diner pays a coin for each letter, and a critic pays two.
+pub fn Ticket.price(self, answer: Answer) -> Int {
+  answer.word.size * (if @is_critic { 2 } else { 1 })
+}
+
+pub fn Ticket.accepts(self, answer: Answer) -> Bool { answer.cravings.has(@craving) }
+
+pub type Evening {
+  pub readonly number: EveningNumber,
+  pub readonly tickets: List<Ticket>,
+  // The chef's own service. Being a Kitchen, it keeps all of the rules that the player has to.
+  pub readonly plan: Kitchen,
+}
+  // The chef has served something for every ticket, and it's what that ticket asks for.
+  claim @tickets.size == @plan.orders.size
+  claim every i in 0..@tickets.size {
+    @plan.orders[i].answer is some(answer) and answer.cravings.has(@tickets[i].craving)
+  }
+
+// The same number always gives the same evening.
+pub fn Evening.new(number: EveningNumber) -> Evening {
+  night = calendar.night_of(number)
+  var rng = random.new(number)
+  var evening = Evening { number, tickets: [], plan: Kitchen(opening_wiring(edit rng)) }
+  for _ in 0..night.tickets {
+    (craving, answer) = choose_course(evening, night, edit rng) else break
+    if not evening.add_course(craving, answer) { break }
+  }
+
+  evening
+}
+
+pub fn Evening.chef_answer(self, ticket: Int) -> Answer {
+  @plan.orders[ticket].answer else panic("the chef answers every ticket")
+}
+
+pub fn Evening.chef_takings(self) -> Int {
+  var total = 0
+  for i, ticket in @tickets { total += ticket.price(@chef_answer(i)) }
+  total
+}
+
+// Returns false, and changes nothing, if the chef can't cook this next.
+fn Evening.add_course(edit self, craving: Craving, answer: Answer) -> Bool {
+  if not answer.cravings.has(craving) { return false }
+  var plan = @plan
+  cook(edit plan, answer) catch _ { return false }
+  @plan = plan
+  @tickets.push(Ticket { craving, is_critic: @tickets.size % 5 == 4 })
+  true
+}
+
+// Lights an answer's dark letters with the least useful plugs that it can spare, and serves it.
+fn cook(edit kitchen: Kitchen, answer: Answer) {
+  for letter in kitchen.wiring.dark_letters(answer.word) {
+    spare = kitchen.wiring.plugs.filter(plug => not answer.word.has(plug))
+    least_useful = spare.max_by(plug => letters_by_use.find(plug) else 0) else break
+    kitchen.move_plug(least_useful, letter)
+  }
+
+  kitchen.serve(answer)
+}
+
+// Three vowels and six common consonants.
+fn opening_wiring(edit rng: Rng) -> Wiring {
+  letters = "ae".bytes + rng.sample("io".bytes, 1) + rng.sample("rstlncpm".bytes, 6)
+  Wiring.of(letters) else panic("those are nine different letters")
+}
+
+// Picks a craving that hasn't come up lately, and a well-known dish for it that's in reach.
+fn choose_course(evening: Evening, night: Night, edit rng: Rng) -> (Craving, Answer)? {
+  var cravings = Craving.all.filter(craving => craving.first_night <= Int(night) + 1)
+  rng.shuffle(edit cravings)
+  cravings.sort_by(craving => evening.tickets.find_last_where(t => t.craving == craving) else -1)
+  for craving in cravings {
+    var choices = menu.classics_for(craving).filter(answer => evening.plan.can_reach(answer))
+    rng.shuffle(edit choices)
+    if choices.min_by(answer => (answer.word.size - night.chef_letters).abs()) is some(answer) {
+      return (craving, answer)
+    }
+  }
+
+  none
+}
