@@ -1,0 +1,100 @@
+import ./calendar { EveningNumber }
+import ./craving { Craving }
+
+// The first evening opens with A, C, E, N, O, P, R, S and T lit. Its tickets are for a fruit, a
+// vegetable, something sweet, something hot, a fish for a critic, and some meat.
+fn first_evening() -> Service { Service(Evening(1)) }
+
+fn answer(word: Str) -> Answer { menu.find(word) else panic("not on the menu") }
+
+fn candles(service: Service) -> List<Int> {
+  List.filled_by(3, table => service.diner_at(table)?.candle else 0)
+}
+
+// Moves the plugs to where the chef had them, and serves what the chef served.
+fn follow_the_chef(edit service: Service) {
+  while service.seated.first() is some(first) {
+    diner = copy first
+    order = copy service.evening.plan.orders[diner.number]
+    for plug, to in order.wiring.plugs {
+      from = service.kitchen.wiring.plugs[plug]
+      if from != to { service.move_plug(from, to) }
+    }
+
+    service.serve(diner.table, order.answer else panic("the chef answers every ticket"))
+  }
+}
+
+test "on every evening of the year, the chef's dishes feed everyone and earn three stars" {
+  set_time_limit(120s)
+  for number in 1..=364 {
+    var service = Service(Evening(number))
+    follow_the_chef(edit service)
+    expect service.fed() == service.evening.tickets.size and service.stars() == 3
+    expect service.takings() == service.evening.chef_takings()
+  }
+}
+
+test "serving a table burns the other candles, and seats the next diner with a new one" {
+  var service = first_evening()
+  expect candles(service) == [3, 4, 5]
+  service.serve(1, answer("carrot"))
+  expect candles(service) == [2, 5, 4] and service.takings() == 6
+  expect service.diner_at(1)?.ticket.craving == Craving.hot
+  expect service.at_the_door().map(ticket => ticket.craving) == [Craving.fish, :meat]
+}
+
+test "a diner whose candle goes out leaves hungry" {
+  var service = first_evening()
+  for word in ["carrot", "toast"] { service.serve(1, answer(word)) }
+  expect service.walkouts() == 0
+  service.serve(1, answer("snapper"))
+  expect service.walkouts() == 1 and service.takings() == 6 + 5 + 14
+  expect candles(service) == [5, 0, 2]
+  expect service.serve(1, answer("capon")) fails Mistake.empty_table
+  service.serve(0, answer("capon"))
+  expect not service.is_over() and service.stars() == 0
+  service.serve(2, answer("scone"))
+  expect service.is_over() and service.stars() == 1
+}
+
+test "a dish that a diner didn't ask for is refused" {
+  var service = first_evening()
+  expect service.serve(0, answer("carrot")) fails Mistake.not_what_they_asked
+}
+
+test "the third walkout closes the restaurant" {
+  var service = first_evening()
+  service.turn_away(0)
+  service.turn_away(0)
+  expect not service.is_over()
+  service.turn_away(0)
+  expect service.has_closed_early() and service.stars() == 0
+  expect service.serve(1, answer("carrot")) fails Mistake.closed
+  expect service.move_plug('a', 'z') fails Mistake.closed
+}
+
+test "feeding everyone for less than the chef took earns two stars" {
+  var service = first_evening()
+  for (table, word) in [
+    (0, "pear"), (1, "pea"), (2, "tart"), (0, "tea"), (1, "carp"), (2, "capon"),
+  ] {
+    service.serve(table, answer(word))
+  }
+
+  expect service.takings() == 27 and service.evening.chef_takings() == 28 and service.stars() == 2
+}
+
+test "however tables are turned away, each ticket comes in once and has a table to itself" (
+  number: EveningNumber,
+  tables: List<Table>,
+) {
+  var service = Service(Evening(number))
+  for table in tables {
+    service.turn_away(table) catch _ { continue }
+    everyone = service.seated + service.departures.map(left => left.diner)
+    expect everyone.map(diner => diner.number).sorted() == List.filled_by(service.arrivals, i => i)
+    expect everyone.all(diner => diner.ticket == service.evening.tickets[diner.number])
+    expect Set.of(service.seated.map(diner => diner.table)).size == service.seated.size
+  }
+}
