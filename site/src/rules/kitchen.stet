@@ -51,9 +51,15 @@ pub fn Kitchen.can_reach(self, answer: Answer) -> Bool {
   letters <= wiring.lit_keys and needed <= moves_between_orders and not @has_served(answer.dish)
 }
 
+pub fn Kitchen.can_move(self, from: Letter, to: Letter) -> Bool {
+  rewired = @wiring.with_move(from, to) else return false
+  rewired.moves_since(@settled()) <= moves_between_orders
+}
+
 pub fn Kitchen.move_plug(edit self, from: Letter, to: Letter) {
   spec moved = (old @wiring).with_move(from, to)
   claim succeeds == (moved is some(wanted) and wanted.moves_since(old @settled()) <= 2)
+  claim succeeds == old @can_move(from, to)
   claim if fails { identical(self, old self) } else { moved == @wiring }
   claim @orders == old @orders
 

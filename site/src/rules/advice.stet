@@ -1,0 +1,56 @@
+// What the page can tell a player about a service, without changing it.
+import ./menu { Answer }
+import ./service { Diner, Service, Table }
+import ./wiring { Letter }
+
+// What would come of ordering the word that has been typed.
+pub type Verdict =
+  | unknown
+  | already_served(answer: Answer, earlier: Answer)
+  | unwanted(answer: Answer)
+  | out_of_reach(answer: Answer)
+  | needs_plugs(answer: Answer, diner: Diner, dark: List<Letter>)
+  | ready(answer: Answer, diner: Diner)
+
+// A dish goes to the chosen table if it suits them, and otherwise to whoever has waited longest.
+pub fn judge(service: Service, word: Str, chosen: Table?) -> Verdict {
+  answer = menu.find(word) else return :unknown
+  meals = service.departures.filter_map(left => left.meal)
+  if meals.first_where(meal => meal.dish == answer.dish) is some(earlier) {
+    return :already_served(answer, earlier)
+  }
+
+  takers = service.seated.filter(diner => diner.ticket.accepts(answer))
+  longest_waiting = takers.first() else return :unwanted(answer)
+  diner = takers.first_where(taker => taker.table == chosen) else longest_waiting
+  if service.kitchen.wiring.can_type(word) { return :ready(answer, diner) }
+  if not service.kitchen.can_reach(answer) { return :out_of_reach(answer) }
+  :needs_plugs(answer, diner, service.kitchen.wiring.dark_letters(word))
+}
+
+// The answers that a diner would take, and that could be the next order.
+pub fn answers_in_reach(service: Service, diner: Diner) -> List<Answer> {
+  var found = List<Answer>()
+  for _, answer in menu.answers {
+    if diner.ticket.accepts(answer) and service.kitchen.can_reach(answer) { found.push(answer) }
+  }
+
+  found
+}
+
+// How many dishes for a diner can be typed now, and how many could be with the plugs moved.
+pub data Prospects { lit: Int, in_reach: Int }
+
+pub fn prospects(service: Service, diner: Diner) -> Prospects {
+  reachable = answers_in_reach(service, diner)
+  lit = reachable.filter(answer => service.kitchen.wiring.can_type(answer.word))
+  Prospects { lit: count_dishes(lit), in_reach: count_dishes(reachable) }
+}
+
+fn count_dishes(answers: [Answer]) -> Int { Set.of(answers.map(answer => answer.dish)).size }
+
+// The plugs that may move to a dark key, without putting out a letter of the word being typed.
+pub fn spare_plugs(service: Service, to: Letter, word: Str) -> List<Letter> {
+  kitchen = service.kitchen
+  kitchen.wiring.plugs.filter(plug => not word.has(plug) and kitchen.can_move(plug, to))
+}

@@ -1,0 +1,68 @@
+import ./calendar { EveningNumber }
+import ./evening { Evening }
+
+// A, C, E, N, O, P, R, S and T are lit, for a fruit, a vegetable and something sweet.
+fn first_evening() -> Service { Service(Evening(1)) }
+
+fn table_for(word: Str, chosen: Table?) -> Table? {
+  :ready(_, diner) = judge(first_evening(), word, chosen) else return none
+  diner.table
+}
+
+test "a dish goes to the chosen table if it suits them, or else to the longest wait" {
+  expect table_for("pear", none) == 0
+  expect table_for("pear", 2) == 2
+  expect table_for("pear", 1) == 0
+  expect table_for("carrot", 0) == 1
+}
+
+test "each reason that a word can't be served is told apart" {
+  var service = first_evening()
+  expect judge(service, "pearz", none) is :unknown
+  expect judge(service, "carp", none) is :unwanted(_)
+  expect judge(service, "kiwi", none) is :out_of_reach(_)
+  expect judge(service, "apple", none) is :needs_plugs(_, _, ['l'])
+  service.serve(1, menu.find("peas") else panic("not on the menu"))
+  expect judge(service, "pea", none) is :already_served(_, earlier) and earlier.word == "peas"
+}
+
+test "prospects count dishes and not spellings, and follow the plugs" {
+  var service = first_evening()
+  diner = service.diner_at(0) else panic("the table is empty")
+
+  // PEAR and PEARS are one dish, and the only fruit that's lit.
+  expect prospects(service, diner).lit == 1
+  before = prospects(service, diner).in_reach
+
+  // The L adds APPLE and SLOE.
+  service.move_plug('t', 'l')
+  expect prospects(service, diner) == Prospects { lit: 3, in_reach: before }
+}
+
+// Takes the first spare plug for each dark letter, as a player might, and then serves the answer.
+fn can_be_served(take service: Service, diner: Diner, answer: Answer) -> Bool {
+  for letter in service.kitchen.wiring.dark_letters(answer.word) {
+    plug = spare_plugs(service, letter, answer.word).first() else return false
+    service.move_plug(plug, letter) catch _ { return false }
+  }
+
+  service.serve(diner.table, answer) catch _ { return false }
+  true
+}
+
+test "an answer is said to be in reach just when it can be served, whatever has been moved" (
+  number: EveningNumber,
+  moves: List<(u8, Letter)>,
+) {
+  set_time_limit(120s)
+  var service = Service(Evening(number))
+  for (plug, to) in moves {
+    service.move_plug(service.kitchen.wiring.plugs[plug % 9], to) catch _ { continue }
+  }
+
+  diner = service.diner_at(0) else panic("the table is empty")
+  reachable = answers_in_reach(service, diner)
+  for answer in menu.classics_for(diner.ticket.craving) {
+    expect reachable.has(answer) == can_be_served(service, diner, answer)
+  }
+}
