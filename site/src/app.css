@@ -1,0 +1,33 @@
+main {
+  display: flex;
+  flex-direction: column;
+  min-height: 100dvh;
+  overflow-x: clip;
+}
+
+.kitchen {
+  display: grid;
+  grid-template-columns: minmax(0, 44rem);
+  justify-content: center;
+  padding: 0.75rem 1rem;
+}
+
+.console {
+  padding: 0.75rem 0.9rem 0.6rem;
+  border: 1px solid var(--edge);
+  border-radius: 1.1rem;
+  background: linear-gradient(#2a1c16, #1b120e);
+  box-shadow: inset 0 1px #ffffff12, 0 0 5rem #ff9d2e14;
+}
+
+@media (max-width: 640px) {
+  .kitchen {
+    padding: 0.5rem 0 0;
+  }
+
+  .console {
+    padding: 0.6rem 0.25rem;
+    border-width: 1px 0 0;
+    border-radius: 0;
+  }
+}

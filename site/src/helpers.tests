@@ -1,0 +1,27 @@
+// Steps and questions that the page tests share.
+//
+// Most of them play the first evening. It opens with A, C, E, N, O, P, R, S and T lit, and its
+// tickets are for a fruit, a vegetable, something sweet, something hot, a fish for a critic, and
+// some meat.
+import test_tabs { BrowserTab, css, open_tab }
+
+pub fn open_game() -> BrowserTab { open_tab("/") }
+
+pub fn type_letters(tab: BrowserTab, letters: Str) {
+  for letter in letters.chars {
+    tab.press(if letter == ' ' { "space" } else { "{letter}" })
+  }
+}
+
+pub fn order(tab: BrowserTab, word: Str) {
+  type_letters(tab, word)
+  tab.press("enter")
+}
+
+pub fn text_of(tab: BrowserTab, selector: Str) -> Text { tab.texts(css(selector)).join("|") }
+
+pub fn message(tab: BrowserTab) -> Text { text_of(tab, ".message") }
+
+pub fn draft(tab: BrowserTab) -> Text { tab.texts(css("#order .letter")).join("") }
+
+pub fn lit_keys(tab: BrowserTab) -> Text { tab.texts(css(".key.is-lit")).sorted().join("") }

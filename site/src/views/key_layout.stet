@@ -1,0 +1,25 @@
+// Where each key is. Positions are percentages of the keyboard's width and height.
+import ../rules/wiring { Letter }
+
+const rows: List<Text> = ["qwertyuiop", "asdfghjkl", "zxcvbnm"]
+const row_indents = [0.0, 0.4, 1.0]
+
+pub const key_width = 10.0
+pub const row_height = 25.0
+
+pub const letters: List<Letter> = rows.join("").bytes.filter_map(byte => Letter.of(byte))
+
+pub data Point { x: F64, y: F64 }
+
+// A key's top left corner.
+pub fn corner(letter: Letter) -> Point {
+  for row, keys in rows {
+    column = keys.find(letter) else continue
+    return Point { x: (row_indents[row] + F64(column)) * key_width, y: F64(row) * row_height }
+  }
+
+  panic("every letter has a key")
+}
+
+expect corner('q') == Point { x: 0.0, y: 0.0 } and corner('m') == Point { x: 70.0, y: 50.0 }
+expect letters.size == 26

@@ -1,0 +1,46 @@
+// The order keyboard.
+import icons { Icon }
+import ../game
+import ../rules/wiring { Letter }
+import ../wording
+import ./key_layout
+import ./order_pad
+
+pub view Keyboard() {
+  <div id="keyboard" role="group" aria-label="Keyboard">
+    for letter in key_layout.letters { <Key letter={letter}/> }
+    <button
+      class="plain key erase"
+      tabindex="-1"
+      aria-label="Erase"
+      on.click={
+        game.erase_letter()
+        order_pad.focus()
+      }
+    >
+      <span class="cap"><Icon name={icons.delete}/></span>
+    </button>
+  </div>
+}
+
+// The keys aren't in the tab order, since anyone with a Tab key can press the letter itself.
+view Key(letter: Letter) {
+  live corner = key_layout.corner(letter)
+  live is_lit = game.service.kitchen.wiring.is_lit(letter)
+
+  <button
+    id="key-{Char(letter)}"
+    class="plain key"
+    class.is-lit={@is_lit}
+    tabindex="-1"
+    aria-label="{wording.capital(letter)}, {if @is_lit { "lit" } else { "dark" }}"
+    style.left="{@corner.x}%"
+    style.top="{@corner.y}%"
+    on.click={
+      game.press_letter(letter)
+      order_pad.focus()
+    }
+  >
+    <span class="cap">{wording.capital(letter)}</span>
+  </button>
+}

@@ -1,0 +1,87 @@
+// The sentences that the order pad shows.
+import ./rules/advice { Verdict }
+import ./rules/menu { Answer }
+import ./rules/service { Departure, Diner, Service }
+import ./rules/wiring { Letter }
+
+pub type Tone = plain | good | bad
+
+pub data Message { text: Text, tone: Tone = :plain }
+
+pub fn capital(letter: u8) -> Text { "{Char(letter)}".upper_ascii() }
+
+pub fn sentence_case(text: Str) -> Text {
+  if text.is_empty() { "" } else { text[..1].upper_ascii() + text[1..] }
+}
+
+pub fn table_name(diner: Diner) -> Text { "table {diner.table + 1}" }
+
+fn name(answer: Answer) -> Text { sentence_case(answer.label) }
+
+// Joins words as in "A, B and C".
+fn listed(words: [Text]) -> Text {
+  last = words.last() else return ""
+  if words.size == 1 { last } else { "{words[..words.size - 1].join(", ")} and {last}" }
+}
+
+fn keys(letters: [Letter]) -> Text { listed(letters.map(letter => capital(letter))) }
+
+// What to say while a word is being typed. Nothing is called wrong yet, as there may be more to
+// come.
+pub fn about_draft(service: Service, draft: Str, verdict: Verdict) -> Message {
+  match verdict {
+    :unknown if draft.is_empty() => Message {
+      text: "Name a dish for any ticket, using the lit keys.",
+    }
+    :unknown => Message { text: "" }
+    :ready(answer, diner) => {
+      price = diner.ticket.price(answer).with_noun("coin")
+      Message { text: "{name(answer)} for {table_name(diner)} pays {price}.", tone: :good }
+    }
+    else => Message { text: refusal(service, draft, verdict).text }
+  }
+}
+
+// Why a word wasn't served.
+pub fn refusal(service: Service, draft: Str, verdict: Verdict) -> Message {
+  text = match verdict {
+    :unknown | :ready(_, _) => "“{sentence_case(draft)}” isn't on the menu."
+    :already_served(answer, earlier) => {
+      other_name = if answer.word == earlier.word { "" } else { ", as {earlier.label}" }
+      "{name(answer)} has been served tonight already{other_name}."
+    }
+    :unwanted(answer) => {
+      kinds = answer.cravings.first_items(3).map(craving => Text(craving.wording))
+      "No table wants {answer.label}. It counts as {listed(kinds)}."
+    }
+    :out_of_reach(answer) => out_of_reach(service, answer)
+    :needs_plugs(answer, diner, dark) => {
+      "{name(answer)} would suit {table_name(diner)}, but needs {keys(dark)} lit."
+    }
+  }
+
+  Message { text, tone: :bad }
+}
+
+fn out_of_reach(service: Service, answer: Answer) -> Text {
+  letters = Set.of(answer.word.bytes).size
+  if letters > wiring.lit_keys {
+    return "{name(answer)} has {letters} different letters, and there are only nine plugs."
+  }
+
+  dark = service.kitchen.settled().dark_letters(answer.word)
+  "{name(answer)} needs {keys(dark)}, and only two plugs can move."
+}
+
+pub fn about_last_order(service: Service) -> Message {
+  leavers = service.departures.filter(left => left.order == service.kitchen.orders.size)
+  tone: Tone = if leavers.all(left => left.meal is not none) { :good } else { :bad }
+  Message { text: leavers.map(farewell).join(" "), tone }
+}
+
+fn farewell(left: Departure) -> Text {
+  table = sentence_case(table_name(left.diner))
+  if left.meal is some(meal) { return "{table} paid {left.coins()} for the {meal.label}." }
+  if left.diner.candle > 0 { return "{table} left hungry." }
+  "{table}'s candle went out, and they left."
+}
