@@ -11,6 +11,7 @@
   --dim: #b39c83;
   --amber: #ffc566;
   --ember: #ff9478;
+  --spark: #8fe3ff;
   --leaf: #b9dc93;
   --paper: #f0e2c4;
   --ink: #2b1706;

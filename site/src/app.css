@@ -3,6 +3,8 @@ main {
   flex-direction: column;
   min-height: 100dvh;
   overflow-x: clip;
+  background: var(--night);
+  color: var(--cream);
 }
 
 .kitchen {

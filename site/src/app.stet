@@ -13,8 +13,6 @@ fn handle_key(event: KeyEvent) {
     "Escape" => game.cancel()
     "ArrowLeft" => game.choose_neighbor(-1)
     "ArrowRight" => game.choose_neighbor(1)
-    // A name's spaces and hyphens aren't typed.
-    " " | "-" if not game.draft.is_empty() => {}
     else => game.press_letter(letter_of(event.key) else return)
   }
 
@@ -32,7 +30,8 @@ view Page() {
   <main
     class="dark"
     on.keydown={
-      if event.key == "Enter" and event.target_is_self { game.submit() } else { handle_key(event) }
+      if event.target_is_self { order_pad.handle_key(event) }
+      handle_key(event)
     }
   >
     <Header/>

@@ -1,4 +1,5 @@
 // The state of the game, and everything that a player can do to it.
+import ./hand { Hand }
 import ./rules/advice { Verdict }
 import ./rules/evening { Evening }
 import ./rules/service { Diner, Service, Table, table_count }
@@ -11,6 +12,8 @@ pub var service = Service(Evening(1))
 
 // The letters typed so far. It may have dark ones, but it can't be served until they're lit.
 pub var draft = ""
+
+pub var hand = Hand.typing
 
 // The table that the player has picked for this order, if any.
 var chosen_table: Table? = none
@@ -28,21 +31,78 @@ pub live diner_in_hand: Diner? = match @verdict {
     @service.seated.first_where(diner => diner.table == @chosen_table) else @service.seated.first()
 }
 
-pub live message = @news else wording.about_draft(@service, @draft, @verdict)
+pub live message =
+  @news else wording.about_hand(@hand) else wording.about_draft(@service, @draft, @verdict)
+
+// The keys that would carry on the move that's under way.
+pub live offered_keys: List<Letter> = match @hand {
+  :typing => []
+  :choosing => @service.kitchen.wiring.plugs
+  :holding(from) => advice.free_keys(@service, from)
+  :lighting(to) => advice.spare_plugs(@service, to, @word_to_keep)
+}
+
+// While a dish is waiting for its plugs, its own letters aren't put out to light the rest.
+live word_to_keep: Text = if @verdict is :needs_plugs(answer, _, _) { answer.word } else { "" }
 
 pub fn press_letter(letter: Letter) {
   @news = none
-  if @draft.size < longest_draft { @draft.push(letter) }
+  is_lit = @service.kitchen.wiring.is_lit(letter)
+  match copy @hand {
+    :typing => if @draft.size < longest_draft { @draft.push(letter) }
+    :holding(from) if letter == from => @hand = :choosing
+    :holding(from) if not is_lit => move_plug(from, letter)
+    :lighting(to) if is_lit => take_plug_for(to, letter)
+    else => @hand = if is_lit { :holding(letter) } else { :lighting(letter) }
+  }
+}
+
+fn take_plug_for(to: Letter, from: Letter) {
+  if @word_to_keep.has(from) {
+    @news = wording.letter_is_needed(from, to)
+    return
+  }
+
+  move_plug(from, to)
+  if @hand == :typing { ask_for_next_plug() }
+}
+
+fn ask_for_next_plug() {
+  if @verdict is :needs_plugs(_, _, [letter, ..]) { @hand = :lighting(letter) }
+}
+
+pub fn move_plug(from: Letter, to: Letter) {
+  @service.move_plug(from, to) catch _ {
+    @news = wording.no_moves_left
+    return
+  }
+
+  @hand = :typing
+  @news = if @draft.is_empty() { wording.about_move(@service, from, to) } else { none }
+}
+
+pub fn toggle_moving() {
+  @news = none
+  @hand = if @hand == :typing { :choosing } else { :typing }
+}
+
+pub fn put_plugs_back() {
+  @service.put_plugs_back()
+  @news = none
+  @hand = :typing
 }
 
 pub fn erase_letter() {
+  if @hand != :typing { return cancel() }
   @news = none
   if not @draft.is_empty() { @draft.truncate(@draft.size - 1) }
 }
 
+// Gives up the move that's under way, or else clears the draft.
 pub fn cancel() {
   @news = none
-  @draft = ""
+  if @hand == :typing { @draft = "" }
+  @hand = :typing
 }
 
 pub fn choose_table(table: Table) {
@@ -72,12 +132,17 @@ pub fn submit() {
       @service.serve(diner.table, answer) catch _ { return }
       start_next_order()
     }
+    :needs_plugs(_, _, _) => {
+      @news = none
+      ask_for_next_plug()
+    }
     else => @news = wording.refusal(@service, @draft, @verdict)
   }
 }
 
 fn start_next_order() {
   @draft = ""
+  @hand = :typing
   @chosen_table = none
   @news = wording.about_last_order(@service)
 }

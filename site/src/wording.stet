@@ -1,10 +1,11 @@
 // The sentences that the order pad shows.
+import ./hand { Hand }
 import ./rules/advice { Verdict }
 import ./rules/menu { Answer }
 import ./rules/service { Departure, Diner, Service }
 import ./rules/wiring { Letter }
 
-pub type Tone = plain | good | bad
+pub type Tone = plain | asking | good | bad
 
 pub data Message { text: Text, tone: Tone = :plain }
 
@@ -71,6 +72,32 @@ fn out_of_reach(service: Service, answer: Answer) -> Text {
 
   dark = service.kitchen.settled().dark_letters(answer.word)
   "{name(answer)} needs {keys(dark)}, and only two plugs can move."
+}
+
+pub fn about_hand(hand: Hand) -> Message? {
+  text: Text = match hand {
+    :typing => return none
+    :choosing => "Press a lit key to pick up its plug."
+    :holding(from) => "Press a dark key to move {capital(from)}'s plug there."
+    :lighting(to) => "{capital(to)} needs a plug. Press the lit key that you'll give up for it."
+  }
+
+  Message { text, tone: :asking }
+}
+
+pub fn about_move(service: Service, from: Letter, to: Letter) -> Message {
+  moves = service.kitchen.moves_left().with_noun("move")
+  Message { text: "{capital(to)} is lit and {capital(from)} is dark, with {moves} left." }
+}
+
+pub fn letter_is_needed(letter: Letter, to: Letter) -> Message {
+  text = "This dish needs its {capital(letter)}. Give up another key for {capital(to)}."
+  Message { text, tone: :bad }
+}
+
+pub const no_moves_left = Message {
+  text: "Two plugs have moved already. Move one of those again, or put them back.",
+  tone: :bad,
 }
 
 pub fn about_last_order(service: Service) -> Message {

@@ -49,6 +49,11 @@ pub fn prospects(service: Service, diner: Diner) -> Prospects {
 
 fn count_dishes(answers: [Answer]) -> Int { Set.of(answers.map(answer => answer.dish)).size }
 
+// The dark keys that a plug may move to.
+pub fn free_keys(service: Service, from: Letter) -> List<Letter> {
+  wiring.alphabet.filter(to => service.kitchen.can_move(from, to))
+}
+
 // The plugs that may move to a dark key, without putting out a letter of the word being typed.
 pub fn spare_plugs(service: Service, to: Letter, word: Str) -> List<Letter> {
   kitchen = service.kitchen

@@ -4,6 +4,8 @@ pub const lit_keys = 9
 
 pub type Letter = u8 where 'a' <= it <= 'z'
 
+pub const alphabet: List<Letter> = "abcdefghijklmnopqrstuvwxyz".bytes.filter_map(c => Letter.of(c))
+
 // The key that each plug is in. A plug keeps its place in the list when it's moved.
 pub type Wiring { pub readonly plugs: List<Letter> }
   // Exactly nine keys are lit, since there are nine plugs and no two share a key.

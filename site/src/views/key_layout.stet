@@ -7,8 +7,6 @@ const row_indents = [0.0, 0.4, 1.0]
 pub const key_width = 10.0
 pub const row_height = 25.0
 
-pub const letters: List<Letter> = rows.join("").bytes.filter_map(byte => Letter.of(byte))
-
 pub data Point { x: F64, y: F64 }
 
 // A key's top left corner.
@@ -21,5 +19,10 @@ pub fn corner(letter: Letter) -> Point {
   panic("every letter has a key")
 }
 
+// Where a plug goes in, at the middle of a key's lower edge.
+pub fn socket(letter: Letter) -> Point {
+  Point { x: corner(letter).x + key_width / 2.0, y: corner(letter).y + row_height * 0.82 }
+}
+
 expect corner('q') == Point { x: 0.0, y: 0.0 } and corner('m') == Point { x: 70.0, y: 50.0 }
-expect letters.size == 26
+expect wiring.alphabet.all(letter => corner(letter).x <= 90.0)

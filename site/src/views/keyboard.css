@@ -25,11 +25,11 @@
   place-items: center;
   border: 1px solid #3b2a21;
   border-radius: 0.55rem;
-  background: #150e0bd9;
+  background: #150e0bc4;
   box-shadow: 0 3px #0a0605;
   color: #8f7c6c;
   font: 700 1.35rem var(--font-type);
-  transition: background 0.35s, color 0.35s, box-shadow 0.35s, opacity 0.2s, translate 0.08s;
+  transition: background 0.35s, color 0.35s, box-shadow 0.35s, filter 0.2s, translate 0.08s;
 }
 
 .key:active .cap {
@@ -41,6 +41,31 @@
   background: radial-gradient(at 50% 30%, #fff0c7, transparent 85%) #f7b042;
   box-shadow: 0 3px #96560f, 0 0 1.4rem #ff9d2e80;
   color: var(--ink);
+}
+
+.is-moving .key:not(.is-offered, .is-picked) .cap {
+  filter: brightness(0.62);
+}
+
+.is-offered .cap {
+  outline: 2px dashed var(--spark);
+  outline-offset: 1px;
+}
+
+.is-offered:not(.is-lit) .cap {
+  outline: 1px dashed #8fe3ff80;
+  outline-offset: -1px;
+  color: var(--cream);
+}
+
+.is-picked .cap {
+  outline: 3px solid var(--spark);
+  outline-offset: 1px;
+  translate: 0 -3px;
+}
+
+.is-picked:not(.is-lit) .cap {
+  color: var(--spark);
 }
 
 .erase {

@@ -3,12 +3,14 @@ import icons { Icon }
 import ../game
 import ../rules/wiring { Letter }
 import ../wording
+import ./generator { Cables, Generator, Plugs }
 import ./key_layout
 import ./order_pad
 
 pub view Keyboard() {
-  <div id="keyboard" role="group" aria-label="Keyboard">
-    for letter in key_layout.letters { <Key letter={letter}/> }
+  <div id="keyboard" role="group" aria-label="Keyboard" class.is-moving={game.hand != :typing}>
+    <Cables/>
+    for letter in wiring.alphabet { <Key letter={letter}/> }
     <button
       class="plain key erase"
       tabindex="-1"
@@ -20,6 +22,8 @@ pub view Keyboard() {
     >
       <span class="cap"><Icon name={icons.delete}/></span>
     </button>
+    <Plugs/>
+    <Generator/>
   </div>
 }
 
@@ -32,6 +36,8 @@ view Key(letter: Letter) {
     id="key-{Char(letter)}"
     class="plain key"
     class.is-lit={@is_lit}
+    class.is-offered={game.offered_keys.has(letter)}
+    class.is-picked={game.hand == :holding(letter) or game.hand == :lighting(letter)}
     tabindex="-1"
     aria-label="{wording.capital(letter)}, {if @is_lit { "lit" } else { "dark" }}"
     style.left="{@corner.x}%"

@@ -62,6 +62,11 @@
   text-align: center;
 }
 
+.is-asking {
+  color: var(--spark);
+  font-weight: 600;
+}
+
 .is-good {
   color: var(--leaf);
 }

@@ -4,6 +4,17 @@ import ../wording
 
 pub fn focus() { Window.focus("order") }
 
+// Enter and Space belong to a button while one has the focus, and otherwise they come here.
+pub fn handle_key(event: KeyEvent) {
+  if event.key != "Enter" and event.key != " " { return }
+  event.prevent_default()
+  if event.repeat { return }
+  if event.key == "Enter" { return game.submit() }
+
+  // A space in the middle of a name, as in "ice cream", is passed over.
+  if game.draft.is_empty() { game.toggle_moving() }
+}
+
 pub view OrderPad() {
   <div class="pad">
     <div
@@ -12,7 +23,7 @@ pub view OrderPad() {
       aria-label="Your order"
       tabindex="0"
       class.is-long={game.draft.size > 10}
-      on.keydown.enter={if not event.repeat { game.submit() }}
+      on.keydown={handle_key(event)}
     >
       for place, letter in game.draft.bytes key place {
         <span class="letter" class.is-dark={not game.service.kitchen.wiring.is_lit(letter)}>
@@ -23,14 +34,18 @@ pub view OrderPad() {
     </div>
     <button
       id="submit"
-      class.primary={game.verdict is :ready(_, _)}
+      class.primary={game.verdict is :ready(_, _) | :needs_plugs(_, _, _)}
       disabled={game.draft.is_empty()}
       on.click={
         game.submit()
         focus()
       }
     >
-      "Serve"
+      if game.verdict is :needs_plugs(_, _, [letter, ..]) {
+        "Light {wording.capital(letter)}"
+      } else {
+        "Serve"
+      }
     </button>
   </div>
   <p role="status" class="message is-{game.message.tone.name}">{game.message.text}</p>

@@ -25,7 +25,7 @@
   white-space: normal;
   cursor: pointer;
   /* This tears the bottom edge. */
-  mask: conic-gradient(from -45deg at bottom, #0000, #000 1deg 89deg, #0000 90deg) 50% / 12px 100%;
+  mask: conic-gradient(from -45deg at bottom, #0000, #000 1deg 89deg, #0000 90deg) 50% 0 / 12px calc(100% + 1px);
   transition: background 0.2s, margin 0.2s;
   animation: print 0.6s ease-out backwards;
 }
