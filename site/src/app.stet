@@ -1,6 +1,7 @@
 // The page: its layout, and what the real keyboard does.
 import ./game
 import ./rules/wiring { Letter }
+import ./views/drag
 import ./views/header { Header }
 import ./views/keyboard { Keyboard }
 import ./views/order_pad { OrderPad }
@@ -10,6 +11,7 @@ fn handle_key(event: KeyEvent) {
   if event.ctrl or event.meta or event.alt { return }
   match event.key {
     "Backspace" => game.erase_letter()
+    "Escape" if drag.is_under_way => drag.cancel()
     "Escape" => game.cancel()
     "ArrowLeft" => game.choose_neighbor(-1)
     "ArrowRight" => game.choose_neighbor(1)

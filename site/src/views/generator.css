@@ -46,6 +46,11 @@
   background: #2b9bc4;
 }
 
+.cables.is-dragging path,
+.plug.is-dragging {
+  transition: none;
+}
+
 .bench {
   position: absolute;
   inset: 81% 0 0;

@@ -3,6 +3,7 @@ import icons { Icon }
 import ../game
 import ../rules/kitchen { moves_between_orders }
 import ../rules/wiring { Letter }
+import ./drag
 import ./key_layout { Point }
 import ./order_pad
 
@@ -23,9 +24,15 @@ fn cable_path(plug: Int, end: Point) -> Text {
 fn has_moved_to(letter: Letter) -> Bool { not game.service.kitchen.settled().is_lit(letter) }
 
 pub view Cables() {
-  <svg class="cables" viewBox="0 0 100 100" preserveAspectRatio="none" aria-hidden="true">
+  <svg
+    class="cables"
+    class.is-dragging={drag.is_under_way}
+    viewBox="0 0 100 100"
+    preserveAspectRatio="none"
+    aria-hidden="true"
+  >
     for plug, letter in game.service.kitchen.wiring.plugs key plug {
-      path = cable_path(plug, key_layout.socket(letter))
+      path = cable_path(plug, drag.plug_place(letter))
       <path class="cable" class.has-moved={has_moved_to(letter)} d={path}/>
       <path class="current" d={path}/>
     }
@@ -34,9 +41,10 @@ pub view Cables() {
 
 pub view Plugs() {
   for plug, letter in game.service.kitchen.wiring.plugs key plug {
-    place = key_layout.socket(letter)
+    place = drag.plug_place(letter)
     <span
       class="plug"
+      class.is-dragging={drag.is_under_way}
       class.has-moved={has_moved_to(letter)}
       style.left="{place.x}%"
       style.top="{place.y}%"

@@ -24,5 +24,21 @@ pub fn socket(letter: Letter) -> Point {
   Point { x: corner(letter).x + key_width / 2.0, y: corner(letter).y + row_height * 0.82 }
 }
 
+pub fn key_at(point: Point) -> Letter? {
+  try wiring.alphabet.first_where(letter => is_within(point, letter, 0.0))
+}
+
+// This allows for a finger that slips a little as it taps.
+pub fn is_near(point: Point, letter: Letter) -> Bool { is_within(point, letter, 0.2) }
+
+// The margin is a fraction of the key's size.
+fn is_within(point: Point, letter: Letter, margin: F64) -> Bool {
+  across = (point.x - corner(letter).x) / key_width
+  down = (point.y - corner(letter).y) / row_height
+  -margin <= across < 1.0 + margin and -margin <= down < 1.0 + margin
+}
+
+expect wiring.alphabet.all(letter => key_at(socket(letter)) == letter)
+expect key_at(Point { x: 50.0, y: 90.0 }) is none
 expect corner('q') == Point { x: 0.0, y: 0.0 } and corner('m') == Point { x: 70.0, y: 50.0 }
 expect wiring.alphabet.all(letter => corner(letter).x <= 90.0)

@@ -36,6 +36,10 @@
   translate: 0 2px;
 }
 
+.key.is-lit {
+  touch-action: none;
+}
+
 .is-lit .cap {
   border-color: #ffe7b3;
   background: radial-gradient(at 50% 30%, #fff0c7, transparent 85%) #f7b042;
