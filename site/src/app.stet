@@ -1,6 +1,7 @@
 // The page: its layout, and what the real keyboard does.
 import ./game
 import ./rules/wiring { Letter }
+import ./views/dining_room { DiningRoom }
 import ./views/drag
 import ./views/header { Header }
 import ./views/keyboard { Keyboard }
@@ -37,6 +38,7 @@ view Page() {
     }
   >
     <Header/>
+    <DiningRoom/>
     <Tickets/>
     <div class="kitchen">
       <div class="console">

@@ -101,7 +101,7 @@ pub const no_moves_left = Message {
 }
 
 pub fn about_last_order(service: Service) -> Message {
-  leavers = service.departures.filter(left => left.order == service.kitchen.orders.size)
+  leavers = service.last_leavers()
   tone: Tone = if leavers.all(left => left.meal is not none) { :good } else { :bad }
   Message { text: leavers.map(farewell).join(" "), tone }
 }

@@ -54,6 +54,11 @@ pub fn Service.diner_at(self, table: Table) -> Diner? {
 
 pub fn Service.at_the_door(self) -> List<Ticket> { @evening.tickets[@arrivals..].list() }
 
+// Those who left as the latest order ended.
+pub fn Service.last_leavers(self) -> List<Departure> {
+  @departures.filter(left => left.order == @kitchen.orders.size)
+}
+
 pub fn Service.takings(self) -> Int { @departures.sum(left => left.coins()) }
 
 pub fn Service.fed(self) -> Int { @departures.count(left => left.meal is not none) }
