@@ -26,6 +26,16 @@ body {
   color: var(--cream);
 }
 
+dialog {
+  border: 1px solid var(--edge);
+  background: var(--wood);
+  color: var(--cream);
+}
+
+dialog::backdrop {
+  background: #070403b3;
+}
+
 button {
   touch-action: manipulation;
 }

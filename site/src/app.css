@@ -9,7 +9,8 @@ main {
 
 .kitchen {
   display: grid;
-  grid-template-columns: minmax(0, 44rem);
+  grid-template-columns: 11.5rem minmax(0, 43rem) 11.5rem;
+  gap: 1rem;
   justify-content: center;
   padding: 0.75rem 1rem;
 }
@@ -22,9 +23,16 @@ main {
   box-shadow: inset 0 1px #ffffff12, 0 0 5rem #ff9d2e14;
 }
 
+@media (max-width: 1000px) {
+  .kitchen {
+    grid-template-columns: minmax(0, 43rem);
+    gap: 0.6rem;
+  }
+}
+
 @media (max-width: 640px) {
   .kitchen {
-    padding: 0.5rem 0 0;
+    padding: 0.5rem 0;
   }
 
   .console {

@@ -1,6 +1,9 @@
 // The page: its layout, and what the real keyboard does.
+import widgets/dialog
 import ./game
 import ./rules/wiring { Letter }
+import ./views/chalkboard { Chalkboard }
+import ./views/chef { Chef }
 import ./views/dining_room { DiningRoom }
 import ./views/drag
 import ./views/header { Header }
@@ -41,10 +44,13 @@ view Page() {
     <DiningRoom/>
     <Tickets/>
     <div class="kitchen">
+      <Chalkboard/>
       <div class="console">
         <OrderPad/>
         <Keyboard/>
       </div>
+      <Chef/>
     </div>
+    <dialog.ConfirmDialog/>
   </main>
 }

@@ -2,6 +2,7 @@
 import ./hand { Hand }
 import ./rules/advice { Verdict }
 import ./rules/evening { Evening }
+import ./rules/hints { Hints, suggestion }
 import ./rules/service { Diner, Service, Table, table_count }
 import ./rules/wiring { Letter }
 import ./wording { Message }
@@ -9,6 +10,7 @@ import ./wording { Message }
 const longest_draft = 16
 
 pub var service = Service(Evening(1))
+pub var hints = Hints()
 
 // The letters typed so far. It may have dark ones, but it can't be served until they're lit.
 pub var draft = ""
@@ -131,6 +133,7 @@ pub fn submit() {
     :ready(answer, diner) => {
       @service.serve(diner.table, answer) catch _ { return }
       start_next_order()
+      @news = wording.about_last_order(@service)
     }
     :needs_plugs(_, _, _) => {
       @news = none
@@ -140,9 +143,24 @@ pub fn submit() {
   }
 }
 
+pub fn ask_chef(diner: Diner) {
+  @hints.ask(@service, diner) catch reason {
+    @news = wording.no_hint(reason, diner)
+    return
+  }
+
+  @news = @hints.for_diner(@service, diner).map(hint => wording.about_hint(hint, diner))
+}
+
+pub fn turn_away(diner: Diner) {
+  missed = suggestion(@service, diner)
+  @service.turn_away(diner.table) catch _ { return }
+  start_next_order()
+  @news = wording.about_last_order(@service, missed: missed)
+}
+
 fn start_next_order() {
   @draft = ""
   @hand = :typing
   @chosen_table = none
-  @news = wording.about_last_order(@service)
 }

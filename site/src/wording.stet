@@ -1,6 +1,7 @@
 // The sentences that the order pad shows.
 import ./hand { Hand }
 import ./rules/advice { Verdict }
+import ./rules/hints { Hint, NoHint }
 import ./rules/menu { Answer }
 import ./rules/service { Departure, Diner, Service }
 import ./rules/wiring { Letter }
@@ -100,10 +101,27 @@ pub const no_moves_left = Message {
   tone: :bad,
 }
 
-pub fn about_last_order(service: Service) -> Message {
+pub fn about_hint(hint: Hint, diner: Diner) -> Message {
+  more = if hint.is_whole { "" } else { ", in {hint.answer.word.size} letters" }
+  Message { text: "The chef whispers {hint.clue()} for {table_name(diner)}{more}.", tone: :asking }
+}
+
+pub fn no_hint(reason: NoHint, diner: Diner) -> Message {
+  text: Text = match reason {
+    :none_left => "The chef has no more hints tonight."
+    :already_told => "The chef has spelled that one out already."
+    :nothing_in_reach => "Nothing is in reach for {table_name(diner)}. Try another table first."
+  }
+
+  Message { text, tone: :bad }
+}
+
+// `missed` is a dish that would have done for a diner who was turned away.
+pub fn about_last_order(service: Service, missed: Answer? = none) -> Message {
   leavers = service.last_leavers()
   tone: Tone = if leavers.all(left => left.meal is not none) { :good } else { :bad }
-  Message { text: leavers.map(farewell).join(" "), tone }
+  regret = if missed is some(answer) { " {name(answer)} was in reach." } else { "" }
+  Message { text: leavers.map(farewell).join(" ") + regret, tone }
 }
 
 fn farewell(left: Departure) -> Text {

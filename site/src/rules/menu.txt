@@ -177,7 +177,7 @@ aioli, hollandaise, relish, tahini, tzatziki, vinaigrette, marinara
 ~ carbonara, chimichurri, coulis, cream, curry, custard, dijon, fondue, harissa, hoisin, honey
 ~ horseradish, hot sauce, jus, mint sauce, mole, mornay, oil/olive oil, passata, ponzu, queso, ragu
 ~ raita, ranch, remoulade, romesco, sambal, satay, sour cream, soy/soy sauce, sriracha, syrup
-~ tabasco, tamari, tapenade, tartar/tartare, teriyaki, veloute, vinegar, wasabi, worcestershire
+~ tabasco, tamari, tapenade, tartar/tartar sauce, teriyaki, veloute, vinegar, wasabi, worcestershire
 
 = fried hot
 chip+, fries/french fries, fritter+, tempura, falafel+, hash brown+, onion ring+, samosa+, schnitzel

@@ -117,10 +117,11 @@
 
 @media (max-width: 760px) {
   .room {
+    flex: none;
     grid-template-columns: repeat(3, minmax(0, 1fr));
     column-gap: 0.35rem;
-    min-height: 5.5rem;
-    max-height: 38vw;
+    height: clamp(5rem, 100dvh - 40rem, 32vw);
+    min-height: 0;
     padding-inline: 0.35rem;
   }
 

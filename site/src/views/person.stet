@@ -3,8 +3,8 @@ import random
 
 pub type Mood = calm | worried | delighted | cross
 
-type Hairstyle = short | bob | bun | curls | long | bald
-type Finery = bow_tie | pearls | scarf | glasses
+pub type Hairstyle = short | bob | bun | curls | long | bald
+pub type Finery = bow_tie | pearls | scarf | glasses
 
 const skins: List<Literal> = ["#f2c59b", "#e0a674", "#c4824f", "#9c5f38", "#7d4a2c"]
 const hair_colors: List<Literal> = ["#2a1a14", "#4d2a16", "#93401c", "#c99a45", "#c9c0b4"]

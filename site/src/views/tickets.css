@@ -78,6 +78,13 @@
   background: #3d2a63;
 }
 
+.clue {
+  color: #12455c;
+  font: 700 0.95rem / 1 var(--font-type);
+  letter-spacing: 0.12em;
+  overflow-wrap: anywhere;
+}
+
 .patience {
   display: flex;
   gap: 3px;

@@ -43,7 +43,11 @@ view Ticket(diner: Diner) {
       {wording.sentence_case(diner.ticket.craving.wording)}
     </strong>
     <span class="bottom">
-      <span class="prospects">"{@prospects.lit} lit · {@prospects.in_reach} in reach"</span>
+      if game.hints.for_diner(game.service, diner) is some(hint) {
+        <span class="clue">{hint.clue()}</span>
+      } else {
+        <span class="prospects">"{@prospects.lit} lit · {@prospects.in_reach} in reach"</span>
+      }
       <Patience candle={diner.candle}/>
     </span>
   </button>

@@ -1,0 +1,54 @@
+// The chef's help. A first hint shows half of a dish's letters, and a second shows the rest.
+import ./advice
+import ./calendar
+import ./menu { Answer }
+import ./service { Diner, Service }
+
+pub const hints_an_evening = 3
+
+pub type NoHint = none_left | nothing_in_reach | already_told
+
+pub data Hint { diner: Int, answer: Answer, is_whole: Bool }
+
+pub type Hints { given: List<Hint> }
+  claim @given.size <= hints_an_evening
+
+pub fn Hints.new() -> Hints { Hints { given: [] } }
+
+pub fn Hints.left(self) -> Int { hints_an_evening - @given.size }
+
+// A hint lasts for as long as its dish could be the next order.
+pub fn Hints.for_diner(self, service: Service, diner: Diner) -> Hint? {
+  try @given.last_where(
+    hint => hint.diner == diner.number and service.kitchen.can_reach(hint.answer)
+  )
+}
+
+pub fn Hints.ask(edit self, service: Service, diner: Diner) {
+  claim if fails { identical(self, old self) } else { @left() == old @left() - 1 }
+
+  if @left() == 0 { fail NoHint.none_left }
+  earlier = @for_diner(service, diner)
+  if earlier?.is_whole == true { fail NoHint.already_told }
+  answer = earlier?.answer else suggestion(service, diner) else fail NoHint.nothing_in_reach
+  @given.push(Hint { diner: diner.number, answer, is_whole: earlier is not none })
+}
+
+// The best-known dish in reach, with a name about as long as the chef's own that night.
+pub fn suggestion(service: Service, diner: Diner) -> Answer? {
+  wanted = calendar.night_of(service.evening.number).chef_letters + 1
+  choices = advice.answers_in_reach(service, diner)
+  try choices.min_by(
+    answer => (not answer.classic_for.has(diner.ticket.craving), (answer.word.size - wanted).abs())
+  )
+}
+
+// The dish's name in capitals, with "_" for each letter that's held back.
+pub fn Hint.clue(self) -> Text {
+  var clue = ""
+  for place, letter in @answer.word.upper_ascii().bytes {
+    clue.add(if @is_whole or place % 2 == 0 { "{Char(letter)}" } else { "_" })
+  }
+
+  clue
+}

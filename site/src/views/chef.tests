@@ -1,0 +1,40 @@
+import test_tabs { css }
+import ../helpers { draft, message, open_game, order, text_of, type_letters }
+
+with test_tabs
+
+test "a hint is written on the ticket in hand, and a second one spells it out" {
+  tab = open_game()
+  tab.click("Hint (3)")
+  expect message(tab) == "The chef whispers A_P_E for table 1, in 5 letters."
+  expect text_of(tab, "#ticket-1 .clue") == "A_P_E"
+  tab.click("Hint (2)")
+  tab.click("Hint (1)")
+  expect message(tab) == "The chef has spelled that one out already."
+  tab.press("right")
+  tab.click("Hint (1)")
+  expect text_of(tab, ".clue") == "APPLE|O_I_N" and tab.is_disabled("Hint (0)")
+}
+
+test "turning a diner away is asked about first, and then shows what would have done" {
+  tab = open_game()
+  type_letters(tab, " tlpe")
+  tab.click("Turn away")
+  tab.press("x")
+  tab.click("Keep trying")
+  expect text_of(tab, "#walkouts") == "0 of 3" and draft(tab) == "PE"
+  expect tab.is_focused(css("#order"))
+  tab.click("Turn away")
+  tab.click("Send them home")
+  expect message(tab) == "Table 1 left hungry. Apple was in reach."
+  expect text_of(tab, "#walkouts") == "1 of 3" and text_of(tab, "#moves") == "2 moves left"
+  expect text_of(tab, ".craving") == "Something hot|A vegetable|Something sweet"
+}
+
+test "the chalkboard lists what has been served, and what it paid" {
+  tab = open_game()
+  expect tab.is_visible("Nothing yet. No dish can go out twice.")
+  for word in ["carrots", "toast", "snapper"] { order(tab, word) }
+  expect text_of(tab, "aside li span") == "Carrots|Toast|Snapper"
+  expect text_of(tab, "aside li b") == "7|5|14"
+}
