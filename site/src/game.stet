@@ -1,16 +1,16 @@
-// The state of the game, and everything that a player can do to it.
+// The order that the player is working on, and everything that they can do to it.
 import ./hand { Hand }
+import ./progress
 import ./rules/advice { Verdict }
-import ./rules/evening { Evening }
-import ./rules/hints { Hints, suggestion }
-import ./rules/service { Diner, Service, Table, table_count }
+import ./rules/hints { NoHint, suggestion }
+import ./rules/service { Diner, Table, table_count }
 import ./rules/wiring { Letter }
 import ./wording { Message }
 
 const longest_draft = 16
 
-pub var service = Service(Evening(1))
-pub var hints = Hints()
+pub live service = progress.play.service
+pub live hints = progress.play.hints
 
 // The letters typed so far. It may have dark ones, but it can't be served until they're lit.
 pub var draft = ""
@@ -74,7 +74,7 @@ fn ask_for_next_plug() {
 }
 
 pub fn move_plug(from: Letter, to: Letter) {
-  @service.move_plug(from, to) catch _ {
+  progress.take_step(:move_plug(from, to)) catch _ {
     @news = wording.no_moves_left
     return
   }
@@ -89,7 +89,7 @@ pub fn toggle_moving() {
 }
 
 pub fn put_plugs_back() {
-  @service.put_plugs_back()
+  progress.take_step(:put_plugs_back) catch _ { return }
   @news = none
   @hand = :typing
 }
@@ -131,8 +131,8 @@ pub fn submit() {
   if @draft.is_empty() { return }
   match copy @verdict {
     :ready(answer, diner) => {
-      @service.serve(diner.table, answer) catch _ { return }
-      start_next_order()
+      progress.take_step(:serve(diner.table, answer.word)) catch _ { return }
+      clear_order()
       @news = wording.about_last_order(@service)
     }
     :needs_plugs(_, _, _) => {
@@ -144,8 +144,8 @@ pub fn submit() {
 }
 
 pub fn ask_chef(diner: Diner) {
-  @hints.ask(@service, diner) catch reason {
-    @news = wording.no_hint(reason, diner)
+  progress.take_step(:ask_chef(diner.table)) catch refusal {
+    if refusal is NoHint(reason) { @news = wording.no_hint(reason, diner) }
     return
   }
 
@@ -153,13 +153,16 @@ pub fn ask_chef(diner: Diner) {
 }
 
 pub fn turn_away(diner: Diner) {
+  // Another tab may have served them while the player was being asked to confirm.
+  if @service.diner_at(diner.table) != diner { return }
   missed = suggestion(@service, diner)
-  @service.turn_away(diner.table) catch _ { return }
-  start_next_order()
+  progress.take_step(:turn_away(diner.table)) catch _ { return }
+  clear_order()
   @news = wording.about_last_order(@service, missed: missed)
 }
 
-fn start_next_order() {
+pub fn clear_order() {
+  @news = none
   @draft = ""
   @hand = :typing
   @chosen_table = none

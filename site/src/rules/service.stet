@@ -72,6 +72,8 @@ pub fn Service.is_over(self) -> Bool { @has_closed_early() or @seated.is_empty()
 // One star is for lasting until closing, the second for feeding everyone, and the third for also
 // taking as much as the chef.
 pub fn Service.stars(self) -> Int {
+  claim 0 <= result <= 3
+
   if not @is_over() or @has_closed_early() { return 0 }
   if @walkouts() > 0 { return 1 }
   if @takings() < @evening.chef_takings() { 2 } else { 3 }

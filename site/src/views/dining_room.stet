@@ -23,6 +23,7 @@ view Bay(table: Table) {
   <svg
     id="table-{table + 1}"
     class="bay"
+    role="presentation"
     class.is-empty={@diner is none}
     viewBox="0 0 240 220"
     preserveAspectRatio="xMidYMax meet"

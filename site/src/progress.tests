@@ -1,0 +1,60 @@
+import test_tabs { open_tab }
+import ./helpers { draft, lit_keys, message, open_game, order, text_of, type_letters }
+
+with test_tabs
+
+test "a reload keeps the dishes, the moved plugs and the hints that were used" {
+  tab = open_game()
+  order(tab, "carrot")
+  type_letters(tab, " tl")
+  tab.click("Hint (3)")
+  tab.reload()
+  expect text_of(tab, "header dd") == "1 of 6|6 · chef 28|0 of 3"
+  expect lit_keys(tab) == "ACELNOPRS" and text_of(tab, "#moves") == "1 move left"
+  expect text_of(tab, ".clue") == "A_P_E" and tab.is_visible("Hint (2)")
+}
+
+test "an address can name an evening, and one that makes no sense is passed over" {
+  expect text_of(open_tab("/?evening=7"), "#fed") == "0 of 16"
+  for number in ["0", "365", "-1", "soup", ""] {
+    expect text_of(open_tab("/?evening={number}"), "#fed") == "0 of 6"
+  }
+}
+
+test "two tabs on one evening share it, so a dish can't be served in both" {
+  first = open_game()
+  second = open_game()
+  type_letters(second, "pear")
+  order(first, "pear")
+  expect text_of(second, "#fed") == "1 of 6" and draft(second) == ""
+  order(second, "pear")
+  expect message(second) == "Pear has been served tonight already."
+}
+
+test "a diner who's served in another tab isn't turned away, and nor is the next one" {
+  first = open_game()
+  second = open_game()
+  second.click("Turn away")
+  order(first, "pear")
+  second.click("Send them home")
+  expect text_of(second, "header dd") == "1 of 6|4 · chef 28|0 of 3"
+}
+
+test "tabs on different evenings keep both" {
+  monday = open_game()
+  tuesday = open_tab("/?evening=2")
+  order(monday, "pear")
+  tuesday.click("Hint (3)")
+  expect text_of(open_tab("/?evening=1"), "#fed") == "1 of 6"
+  expect open_tab("/?evening=2").is_visible("Hint (2)")
+}
+
+test "the game goes on if the save is unreadable, or the storage is full" {
+  tab = open_game()
+  tab.store(:local, "nine-keys-logbook", `{"latest": 999`)
+  tab.reload()
+  tab.set_storage_full(true)
+  order(tab, "pear")
+  order(tab, "carrot")
+  expect text_of(tab, "#fed") == "2 of 6"
+}

@@ -1,0 +1,28 @@
+// What's kept in the browser between visits.
+import json { Json }
+import ./calendar { EveningNumber }
+import ./play { Play, Step }
+
+pub type Stars = Int where 0 <= it <= 3
+
+pub data Entry { steps: List<Step> = [], best_stars: Stars = 0 }
+
+pub data Logbook { latest: EveningNumber = 1, evenings: Map<Int, Entry> = Map() }
+
+pub Entry is Json
+pub Logbook is Json
+
+pub fn Logbook.best_stars(self, number: Int) -> Stars { @evenings.get(number)?.best_stars else 0 }
+
+pub fn Logbook.resume(self, number: EveningNumber) -> Play {
+  Play(number, @evenings.get(number)?.steps else [])
+}
+
+pub fn Logbook.record(edit self, play: Play) {
+  // Playing an evening again never loses the stars that it has earned.
+  claim every number: Int { @best_stars(number) >= old @best_stars(number) }
+
+  @latest = play.service.evening.number
+  best_stars = max(@best_stars(@latest), play.service.stars())
+  @evenings[@latest] = Entry { steps: play.steps, best_stars }
+}

@@ -1,0 +1,44 @@
+import ./advice
+
+// A step that's chosen from what's possible, so that a generated run gets through an evening.
+type Choice = shift(plug: u8, to: Letter) | dish(table: Table, pick: u16) | any(Step)
+
+fn steps_for(play: Play, choice: Choice) -> List<Step> {
+  kitchen = play.service.kitchen
+  match choice {
+    :any(step) => [step]
+    :shift(plug, to) => [Step.move_plug(kitchen.wiring.plugs[plug % 9], to)]
+    :dish(table, pick) => {
+      diner = play.service.diner_at(table) else return []
+      answers = advice.answers_in_reach(play.service, diner)
+      if answers.is_empty() { return [Step.turn_away(table)] }
+      word = answers[Int(pick) % answers.size].word
+      spare = kitchen.settled().plugs.filter(plug => not word.has(plug))
+      var steps: List<Step> = [:put_plugs_back]
+      for i, to in kitchen.settled().dark_letters(word) { steps.push(:move_plug(spare[i], to)) }
+      steps + [Step.serve(table, word)]
+    }
+  }
+}
+
+test "a go that's saved and restored is the same go" (
+  number: EveningNumber,
+  choices: List<Choice>,
+) {
+  set_time_limit(120s)
+  var play = Play(number, [])
+  for choice in choices {
+    for step in steps_for(play, choice) {
+      play.apply(step) catch _ { continue }
+    }
+  }
+
+  expect Play(number, json.decode<List<Step>>(json.encode(play.steps))) == play
+}
+
+test "saved steps that break a rule are dropped, with all that follows them" {
+  steps: List<Step> = [:serve(0, "pear"), :serve(2, "pear"), :serve(1, "carrot")]
+  expect Play(1, steps).steps == steps[..1]
+  expect Play(1, [:serve(0, "kiwi")]).service.fed() == 0
+  expect Play(1, [:serve(0, "parrot")]).service.fed() == 0
+}
