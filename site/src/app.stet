@@ -1,9 +1,11 @@
 // The page: its layout, and what the real keyboard does.
 import widgets/dialog
+import widgets/toasts
 import ./game
 import ./rules/wiring { Letter }
 import ./views/chalkboard { Chalkboard }
 import ./views/chef { Chef }
+import ./views/closing { Closing }
 import ./views/dining_room { DiningRoom }
 import ./views/drag
 import ./views/header { Header }
@@ -13,6 +15,7 @@ import ./views/tickets { Tickets }
 
 fn handle_key(event: KeyEvent) {
   if event.ctrl or event.meta or event.alt { return }
+  if event.target_is_self { order_pad.handle_key(event) }
   match event.key {
     "Backspace" => game.erase_letter()
     "Escape" if drag.is_under_way => drag.cancel()
@@ -33,24 +36,23 @@ fn letter_of(key: Str) -> Letter? {
 }
 
 view Page() {
-  <main
-    class="dark"
-    on.keydown={
-      if event.target_is_self { order_pad.handle_key(event) }
-      handle_key(event)
-    }
-  >
+  <main class="dark" on.keydown={if not game.service.is_over() { handle_key(event) }}>
     <Header/>
-    <DiningRoom/>
-    <Tickets/>
-    <div class="kitchen">
-      <Chalkboard/>
-      <div class="console">
-        <OrderPad/>
-        <Keyboard/>
-      </div>
-      <Chef/>
-    </div>
+    <DiningRoom key={game.service.evening.number}/>
+    if game.service.is_over() { <Closing/> } else { <Kitchen key={game.service.evening.number}/> }
     <dialog.ConfirmDialog/>
+    <toasts.ToastList/>
   </main>
+}
+
+view Kitchen() {
+  <Tickets/>
+  <div class="kitchen">
+    <Chalkboard/>
+    <div class="console">
+      <OrderPad/>
+      <Keyboard/>
+    </div>
+    <Chef/>
+  </div>
 }

@@ -25,3 +25,14 @@ pub fn message(tab: BrowserTab) -> Text { text_of(tab, ".message") }
 pub fn draft(tab: BrowserTab) -> Text { tab.texts(css("#order .letter")).join("") }
 
 pub fn lit_keys(tab: BrowserTab) -> Text { tab.texts(css(".key.is-lit")).sorted().join("") }
+
+// Feeds all six of the first evening's diners. That takes 24 coins, and whatever the vegetable
+// pays.
+pub fn feed_everyone(tab: BrowserTab, vegetable: Str) {
+  for word in ["pear", vegetable, "tart", "tea", "carp", "capon"] { order(tab, word) }
+}
+
+pub fn turn_away(tab: BrowserTab) {
+  tab.click("Turn away")
+  tab.click("Send them home")
+}

@@ -21,6 +21,21 @@ pub fn take_step(step: Step) {
   save()
 }
 
+// Picks an evening up where it was left, or starts it again if it was finished.
+pub fn open(number: EveningNumber) {
+  resumed = @logbook.resume(number)
+  begin(if resumed.service.is_over() { Play(number, []) } else { resumed })
+  router.replace("?evening={number}")
+}
+
+pub fn start_over() { begin(Play(@play.service.evening.number, [])) }
+
+fn begin(take next: Play) {
+  @play = next
+  game.clear_order()
+  save()
+}
+
 fn save() {
   current = copy @play
   @saved.change(it => it.record(current))

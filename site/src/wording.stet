@@ -1,6 +1,7 @@
 // The sentences that the order pad shows.
 import ./hand { Hand }
 import ./rules/advice { Verdict }
+import ./rules/calendar { EveningNumber }
 import ./rules/hints { Hint, NoHint }
 import ./rules/menu { Answer }
 import ./rules/service { Departure, Diner, Service }
@@ -17,6 +18,10 @@ pub fn sentence_case(text: Str) -> Text {
 }
 
 pub fn table_name(diner: Diner) -> Text { "table {diner.table + 1}" }
+
+pub fn evening_name(number: EveningNumber) -> Text {
+  "{calendar.night_of(number).title}, week {calendar.week_of(number)}"
+}
 
 fn name(answer: Answer) -> Text { sentence_case(answer.label) }
 

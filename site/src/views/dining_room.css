@@ -5,7 +5,7 @@
   grid-template: minmax(0, 1fr) / repeat(4, minmax(0, 1fr));
   column-gap: 1.5rem;
   min-height: 7.5rem;
-  max-height: 19rem;
+  max-height: 17rem;
   padding: 0.5rem max(1rem, 50vw - 34rem) 0;
   background:
     linear-gradient(var(--night), transparent 45%),

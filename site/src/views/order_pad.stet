@@ -2,7 +2,9 @@
 import ../game
 import ../wording
 
-pub fn focus() { Window.focus("order") }
+pub fn focus() {
+  if not game.service.is_over() { Window.focus("order") }
+}
 
 // Enter and Space belong to a button while one has the focus, and otherwise they come here.
 pub fn handle_key(event: KeyEvent) {
@@ -22,6 +24,7 @@ pub view OrderPad() {
       role="group"
       aria-label="Your order"
       tabindex="0"
+      autofocus
       class.is-long={game.draft.size > 10}
       on.keydown={handle_key(event)}
     >

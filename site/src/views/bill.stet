@@ -1,0 +1,54 @@
+// The table of every ticket, with what the player served and what the chef would have.
+import fields { Fields }
+import extra/data_table
+import ../game
+import ../rules/bill { Line }
+import ../wording { sentence_case }
+
+data Row { number: Int, ticket: Text, dish: Text, coins: Int, chef_dish: Text, chef_coins: Int }
+Row is Fields
+
+const columns = [
+  data_table.column("ticket", "Ticket", sortable: false),
+  data_table.column("dish", "You served", sortable: false),
+  data_table.column("coins", "Coins", sortable: false, numeric: true),
+  data_table.column("chef_dish", "The chef's plan", sortable: false),
+  data_table.column("chef_coins", "Coins", sortable: false, numeric: true),
+]
+
+fn row(line: Line) -> Row {
+  (dish, coins) = match line.outcome {
+    :fed(meal) => (sentence_case(meal.label), line.ticket.price(meal))
+    :walked_out => (Text("Walked out"), 0)
+    :not_reached => (Text("—"), 0)
+  }
+
+  Row {
+    number: line.number,
+    ticket: sentence_case(line.ticket.craving.wording)
+      + (if line.ticket.is_critic { " ×2" } else { "" }),
+    dish,
+    coins,
+    chef_dish: sentence_case(line.chef_answer.label),
+    chef_coins: line.ticket.price(line.chef_answer),
+  }
+}
+
+pub view Bill() {
+  live rows = bill.lines(game.service).map(row)
+  live table = data_table.table(@rows, it => "{it.number}", columns)
+
+  <div class="bill">
+    <data_table.Table table={@table} label="The evening's bill" cards={false}>
+      view cell(line, field) {
+        <span
+          class="is-{field}"
+          class.is-unpaid={line.coins == 0}
+          class.is-ahead={line.coins > line.chef_coins}
+        >
+          {@table.cell_text(line, field)}
+        </span>
+      }
+    </data_table.Table>
+  </div>
+}
