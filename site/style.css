@@ -27,6 +27,7 @@ body {
 }
 
 dialog {
+  font-size: 0.95rem;
   border: 1px solid var(--edge);
   background: var(--wood);
   color: var(--cream);

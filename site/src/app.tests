@@ -18,7 +18,9 @@ test "a typed dish is priced, served and replaced by the next ticket" {
   type_letters(tab, "carrot")
   expect message(tab) == "Carrot for table 2 pays 6 coins."
   tab.press("enter")
-  expect message(tab) == "Table 2 paid 6 for the carrot." and draft(tab) == ""
+  expect message(tab)
+    == "Table 2 paid 6 for the carrot. Need a dark letter? Type the dish anyway, then move a plug."
+  expect draft(tab) == ""
   expect text_of(tab, ".craving") == "A fruit|Something hot|Something sweet"
   expect text_of(tab, "header dd") == "1 of 6|6 · chef 28|0 of 3"
   tab.press("enter")

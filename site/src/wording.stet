@@ -11,6 +11,18 @@ pub type Tone = plain | asking | good | bad
 
 pub data Message { text: Text, tone: Tone = :plain }
 
+// The first evening teaches the game, with a welcome and then a tip after each early order.
+const welcome = Message {
+  text: "The power's out! Type a dish for any ticket, using the nine lit keys. Try PEAR.",
+  tone: :asking,
+}
+
+const tips: List<Text> = [
+  "Need a dark letter? Type the dish anyway, then move a plug.",
+  "Each order burns the other tables' candles down.",
+  "Longer names pay more, and critics pay double.",
+]
+
 pub fn capital(letter: u8) -> Text { "{Char(letter)}".upper_ascii() }
 
 pub fn sentence_case(text: Str) -> Text {
@@ -37,6 +49,9 @@ fn keys(letters: [Letter]) -> Text { listed(letters.map(letter => capital(letter
 // come.
 pub fn about_draft(service: Service, draft: Str, verdict: Verdict) -> Message {
   match verdict {
+    :unknown
+      if draft.is_empty() and service.evening.number == 1 and service.departures.is_empty() =>
+        welcome
     :unknown if draft.is_empty() => Message {
       text: "Name a dish for any ticket, using the lit keys.",
     }
@@ -125,8 +140,13 @@ pub fn no_hint(reason: NoHint, diner: Diner) -> Message {
 pub fn about_last_order(service: Service, missed: Answer? = none) -> Message {
   leavers = service.last_leavers()
   tone: Tone = if leavers.all(left => left.meal is not none) { :good } else { :bad }
-  regret = if missed is some(answer) { " {name(answer)} was in reach." } else { "" }
-  Message { text: leavers.map(farewell).join(" ") + regret, tone }
+  var sentences = leavers.map(farewell)
+  if missed is some(answer) { sentences.push("{name(answer)} was in reach.") }
+  if tone == :good and service.evening.number == 1 {
+    if tips.get(service.kitchen.orders.size - 1) is some(tip) { sentences.push(tip) }
+  }
+
+  Message { text: sentences.join(" "), tone }
 }
 
 fn farewell(left: Departure) -> Text {

@@ -2,7 +2,7 @@ header {
   display: flex;
   flex-wrap: wrap;
   align-items: center;
-  gap: 0.2rem 1rem;
+  gap: 0.2rem 0.6rem;
   padding: 0.45rem max(1.25rem, 50vw - 38rem);
 }
 
@@ -17,14 +17,14 @@ h1 em {
   text-shadow: 0 0 1rem #ff9d2e99;
 }
 
-.night {
-  margin: 0;
+button {
+  color: var(--cream);
 }
 
 dl {
   display: flex;
   gap: 1.75rem;
-  margin: 0 0 0 auto;
+  margin: 0 0.6rem 0 auto;
 }
 
 dl > div,
@@ -57,9 +57,9 @@ dd small {
   color: var(--ember);
 }
 
-@media (max-width: 960px) {
+@media (max-width: 1000px) {
   header {
-    gap: 0 0.4rem;
+    gap: 0;
     padding-inline: 0.75rem;
   }
 
@@ -73,6 +73,7 @@ dd small {
     justify-content: space-between;
     gap: 0;
     width: 100%;
+    margin: 0;
   }
 
   dt :global(svg) {

@@ -1,15 +1,32 @@
 // The title, and how the evening is going.
 import icons { Icon }
 import ../game
-import ../rules/calendar
 import ../rules/service { walkouts_to_close }
+import ../wording
+import ./help { HelpDialog }
+import ./order_pad
+import ./week { WeekDialog }
+
+type Panel = week | help
 
 pub view Header() {
+  var panel: Panel? = none
   live evening = game.service.evening
+
+  action close_panel() {
+    restart if running
+
+    @panel = none
+    await next_draw()
+    order_pad.focus()
+  }
 
   <header>
     <h1>"Nine Keys " <em>"Still Lit"</em></h1>
-    <p class="night">{calendar.night_of(@evening.number).title}</p>
+    <button id="evening" class="ghost small" aria-haspopup="dialog" on.click={@panel = :week}>
+      {wording.evening_name(@evening.number)}
+      <Icon name={icons.chevron_down}/>
+    </button>
     <dl>
       <div>
         <dt><Icon name={icons.utensils}/>"Fed"</dt>
@@ -26,5 +43,10 @@ pub view Header() {
         <dd id="walkouts">"{game.service.walkouts()}" <small>" of {walkouts_to_close}"</small></dd>
       </div>
     </dl>
+    <button class="ghost icon small" aria-label="How to play" on.click={@panel = :help}>
+      <Icon name={icons.circle_question_mark}/>
+    </button>
   </header>
+  if @panel == :week { <WeekDialog on.close={close_panel()}/> }
+  if @panel == :help { <HelpDialog on.close={close_panel()}/> }
 }

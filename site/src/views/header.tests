@@ -1,0 +1,63 @@
+import test_tabs { css, open_tab }
+import ../helpers {
+  draft, feed_everyone, message, open_game, order, text_of, turn_away, type_letters,
+}
+
+with test_tabs
+
+test "the welcome's suggestion works, and later evenings have no welcome" {
+  tab = open_game()
+  expect message(tab).ends_with("Try PEAR.")
+  order(tab, "pear")
+  expect text_of(tab, "#fed") == "1 of 6"
+  expect message(open_tab("/?evening=2")) == "Name a dish for any ticket, using the lit keys."
+}
+
+test "typing in the help doesn't reach the order, which gets the focus back" {
+  tab = open_game()
+  type_letters(tab, "pea")
+  tab.click("How to play")
+  expect tab.is_visible("Watch the candles.")
+  type_letters(tab, "xyz")
+  tab.press("escape")
+  expect not tab.is_visible("Watch the candles.")
+  expect draft(tab) == "PEA" and tab.is_focused(css("#order"))
+}
+
+test "another evening can be opened, and the first is picked up where it was left" {
+  tab = open_game()
+  order(tab, "pear")
+  type_letters(tab, "car")
+  tab.click("Monday, week 1")
+  expect tab.is_disabled("Previous week")
+  tab.click("Next week")
+  tab.click(css("#night-sunday"))
+  expect text_of(tab, "#fed") == "0 of 16" and draft(tab) == ""
+  tab.click("Sunday, week 2")
+  tab.click("Previous week")
+  tab.click(css("#night-monday"))
+  expect text_of(tab, "#fed") == "1 of 6"
+  tab.click("Monday, week 1")
+  tab.click("Restart this evening")
+  expect text_of(tab, "#fed") == "0 of 6"
+}
+
+test "the week shows each evening's best stars, even after a worse go" {
+  tab = open_game()
+  feed_everyone(tab, "pea")
+  tab.click("Play it again")
+  for _ in 0..3 { turn_away(tab) }
+  tab.click("Monday, week 1")
+  expect tab.count(css("#night-monday .is-earned")) == 2
+    and tab.count(css(".nights .is-earned")) == 2
+  tab.click("Next week")
+  expect tab.count(css(".nights .is-earned")) == 0
+}
+
+test "the year ends with its 52nd week" {
+  tab = open_tab("/?evening=364")
+  for _ in 0..3 { turn_away(tab) }
+  expect tab.is_visible("That was the year's last evening. The lights come back on tomorrow.")
+  tab.click("Sunday, week 52")
+  expect tab.is_disabled("Next week")
+}
