@@ -3,8 +3,10 @@ import ./hand { Hand }
 import ./progress
 import ./rules/advice { Verdict }
 import ./rules/hints { NoHint, suggestion }
+import ./rules/menu { Answer }
 import ./rules/service { Diner, Table, table_count }
 import ./rules/wiring { Letter }
+import ./sound
 import ./wording { Message }
 
 const longest_draft = 16
@@ -51,7 +53,7 @@ pub fn press_letter(letter: Letter) {
   @news = none
   is_lit = @service.kitchen.wiring.is_lit(letter)
   match copy @hand {
-    :typing => if @draft.size < longest_draft { @draft.push(letter) }
+    :typing => type_letter(letter, is_lit)
     :holding(from) if letter == from => @hand = :choosing
     :holding(from) if not is_lit => move_plug(from, letter)
     :lighting(to) if is_lit => take_plug_for(to, letter)
@@ -59,11 +61,14 @@ pub fn press_letter(letter: Letter) {
   }
 }
 
+fn type_letter(letter: Letter, is_lit: Bool) {
+  if @draft.size == longest_draft { return }
+  @draft.push(letter)
+  sound.play(if is_lit { :key } else { :dead_key })
+}
+
 fn take_plug_for(to: Letter, from: Letter) {
-  if @word_to_keep.has(from) {
-    @news = wording.letter_is_needed(from, to)
-    return
-  }
+  if @word_to_keep.has(from) { return refuse(wording.letter_is_needed(from, to)) }
 
   move_plug(from, to)
   if @hand == :typing { ask_for_next_plug() }
@@ -74,11 +79,9 @@ fn ask_for_next_plug() {
 }
 
 pub fn move_plug(from: Letter, to: Letter) {
-  progress.take_step(:move_plug(from, to)) catch _ {
-    @news = wording.no_moves_left
-    return
-  }
+  progress.take_step(:move_plug(from, to)) catch _ { return refuse(wording.no_moves_left) }
 
+  sound.play(:plug)
   @hand = :typing
   @news = if @draft.is_empty() { wording.about_move(@service, from, to) } else { none }
 }
@@ -132,20 +135,19 @@ pub fn submit() {
   match copy @verdict {
     :ready(answer, diner) => {
       progress.take_step(:serve(diner.table, answer.word)) catch _ { return }
-      clear_order()
-      @news = wording.about_last_order(@service)
+      finish_order(none)
     }
     :needs_plugs(_, _, _) => {
       @news = none
       ask_for_next_plug()
     }
-    else => @news = wording.refusal(@service, @draft, @verdict)
+    else => refuse(wording.refusal(@service, @draft, @verdict))
   }
 }
 
 pub fn ask_chef(diner: Diner) {
   progress.take_step(:ask_chef(diner.table)) catch refusal {
-    if refusal is NoHint(reason) { @news = wording.no_hint(reason, diner) }
+    if refusal is NoHint(reason) { refuse(wording.no_hint(reason, diner)) }
     return
   }
 
@@ -157,8 +159,21 @@ pub fn turn_away(diner: Diner) {
   if @service.diner_at(diner.table) != diner { return }
   missed = suggestion(@service, diner)
   progress.take_step(:turn_away(diner.table)) catch _ { return }
+  finish_order(missed)
+}
+
+fn finish_order(missed: Answer?) {
   clear_order()
-  @news = wording.about_last_order(@service, missed: missed)
+  @news = wording.about_last_order(@service, missed)
+  is_anyone_hungry = @service.last_leavers().any(left => left.meal is none)
+  sound.play(
+    if @service.stars() > 0 { :fanfare } else if is_anyone_hungry { :walkout } else { :bell }
+  )
+}
+
+fn refuse(take reason: Message) {
+  @news = reason
+  sound.play(:refusal)
 }
 
 pub fn clear_order() {

@@ -137,7 +137,7 @@ pub fn no_hint(reason: NoHint, diner: Diner) -> Message {
 }
 
 // `missed` is a dish that would have done for a diner who was turned away.
-pub fn about_last_order(service: Service, missed: Answer? = none) -> Message {
+pub fn about_last_order(service: Service, missed: Answer?) -> Message {
   leavers = service.last_leavers()
   tone: Tone = if leavers.all(left => left.meal is not none) { :good } else { :bad }
   var sentences = leavers.map(farewell)

@@ -65,7 +65,13 @@ dd small {
 
   h1 {
     margin-right: auto;
-    font-size: 1.1rem;
+    font-size: min(1.3rem, 4.5vw);
+  }
+
+  #evening {
+    gap: 0.1rem;
+    padding-inline: 0.2rem;
+    font-size: 0.75rem;
   }
 
   dl {

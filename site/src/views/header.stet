@@ -2,6 +2,7 @@
 import icons { Icon }
 import ../game
 import ../rules/service { walkouts_to_close }
+import ../sound
 import ../wording
 import ./help { HelpDialog }
 import ./order_pad
@@ -43,6 +44,16 @@ pub view Header() {
         <dd id="walkouts">"{game.service.walkouts()}" <small>" of {walkouts_to_close}"</small></dd>
       </div>
     </dl>
+    <button
+      class="ghost icon small"
+      aria-label={if sound.is_muted { "Turn sound on" } else { "Turn sound off" }}
+      on.click={
+        sound.toggle()
+        order_pad.focus()
+      }
+    >
+      <Icon name={if sound.is_muted { icons.volume_x } else { icons.volume_2 }}/>
+    </button>
     <button class="ghost icon small" aria-label="How to play" on.click={@panel = :help}>
       <Icon name={icons.circle_question_mark}/>
     </button>

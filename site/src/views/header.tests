@@ -61,3 +61,11 @@ test "the year ends with its 52nd week" {
   tab.click("Sunday, week 52")
   expect tab.is_disabled("Next week")
 }
+
+test "sound stays off after a reload" {
+  tab = open_game()
+  tab.click("Turn sound off")
+  tab.reload()
+  tab.click("Turn sound on")
+  expect tab.is_visible("Turn sound off")
+}
