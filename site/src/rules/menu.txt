@@ -33,10 +33,13 @@ sprout+/brussels sprout+, squash, sweet potato/sweet potatoes, turnip+, yam+, gr
 ~ nettle+, porcini/cep+, red cabbage, red onion+, red pepper+, green pepper+, runner bean+, salsify
 ~ samphire, scallion+/spring onion+/green onion+, shiitake, swede+/rutabaga+, taro, chili/chilli
 ~ jalapeno+, lentil+, chickpea+/garbanzo+, plantain, rhubarb, ginger, horseradish, rapini
+~ broccolini, enoki, lotus root, neep+, poblano+, portobello+, ramp+, romanesco, savoy, serrano+
+~ snap pea+/sugar snap+, string bean+, sunchoke+, tomatillo+, water chestnut+
 = vegetable (cold)
 cucumber+, lettuce+, radish+, watercress
 ~ avocado, beet, carrot, celery, chicory, cress, endive+, escarole, gherkin+, iceberg, kelp, olive
 ~ pickle+, radicchio, rocket/arugula, romaine/cos, seaweed, sorrel, tomato, nori, salad+, sauerkraut
+~ cornichon+, frisee, mesclun, mizuna, napa
 
 = fish seafood (hot)
 anchovy+, bass/sea bass, carp, catfish, cod, eel+, flounder, haddock, hake, halibut, herring+
@@ -47,13 +50,17 @@ swordfish, tilapia, trout, tuna, turbot
 ~ ling, mahi mahi/mahi, marlin, minnow+, mullet, pilchard+, pompano, ray, red snapper, roach
 ~ rockfish, shad, shark, skate, smelt, sprat+, sturgeon, tench, wahoo, walleye, whitebait, whitefish
 ~ whiting, yellowtail, zander, fishcake+, fish pie+, fish finger+, fish and chips, pufferfish/fugu
+~ barbel, bluegill, chinook, cobia, coho, crappie, gar/garfish, grayling, huss, koi, lamprey
+~ lingcod, rainbow trout, redfish, rudd, sablefish, saithe, sea trout, snook, sockeye, sunfish
+~ tarpon, wrasse, fried fish
 = fish seafood (cold)
 ~ lox, gravlax, smoked salmon, rollmop+, sashimi, sushi, ceviche, salmon, tuna, herring, sardine
 = seafood (hot)
 calamari, clam+, crab+, crayfish/crawfish, lobster+, mussel+, octopus, oyster+, prawn+, scallop+
 scampi, shrimp+, squid
 ~ abalone, cockle+, conch, crab cake+, cuttlefish, krill, langoustine+, limpet+, whelk+
-~ winkle+/periwinkle+, bisque, chowder, clam chowder, paella, bouillabaisse
+~ winkle+/periwinkle+, bisque, chowder, clam chowder, paella, bouillabaisse, cioppino, lobster roll+
+~ shellfish, fish soup
 = seafood (cold)
 ~ caviar, roe, urchin+/sea urchin+/uni, oyster, prawn, shrimp, crab, seaweed, kelp, nori
 
@@ -67,6 +74,9 @@ kebab+/kabob+, hot dog+
 ~ oxtail, partridge, patty+, pigeon, pork belly, pork chop+, pulled pork, quail, reindeer, ribeye
 ~ roast+, roast beef, rump, satay, schnitzel+, shank+, shawarma, squab, t-bone, tenderloin, thigh+
 ~ tongue, tripe, wing+, black pudding, doner, rissole+, deer, fried chicken, roast chicken
+~ andouille, barbacoa, breast+, carnitas, chicken wing+, chipolata+, flank, ground beef, hock+
+~ kielbasa, leg+, meat pie+, merguez, pork pie+, porterhouse, poultry, rasher+, roast lamb
+~ roast pork, saveloy+, skirt, steak pie+, sweetbread+, trotter+
 = meat (hot cold)
 chorizo, ham, pastrami, pepperoni, prosciutto, salami
 ~ bologna, bresaola, corned beef, jerky, mortadella, pancetta, pate, spam, tartare, terrine
@@ -78,6 +88,7 @@ parmesan/parmigiano, provolone, ricotta, roquefort, stilton, emmental/emmenthal,
 ~ cotija, cottage/cottage cheese, cream cheese, curd+, fontina, goat/goat cheese, havarti
 ~ jack/monterey jack, jarlsberg, labneh, leicester/red leicester, limburger, munster/muenster
 ~ paneer, pecorino, quark, queso, raclette, reblochon, romano, swiss, taleggio, tilsit, wensleydale
+~ morbier, string cheese, tomme
 
 = herb
 basil, cardamom, chive+, cinnamon, clove+, coriander/cilantro, cumin, dill, ginger, mint, nutmeg
@@ -86,7 +97,8 @@ oregano, paprika, parsley, pepper, rosemary, saffron, sage, tarragon, thyme, tur
 ~ chili/chilies/chillies/chile+, chamomile/camomile, curry, fennel, fenugreek, galangal, garlic
 ~ garam masala, horseradish, hyssop, juniper, lavender, lemongrass, licorice/liquorice, lovage, mace
 ~ marjoram, masala, mustard, peppercorn+, peppermint, pimento+, rue, salt, savory, sesame, shiso
-~ sorrel, spearmint, star anise, sumac, wasabi, zaatar
+~ sorrel, spearmint, star anise, sumac, wasabi, zaatar, angelica, asafoetida, curry leaf, lemon balm
+~ nigella, verbena
 
 = nut
 almond+, cashew+, chestnut+, hazelnut+/filbert+, macadamia+, peanut+/groundnut+, pecan+, pine nut+
@@ -101,16 +113,20 @@ buckwheat, soybean+/soy/soya, black bean+
 ~ butter bean+, cannellini, corn, dal/dhal/daal, durum, edamame, farro, freekeh, green bean, grits
 ~ haricot+, kidney, lima+/lima bean+, malt, mung/mung bean+, navy bean+, oatmeal, pea, pinto+
 ~ pinto bean+, polenta, runner bean, semolina, sorghum, spelt, split pea+, teff, tofu, wild rice
+~ cornmeal, flour
 
 = drink hot
 cappuccino+, cocoa, coffee+, espresso+, hot chocolate, latte+, mocha+, tea+
 ~ americano+, assam, chai, chamomile, cortado+, darjeeling, decaf, earl grey, flat white, green tea
-~ macchiato+, matcha, mate, mint tea, oolong, rooibos, sencha, tisane+
+~ macchiato+, matcha, mate, mint tea, oolong, rooibos, sencha, tisane+, black tea, herbal tea
+~ milk tea
 = drink cold
 cola+/coke+, juice+, lemonade, milk, milkshake+/shake+, smoothie+, soda+, water, iced tea
 ~ apple juice, orange juice, buttermilk, cordial, cream soda, frappe+, ginger ale, ginger beer
 ~ horchata, iced coffee, kefir, kombucha, lassi+, limeade, nectar, orangeade, pop, root beer
-~ seltzer, slush/slushie+, squash, tonic, malt, float+
+~ seltzer, slush/slushie+, squash, tonic, malt, float+, bubble tea/boba, coconut water
+~ cranberry juice, grape juice, ice water, iced latte+, oat milk, soy milk, sparkling water
+~ tomato juice, tonic/tonic water
 = bar drink (cold)
 ale+, beer+, bourbon, brandy, champagne, cider+, cognac, daiquiri+, gin, lager+, margarita+
 martini+, mojito+, port, prosecco, rum, sake, sangria, scotch, sherry, stout+, tequila, vodka
@@ -121,6 +137,7 @@ whisky/whiskey, wine+
 ~ manhattan+, marsala, mead, merlot, mezcal, mimosa+, negroni+, ouzo, pastis, perry, pilsner+
 ~ pina colada+, pinot, pisco, porter+, punch, raki, red wine, white wine, riesling, rioja, rose, rye
 ~ sambuca, schnapps, shandy, shiraz, sidecar+, soju, spritz, vermouth, old fashioned, tonic, soda
+~ cassis, gin and tonic, liquor, moonshine, pale ale+, pilsner/pils, shot+
 = bar drink (hot)
 ~ grog, toddy+/hot toddy, mulled wine, irish coffee, sake, cider
 
@@ -131,10 +148,13 @@ gingerbread, macaroon+, meringue+, pastry+, eclair+, apple pie+
 ~ fruitcake+, gateau, macaron+, madeleine+, panettone, profiterole+, shortcake, sponge/sponge cake
 ~ stollen, teacake+, torte+, turnover+, wafer+, biscotti, pecan pie, pumpkin pie, cherry pie
 ~ banana bread, cinnamon roll+, doughnut+/donut+, souffle+, flan+, pavlova+, roulade+, tartlet+
+~ baked alaska, chocolate cake+, clafoutis, cream puff+, crisp, digestive+, gingersnap+, iced bun+
+~ jam tart+, key lime pie, lemon tart+, mince pie+, parkin, rhubarb pie
 = sweet cold
 gelato, ice cream+, sorbet+, sundae+, mousse+, trifle+, cheesecake, tiramisu
 ~ banana split, granita, ice+, jelly+/jello, lolly+/popsicle+, panna cotta, parfait+, sherbet+
 ~ yogurt+/yoghurt+, milkshake, smoothie, lemonade, cola, soda, juice, kulfi, flan, fool, cream
+~ affogato, cone+, ice pop+, snow cone+, spumoni
 = sweet
 candy+, caramel+, chocolate+, custard+, doughnut, fudge, honey, lollipop+, marshmallow+, marzipan
 nougat, pudding+, toffee+, truffle+, syrup+
@@ -142,6 +162,8 @@ nougat, pudding+, toffee+, truffle+, syrup+
 ~ gum, gumdrop+, halva, icing/frosting, jam+, jelly bean+, licorice, maple syrup, marmalade, mint
 ~ mochi, molasses, pancake+, praline+, rice pudding, smore+, sugar, taffy, tapioca, treacle, waffle+
 ~ cocoa, hot chocolate, nectar, peppermint, cotton candy/candyfloss, turkish delight, dessert+
+~ candy cane+, chocolate bar+, gummy+, honeycomb, humbug+, mint+, pastille+, sprinkles
+~ toffee apple+, zabaglione
 
 = baked (hot)
 bagel+, baguette+, bread+, brioche+, bun, ciabatta, croissant+, focaccia, naan/nan, pita+/pitta+
@@ -150,15 +172,19 @@ pretzel+, quiche+, roll+, sourdough
 ~ flatbread+, garlic bread, gratin, loaf/loaves, matzo, pasty+, pizza+, pumpernickel, roti+, rye
 ~ sausage roll+, soda bread, toast, tortilla+, lasagne, casserole+, baked potato, meatloaf, pie
 ~ tart, scone, muffin, crumble, cobbler, apple pie, strudel, souffle, biscuit, pot pie+, oatcake+
+~ bannock+, cob+, farl+, lavash, popover+, yorkshire pudding
 
 = pasta italian hot
 fettuccine, fusilli, gnocchi, lasagne/lasagna, linguine/linguini, macaroni, penne, ravioli
 rigatoni, spaghetti, tagliatelle, tortellini, cannelloni
 ~ agnolotti, angel hair, bucatini, capellini, carbonara, conchiglie, ditalini, farfalle, gemelli
 ~ manicotti, orecchiette, orzo, pappardelle, pasta, rotelle, rotini, vermicelli, ziti, bolognese
+~ arrabbiata, bowtie+, campanelle, cavatappi, gnudi, pastina, primavera, puttanesca, tagliolini
+~ tortelloni, trofie
 = pasta hot
 ramen, udon, noodle+, chow mein, pad thai
 ~ soba, somen, lo mein, laksa, pho, spaetzle, yakisoba, mac and cheese, shells, egg noodles
+~ chow fun, rice noodles, fried noodles
 
 = soup hot
 broth+, chowder+, goulash, gumbo, minestrone, stew+, bisque+, borscht, casserole, ramen, miso
@@ -166,6 +192,8 @@ broth+, chowder+, goulash, gumbo, minestrone, stew+, bisque+, borscht, casserole
 ~ dal, dashi, hotpot, irish stew, laksa, lentil soup, menudo, mulligatawny, onion soup, oxtail
 ~ pea soup, pho, potage, pozole, ragout, ratatouille, soup+, stock, stroganoff, tagine+, tom yum
 ~ tomato soup, wonton+, jambalaya, miso soup, mushroom soup, noodle soup, beef stew, daube
+~ bourguignon, cioppino, fish soup, harira, leek soup, potato soup, pottage, rasam, ribollita
+~ sambar, scouse
 = soup cold
 gazpacho
 ~ vichyssoise
@@ -178,6 +206,9 @@ aioli, hollandaise, relish, tahini, tzatziki, vinaigrette, marinara
 ~ horseradish, hot sauce, jus, mint sauce, mole, mornay, oil/olive oil, passata, ponzu, queso, ragu
 ~ raita, ranch, remoulade, romesco, sambal, satay, sour cream, soy/soy sauce, sriracha, syrup
 ~ tabasco, tamari, tapenade, tartar/tartar sauce, teriyaki, veloute, vinegar, wasabi, worcestershire
+~ baba ganoush, butter, cheese sauce, chili sauce, cranberry sauce, dressing, fish sauce, glaze
+~ marinade, oyster sauce, peanut butter, piccalilli, pico de gallo, salsa verde, sweet and sour
+~ taramasalata, tomato sauce, white sauce
 
 = fried hot
 chip+, fries/french fries, fritter+, tempura, falafel+, hash brown+, onion ring+, samosa+, schnitzel
@@ -187,6 +218,8 @@ calamari, bacon, omelette+/omelet+, spring roll+, croquette+
 ~ fried rice, frittata+, gyoza, hash, katsu, latke+, noodle, nugget, pakora+, pancake, plantain
 ~ rosti, sausage, scampi, steak, stir fry, tater tot+/tots, tofu, wedges, whitebait, wing, wonton
 ~ chow mein, pad thai, onion, mushroom, potato, rice, cod, haddock, halloumi, empanada, rissole
+~ fried fish, fried noodles, fry bread, funnel cake+, hush puppy+, potsticker+, scotch egg+
+~ tonkatsu
 = fried
 ~ crisp+, crouton+, poppadom+/papadum+, pork rind+, crackling
 
@@ -202,13 +235,15 @@ toast, waffle, yogurt, sausage, muffin, marmalade, hash brown, cornflakes, grape
 = italian hot
 pizza, risotto, calzone, minestrone, polenta
 ~ arancini, frittata, osso buco, panini+, ragu, saltimbocca, espresso, cappuccino, latte, macchiato
-~ meatball, calamari, scampi, alfredo, marinara, margherita
+~ meatball, calamari, scampi, alfredo, marinara, margherita, cacciatore, parmigiana, piccata
+~ stromboli
 = italian
 bruschetta, ciabatta, focaccia, gelato, tiramisu, pesto, mozzarella, parmesan, prosciutto, salami
 ~ amaretto, antipasto/antipasti, aperol, asiago, bellini, biscotti, bresaola, burrata, campari
 ~ cannoli, caprese, carpaccio, chianti, crostini, fontina, gorgonzola, granita, grappa, limoncello
 ~ marsala, mascarpone, mortadella, negroni, pancetta, panettone, panna cotta, passata, pecorino
 ~ pepperoni, porcini, prosecco, provolone, ricotta, romano, sambuca, spritz, taleggio, olive, basil
+~ affogato, spumoni, zabaglione, ribollita
 
 = french
 baguette, brie, brioche, camembert, champagne, crepe, croissant, eclair, macaron, mousse, quiche
@@ -220,6 +255,8 @@ ratatouille, souffle, escargot+/snail+, omelette
 ~ meringue, merlot, mornay, nougat, onion soup, parfait, pastis, pate, pinot, potage, praline
 ~ profiterole, raclette, ragout, reblochon, roquefort, rose, roulade, sorbet, tapenade, tartare
 ~ tarte tatin, terrine, veloute, vichyssoise, vinaigrette, wine, gruyere, mayonnaise, absinthe, tart
+~ aligot, bourguignon, cassis, choux, clafoutis, cornichon, dauphinoise, millefeuille, nicoise
+~ pain au chocolat, rillettes
 
 = asian hot
 curry, ramen, tempura, dumpling, naan, samosa, korma, biryani, teriyaki, noodle, chow mein
@@ -229,11 +266,14 @@ pad thai, satay, dim sum, spring roll, udon, rice, wonton
 ~ matcha, miso, miso soup, momo+, nasi goreng, oolong, pakora, paratha+, peking duck, pho, pilau
 ~ rendang, rogan josh, roti, saag, sencha, soba, somen, stir fry, sukiyaki, tandoori, tea, tempeh
 ~ tikka, tom yum, vindaloo, yakisoba, yakitori, green tea, butter chicken, tikka masala, basmati
+~ chow fun, donburi, fried noodles, potsticker, rasam, rice noodles, sambar, sweet and sour
+~ tonkatsu
 = asian
 sushi, sashimi, kimchi, tofu, wasabi, miso
 ~ banh mi, bento, bok choy, chutney, daikon, durian, edamame, hoisin, kulfi, lassi, lychee, maki
 ~ mochi, nigiri, nori, onigiri, paneer, ponzu, poppadom, raita, sake, sambal, shiitake, soju, soy
-~ sriracha, tamari, yuzu, bamboo, seaweed
+~ sriracha, tamari, yuzu, bamboo, seaweed, bubble tea, enoki, fish sauce, ghee, oyster sauce
+~ prawn cracker+
 
 = hot
 burrito+, enchilada+, fajita+, taco+, quesadilla+, nachos, paella, porridge, toast, soup, chili
@@ -244,12 +284,14 @@ pancake, waffle, moussaka, fondue, gravy
 ~ cottage pie, souvlaki, stuffing, tamale+, toastie+, tostada+, grilled cheese, barbecue, frites
 ~ cayenne, habanero+, harissa, hot sauce, mustard, paprika, sambal, sriracha, tabasco, wasabi, salsa
 ~ chipotle+, kimchi, chestnut, mole, milk, water, sandwich+, roast potatoes, brownie, cookie
+~ beans on toast, rarebit, serrano, poblano, chili sauce
 
 = cold
 salad, coleslaw/slaw, sushi, yogurt, sandwich, beer
 ~ antipasto, aspic, butter, caesar, caprese, carpaccio, cereal, cheese+, cold cuts, custard, granola
 ~ guacamole, hummus, kimchi, maki, muesli, nigiri, poke, potato salad, pudding, raita, salsa, sub+
-~ tabbouleh, tzatziki, wrap+, sour cream, mayonnaise, cake, quiche, tofu, egg, chicken, turkey
+~ tabbouleh, tzatziki, wrap+, sour cream, mayonnaise, cake, quiche, tofu, egg, chicken, turkey, blt
+~ caesar/caesar salad, greek salad, ice cube+, nicoise, tapas
 
 = green
 asparagus, avocado, basil, broccoli, cabbage, celery, courgette, cucumber, kale, kiwi, leek, lettuce
@@ -260,7 +302,8 @@ lime, mint, parsley, pea, pesto, spinach, sprout, watercress, guacamole, pistach
 ~ mangetout, marjoram, marrow, matcha, melon, nettle, nori, okra, olive, oregano, pea soup, pear
 ~ pepper, bell pepper, peppermint, pickle, rapini, rocket, romaine, rosemary, runner bean, saag
 ~ sage, salad, samphire, scallion, seaweed, sorrel, spearmint, tarragon, thyme, wasabi, mojito
-~ lemongrass, chimichurri, guava, feijoa, mint sauce, lima, split pea, mung
+~ lemongrass, chimichurri, guava, feijoa, mint sauce, lima, split pea, mung, broccolini, cornichon
+~ mizuna, romanesco, salsa verde, savoy, snap pea, string bean, tomatillo
 
 = red
 beet, cherry, cranberry, ketchup, lobster, pomegranate, radish, raspberry, strawberry, tomato
@@ -272,3 +315,4 @@ paprika, rhubarb, watermelon, salsa, chili, apple, pepperoni
 ~ rambutan, red cabbage, red onion, red pepper, red snapper, red wine, redcurrant, rioja, rooibos
 ~ rosehip, saffron, salami, salmon, sangria, shiraz, snapper, sriracha, steak, sumac, tabasco
 ~ tandoori, tomato soup, tuna, venison, wine, leicester, cherry pie, onion, cabbage, lamb, habanero
+~ cranberry juice, cranberry sauce, tomato juice, tomato sauce, chili sauce
