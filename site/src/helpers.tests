@@ -3,9 +3,15 @@
 // Most of them play the first evening. It opens with A, C, E, N, O, P, R, S and T lit, and its
 // tickets are for a fruit, a vegetable, something sweet, something hot, a fish for a critic, and
 // some meat.
-import test_tabs { BrowserTab, css, open_tab }
+import test_tabs { BrowserTab, css, open_blank_tab }
 
-pub fn open_game() -> BrowserTab { open_tab("/") }
+// The sound is off, so that a test can run in the simulated browser, which has no audio.
+pub fn open_game(address: Str = "/") -> BrowserTab {
+  tab = open_blank_tab()
+  tab.store(:local, "nine-keys-muted", "true")
+  tab.visit(address)
+  tab
+}
 
 pub fn type_letters(tab: BrowserTab, letters: Str) {
   for letter in letters.chars {

@@ -55,15 +55,20 @@ test "the week shows each evening's best stars, even after a worse go" {
 }
 
 test "the year ends with its 52nd week" {
-  tab = open_tab("/?evening=364")
+  tab = open_game(address: "/?evening=364")
   for _ in 0..3 { turn_away(tab) }
   expect tab.is_visible("That was the year's last evening. The lights come back on tomorrow.")
   tab.click("Sunday, week 52")
   expect tab.is_disabled("Next week")
 }
 
-test "sound stays off after a reload" {
-  tab = open_game()
+test "the game plays with its sound on, and the sound stays off once it's switched off" {
+  tab = open_tab("/")
+  order(tab, "parrot")
+  tab.press("escape")
+  type_letters(tab, " nl")
+  order(tab, "apple")
+  expect text_of(tab, "#fed") == "1 of 6"
   tab.click("Turn sound off")
   tab.reload()
   tab.click("Turn sound on")
