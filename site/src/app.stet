@@ -22,6 +22,8 @@ fn handle_key(event: KeyEvent) {
     "Escape" => game.cancel()
     "ArrowLeft" => game.choose_neighbor(-1)
     "ArrowRight" => game.choose_neighbor(1)
+    // A key that's held down a moment too long mustn't move a second plug.
+    _ if event.repeat => return
     else => game.press_letter(letter_of(event.key) else return)
   }
 

@@ -58,6 +58,8 @@ test "a dish that suits two tables goes to the one that's chosen" {
   tab = open_game()
   type_letters(tab, "pear")
   expect message(tab) == "Pear for table 1 pays 4 coins."
+  tab.click(css("#ticket-2"))
+  expect message(tab) == "Pear won't do for table 2."
   tab.click(css("#ticket-3"))
   expect message(tab) == "Pear for table 3 pays 4 coins."
   tab.press("right")

@@ -27,6 +27,12 @@ var news: Message? = none
 
 pub live verdict = advice.judge(@service, @draft, @chosen_table)
 
+// The dish that has been typed, if it could be the next order.
+live dish_in_hand: Answer? = match @verdict {
+  :ready(answer, _) | :needs_plugs(answer, _, _) => answer
+  else => none
+}
+
 // The diner whose ticket is in hand: the one that the draft suits, or else the chosen one, or else
 // whoever has waited longest.
 pub live diner_in_hand: Diner? = match @verdict {
@@ -112,6 +118,11 @@ pub fn cancel() {
 
 pub fn choose_table(table: Table) {
   @news = none
+  diner = @service.diner_at(table) else return
+  if @dish_in_hand is some(answer) and not diner.ticket.accepts(answer) {
+    return refuse(wording.not_for_them(answer, diner))
+  }
+
   @chosen_table = table
 }
 
@@ -122,10 +133,7 @@ pub fn choose_neighbor(step: Int) {
   for distance in 1..table_count {
     table = (from + step * distance).floor_mod(table_count)
     diner = @service.diner_at(table) else continue
-    if @verdict is :ready(answer, _) | :needs_plugs(answer, _, _) {
-      if not diner.ticket.accepts(answer) { continue }
-    }
-
+    if @dish_in_hand is some(answer) and not diner.ticket.accepts(answer) { continue }
     return choose_table(table)
   }
 }

@@ -11,6 +11,8 @@ pub type Tone = plain | asking | good | bad
 
 pub data Message { text: Text, tone: Tone = :plain }
 
+const invitation = Message { text: "Name a dish for any ticket, using the lit keys." }
+
 // The first evening teaches the game, with a welcome and then a tip after each early order.
 const welcome = Message {
   text: "The power's out! Type a dish for any ticket, using the nine lit keys. Try PEAR.",
@@ -45,29 +47,28 @@ fn listed(words: [Text]) -> Text {
 
 fn keys(letters: [Letter]) -> Text { listed(letters.map(letter => capital(letter))) }
 
-// What to say while a word is being typed. Nothing is called wrong yet, as there may be more to
-// come.
+// What to say while a word is being typed. It isn't called wrong yet, as there may be more to come.
 pub fn about_draft(service: Service, draft: Str, verdict: Verdict) -> Message {
-  match verdict {
-    :unknown
-      if draft.is_empty() and service.evening.number == 1 and service.departures.is_empty() =>
-        welcome
-    :unknown if draft.is_empty() => Message {
-      text: "Name a dish for any ticket, using the lit keys.",
-    }
-    :unknown => Message { text: "" }
-    :ready(answer, diner) => {
-      price = diner.ticket.price(answer).with_noun("coin")
-      Message { text: "{name(answer)} for {table_name(diner)} pays {price}.", tone: :good }
-    }
-    else => Message { text: refusal(service, draft, verdict).text }
+  if draft.is_empty() {
+    is_first_order = service.evening.number == 1 and service.departures.is_empty()
+    return if is_first_order { welcome } else { invitation }
+  }
+
+  if verdict is :unknown { return Message { text: "" } }
+  Message {
+    text: explain(service, draft, verdict),
+    tone: if verdict is :ready(_, _) { :good } else { :plain },
   }
 }
 
 // Why a word wasn't served.
 pub fn refusal(service: Service, draft: Str, verdict: Verdict) -> Message {
-  text = match verdict {
-    :unknown | :ready(_, _) => "“{sentence_case(draft)}” isn't on the menu."
+  Message { text: explain(service, draft, verdict), tone: :bad }
+}
+
+fn explain(service: Service, draft: Str, verdict: Verdict) -> Text {
+  match verdict {
+    :unknown => "“{sentence_case(draft)}” isn't on the menu."
     :already_served(answer, earlier) => {
       other_name = if answer.word == earlier.word { "" } else { ", as {earlier.label}" }
       "{name(answer)} has been served tonight already{other_name}."
@@ -80,9 +81,14 @@ pub fn refusal(service: Service, draft: Str, verdict: Verdict) -> Message {
     :needs_plugs(answer, diner, dark) => {
       "{name(answer)} would suit {table_name(diner)}, but needs {keys(dark)} lit."
     }
+    :ready(answer, diner) => {
+      "{name(answer)} for {table_name(diner)} pays {diner.ticket.price(answer).with_noun("coin")}."
+    }
   }
+}
 
-  Message { text, tone: :bad }
+pub fn not_for_them(answer: Answer, diner: Diner) -> Message {
+  Message { text: "{name(answer)} won't do for {table_name(diner)}.", tone: :bad }
 }
 
 fn out_of_reach(service: Service, answer: Answer) -> Text {

@@ -49,6 +49,13 @@ pub fn prospects(service: Service, diner: Diner) -> Prospects {
 
 fn count_dishes(answers: [Answer]) -> Int { Set.of(answers.map(answer => answer.dish)).size }
 
+// Other candles may go out too, so it isn't enough to count one more walkout.
+pub fn closes_if_turned_away(service: Service, diner: Diner) -> Bool {
+  var trial = copy service
+  trial.turn_away(diner.table) catch _ { return false }
+  trial.has_closed_early()
+}
+
 // The dark keys that a plug may move to.
 pub fn free_keys(service: Service, from: Letter) -> List<Letter> {
   wiring.alphabet.filter(to => service.kitchen.can_move(from, to))

@@ -2,7 +2,8 @@
 import icons { Icon }
 import widgets/dialog
 import ../game
-import ../rules/service { Diner, walkouts_to_close }
+import ../rules/advice
+import ../rules/service { Diner }
 import ../wording
 import ./order_pad
 import ./person { Looks, Person }
@@ -16,9 +17,8 @@ const looks = Looks {
 }
 
 fn confirm_turning_away(diner: Diner) {
-  is_last = game.service.walkouts() + 1 == walkouts_to_close
-  detail = if is_last {
-    "That's the third walkout, so the restaurant will close early."
+  detail = if advice.closes_if_turned_away(game.service, diner) {
+    "The restaurant will close early, with too many walkouts."
   } else {
     "It counts as a walkout and as an order, so you get two fresh moves."
   }

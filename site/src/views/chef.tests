@@ -38,3 +38,18 @@ test "the chalkboard lists what has been served, and what it paid" {
   expect text_of(tab, "aside li span") == "Carrots|Toast|Snapper"
   expect text_of(tab, "aside li b") == "7|5|14"
 }
+
+test "the question warns when another candle going out would close the restaurant" {
+  tab = open_game()
+  warning = "The restaurant will close early, with too many walkouts."
+  order(tab, "carrot")
+  tab.press("right")
+  tab.click("Turn away")
+  expect not tab.is_visible(warning)
+  tab.click("Send them home")
+  tab.press("right")
+  tab.click("Turn away")
+  expect tab.is_visible(warning)
+  tab.click("Send them home")
+  expect text_of(tab, "#headline") == "Closed early" and text_of(tab, "#walkouts") == "3"
+}

@@ -28,7 +28,7 @@ view Bay(table: Table) {
     viewBox="0 0 240 220"
     preserveAspectRatio="xMidYMax meet"
     on.click={
-      if @diner is not none { game.choose_table(table) }
+      game.choose_table(table)
       order_pad.focus()
     }
   >

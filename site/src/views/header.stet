@@ -41,7 +41,10 @@ pub view Header() {
       </div>
       <div class.is-worrying={game.service.walkouts() > 0}>
         <dt><Icon name={icons.door_open}/>"Walkouts"</dt>
-        <dd id="walkouts">"{game.service.walkouts()}" <small>" of {walkouts_to_close}"</small></dd>
+        <dd id="walkouts">
+          "{game.service.walkouts()}"
+          if not game.service.has_closed_early() { <small>" of {walkouts_to_close}"</small> }
+        </dd>
       </div>
     </dl>
     <button
