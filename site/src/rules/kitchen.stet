@@ -9,7 +9,7 @@ pub type Refusal = no_such_move | no_moves_left | not_lit | already_served
 // An order that's over: the keys that were lit, and the answer that was served, if any.
 pub data Order { wiring: Wiring, answer: Answer? }
 
-pub fn Order.is_of_dish(self, dish: Int) -> Bool { @answer is some(answer) and answer.dish == dish }
+fn Order.is_of_dish(self, dish: Int) -> Bool { @answer is some(answer) and answer.dish == dish }
 
 pub type Kitchen {
   pub readonly opening: Wiring,
@@ -27,7 +27,7 @@ pub type Kitchen {
   // No dish is served twice, under any of its names.
   claim every later in 0..@orders.size {
     if @orders[later].answer is some(answer) {
-      every earlier in 0..later { not @orders[earlier].is_of_dish(answer.dish) }
+      every earlier in 0..later { @orders[earlier].answer?.dish != answer.dish }
     }
   }
 

@@ -38,6 +38,10 @@ pub type Service {
   claim every left in @departures {
     if left.meal is some(meal) { meal.cravings.has(left.diner.ticket.craving) }
   }
+  // The diners are the evening's own, and the player starts with the keys that the chef did.
+  claim every diner in @seated { @evening.tickets.get(diner.number) == diner.ticket }
+  claim every left in @departures { @evening.tickets.get(left.diner.number) == left.diner.ticket }
+  claim @kitchen.opening == @evening.plan.opening
   // Nobody who comes in is lost: the seated and the departed add up to the arrivals.
   claim @seated.size + @departures.size == @arrivals and @arrivals <= @evening.tickets.size
 
@@ -87,6 +91,11 @@ pub fn Service.move_plug(edit self, from: Letter, to: Letter) {
 pub fn Service.put_plugs_back(edit self) { @kitchen.put_plugs_back() }
 
 pub fn Service.serve(edit self, table: Table, answer: Answer) {
+  // A dish is refused only for one of the reasons that the rules give.
+  spec is_wanted = old @diner_at(table) is some(guest) and guest.ticket.accepts(answer)
+  spec is_allowed =
+    old @kitchen.wiring.can_type(answer.word) and not old @kitchen.has_served(answer.dish)
+  claim succeeds == (not old @is_over() and is_wanted and is_allowed)
   claim if fails { identical(self, old self) }
 
   place = @place_of(table)

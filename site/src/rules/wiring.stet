@@ -27,7 +27,11 @@ pub fn Wiring.of(letters: [u8]) -> Wiring? {
   Wiring { plugs }
 }
 
-pub fn Wiring.is_lit(self, letter: u8) -> Bool { @plugs.any(plug => plug == letter) }
+pub fn Wiring.is_lit(self, letter: u8) -> Bool {
+  claim result == any plug in @plugs { plug == letter }
+
+  @plugs.any(plug => plug == letter)
+}
 
 pub fn Wiring.can_type(self, word: Str) -> Bool {
   // A lit letter can be repeated freely.
