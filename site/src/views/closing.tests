@@ -17,13 +17,14 @@ test "the bill sets each of the player's dishes beside the chef's" {
   expect text_of(tab, ".is-coins") == "4|3|4|3|8|5"
   expect text_of(tab, ".is-chef_dish") == "Date|Corn|Tart|Stew|Bass|Lamb"
   expect text_of(tab, ".is-chef_coins") == "4|4|4|4|8|4"
-  expect text_of(tab, ".is-dish.is-ahead") == "Capon"
+  expect text_of(tab, ".is-dish.is-ahead") == "Capon" and tab.count(css(".town-light")) == 0
 }
 
 test "matching or beating the chef earns three stars" {
   tab = open_game()
   feed_everyone(tab, "corn")
   expect stars(tab) == 3 and text_of(tab, "#remark") == "You matched the chef to the coin."
+  expect tab.count(css(".town-light")) > 0
   tab.click("Play it again")
   feed_everyone(tab, "carrot")
   expect stars(tab) == 3 and text_of(tab, "#remark") == "You beat the chef by 2 coins."

@@ -32,7 +32,8 @@ view Bay(table: Table) {
       order_pad.focus()
     }
   >
-    <scenery.ArchedWindow bay={table}/>
+    // A three-star evening ends with the town's lights flickering on for a while.
+    <scenery.ArchedWindow bay={table} has_lights={game.service.stars() == 3}/>
     <scenery.Chair/>
     if @leaver is some(left) {
       <g class="leaving" key={left.diner.number}>

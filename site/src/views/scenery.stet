@@ -1,4 +1,4 @@
-// The parts of the dining room that don't depend on the game. Each fits a bay of 240 by 220.
+// The dining room's furniture and its view. Each fits a bay of 240 by 220.
 
 pub view Paints() {
   <svg width="0" height="0" style.position="absolute">
@@ -29,7 +29,7 @@ const skylines: List<Text> = [
   "M 48 138 V 92 l 16 -12 l 16 12 V 112 h 40 V 100 h 32 V 92 a 15 17 0 0 1 30 0 V 106 h 10 V 138 Z",
 ]
 
-pub view ArchedWindow(bay: Int) {
+pub view ArchedWindow(bay: Int, has_lights: Bool) {
   <path d={arch} fill="url(#sky)"/>
   for star in 0..7 {
     x = 70 + (star * 37 + bay * 23) % 102
@@ -40,6 +40,7 @@ pub view ArchedWindow(bay: Int) {
     <path fill="#f3edd3" d="M 152 32 a 13 13 0 1 0 14 18 a 12 12 0 0 1 -14 -18 Z"/>
   }
   <path d={skylines[bay]} fill="#0b1122"/>
+  if has_lights { <TownLights bay={bay}/> }
   <path d="{arch} M 120 10 V 138 M 48 72 H 192" fill="none" stroke="#2e1c14" stroke-width="4"/>
   <path
     fill="#4a1714"
@@ -57,6 +58,20 @@ pub view ArchedWindow(bay: Int) {
     stroke-linecap="round"
     d="M 28 3 H 212 M 35 94 l 12 -2 M 205 94 l -12 -2"
   />
+}
+
+view TownLights(bay: Int) {
+  for light in 0..22 {
+    if (light * 7 + bay) % 5 == 0 { continue }
+    <rect
+      class="town-light"
+      x={56 + light % 11 * 12}
+      y={114 + light / 11 * 11}
+      width="4"
+      height="6"
+      style.animation-delay="{1000 + (light * 370 + bay * 130) % 1500}ms"
+    />
+  }
 }
 
 pub view Chair() {
