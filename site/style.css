@@ -18,6 +18,8 @@
   --font-heading: "Iowan Old Style", "Palatino Linotype", Palatino, Georgia, "Liberation Serif", serif;
   --font-type: ui-monospace, "SF Mono", Menlo, Consolas, "DejaVu Sans Mono", monospace;
   color-scheme: dark;
+  /* Everything grows together on a large screen. */
+  font-size: clamp(100%, min(1.95vh, 1.3vw), 160%);
 }
 
 body {

@@ -1,5 +1,8 @@
 import test_tabs { css }
-import ./helpers { draft, lit_keys, message, open_game, order, text_of, type_letters }
+import ./helpers {
+  draft, follow_the_chef, lit_keys, message, open_game, order, text_of, type_letters,
+}
+import ./rules/evening { Evening }
 
 with test_tabs
 
@@ -88,4 +91,41 @@ test "capitals type, and the browser's shortcuts don't" {
   }
 
   expect draft(tab) == "T"
+}
+
+test "a whole Sunday can be played from the keyboard, with nine keys lit throughout" {
+  set_time_limit(120s)
+  tab = open_game(address: "/?evening=7")
+  sunday = Evening(7)
+  for ticket in 0..16 {
+    expect lit_keys(tab).size == 9
+    follow_the_chef(tab, sunday, ticket)
+  }
+
+  expect text_of(tab, "#headline") == "Toast of the town"
+  expect text_of(tab, ".is-dish") == text_of(tab, ".is-chef_dish")
+}
+
+test "on a small phone nothing overflows, and the keys stay put as the tickets change" {
+  set_time_limit(120s)
+  tab = open_game(address: "/?evening=7")
+  tab.resize(360, 740)
+  sunday = Evening(7)
+  keyboard = tab.bounding_box(css("#keyboard"))
+  for ticket in 0..16 {
+    expect not tab.overflows_horizontally(css("html"))
+    expect tab.bounding_box(css("#keyboard")) == keyboard
+    follow_the_chef(tab, sunday, ticket)
+  }
+
+  expect not tab.overflows_horizontally(css("html"))
+}
+
+test "nine keys stay lit whatever is pressed" {
+  set_time_limit(120s)
+  tab = open_game()
+  always(
+    () => tab.count(css("#keyboard")) * 9 == tab.count(css(".key.is-lit")),
+    () => tab.run_random_steps(150),
+  )
 }

@@ -4,6 +4,7 @@
 // tickets are for a fruit, a vegetable, something sweet, something hot, a fish for a critic, and
 // some meat.
 import test_tabs { BrowserTab, css, open_blank_tab }
+import ./rules/evening { Evening }
 
 // The sound is off, so that a test can run in the simulated browser, which has no audio.
 pub fn open_game(address: Str = "/") -> BrowserTab {
@@ -41,4 +42,15 @@ pub fn feed_everyone(tab: BrowserTab, vegetable: Str) {
 pub fn turn_away(tab: BrowserTab) {
   tab.click("Turn away")
   tab.click("Send them home")
+}
+
+// Serves the chef's dish for the ticket that has waited longest, moving the plugs that the chef
+// did.
+pub fn follow_the_chef(tab: BrowserTab, evening: Evening, ticket: Int) {
+  before = if ticket == 0 { evening.plan.opening } else { evening.plan.orders[ticket - 1].wiring }
+  for plug, to in evening.plan.orders[ticket].wiring.plugs {
+    if before.plugs[plug] != to { type_letters(tab, " {Char(before.plugs[plug])}{Char(to)}") }
+  }
+
+  order(tab, evening.chef_answer(ticket).word)
 }

@@ -130,3 +130,11 @@
 @keyframes spin {
   to { rotate: 1turn; }
 }
+
+@media (max-width: 400px) {
+  .bench button {
+    gap: 0.25rem;
+    padding-inline: 0.35rem;
+    font-size: 0.78rem;
+  }
+}

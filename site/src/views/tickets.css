@@ -149,8 +149,9 @@ li .critic {
     padding: 0 0.35rem;
   }
 
+  /* The heights are fixed, so that the keys don't shift under a finger as the tickets change. */
   .peg {
-    min-height: 7.2rem;
+    height: 7.2rem;
   }
 
   .ticket {
@@ -160,6 +161,7 @@ li .critic {
   .top,
   .bottom {
     font: 0.68rem var(--font-sans);
+    text-transform: none;
   }
 
   .craving {
@@ -173,6 +175,7 @@ li .critic {
 
   .door {
     grid-column: 1 / -1;
+    height: 2.3rem;
     padding: 0 0.4rem;
   }
 
@@ -182,11 +185,12 @@ li .critic {
 
   ol {
     display: flex;
-    flex-wrap: wrap;
-    gap: 0 0.9rem;
+    gap: 0 0.8rem;
+    overflow-x: auto;
+    scrollbar-width: none;
   }
 
   li {
-    font-size: 0.9rem;
+    font-size: 0.85rem;
   }
 }
