@@ -5,14 +5,15 @@ pub const weeks = 52
 pub type EveningNumber = Int where 1 <= it <= weeks * 7
 
 // `chef_letters` is the length of name that the chef aims for, which sets the takings to match.
-pub table Night | title: Str  | tickets: Int | chef_letters: Int {
-  monday        | "Monday"    | 6            | 4
-  tuesday       | "Tuesday"   | 8            | 5
-  wednesday     | "Wednesday" | 10           | 5
-  thursday      | "Thursday"  | 12           | 6
-  friday        | "Friday"    | 13           | 6
-  saturday      | "Saturday"  | 14           | 7
-  sunday        | "Sunday"    | 16           | 8
+// From dish to dish, that goes up and down by `spread`.
+pub table Night | title: Str  | tickets: Int | chef_letters: Int | spread: Int {
+  monday        | "Monday"    | 6            | 4                 | 0
+  tuesday       | "Tuesday"   | 8            | 5                 | 1
+  wednesday     | "Wednesday" | 10           | 5                 | 1
+  thursday      | "Thursday"  | 12           | 6                 | 1
+  friday        | "Friday"    | 13           | 6                 | 1
+  saturday      | "Saturday"  | 14           | 7                 | 1
+  sunday        | "Sunday"    | 16           | 8                 | 1
 }
 
 pub fn night_of(number: EveningNumber) -> Night { Night.all[(number - 1) % 7] }

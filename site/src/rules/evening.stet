@@ -83,13 +83,14 @@ fn opening_wiring(edit rng: Rng) -> Wiring {
 
 // Picks a craving that hasn't come up lately, and a well-known dish for it that's in reach.
 fn choose_course(evening: Evening, night: Night, edit rng: Rng) -> (Craving, Answer)? {
+  letters = night.chef_letters + (evening.tickets.size % 3 - 1) * night.spread
   var cravings = Craving.all.filter(craving => craving.first_night <= Int(night) + 1)
   rng.shuffle(edit cravings)
   cravings.sort_by(craving => evening.tickets.find_last_where(t => t.craving == craving) else -1)
   for craving in cravings {
     var choices = menu.classics_for(craving).filter(answer => evening.plan.can_reach(answer))
     rng.shuffle(edit choices)
-    if choices.min_by(answer => (answer.word.size - night.chef_letters).abs()) is some(answer) {
+    if choices.min_by(answer => (answer.word.size - letters).abs()) is some(answer) {
       return (craving, answer)
     }
   }
