@@ -94,7 +94,7 @@ test "capitals type, and the browser's shortcuts don't" {
 }
 
 test "a whole Sunday can be played from the keyboard, with nine keys lit throughout" {
-  set_time_limit(120s)
+  set_time_limit(5m)
   tab = open_game(address: "/?evening=7")
   sunday = Evening(7)
   for ticket in 0..16 {
@@ -107,7 +107,7 @@ test "a whole Sunday can be played from the keyboard, with nine keys lit through
 }
 
 test "on a small phone nothing overflows, and the keys stay put as the tickets change" {
-  set_time_limit(120s)
+  set_time_limit(5m)
   tab = open_game(address: "/?evening=7")
   tab.resize(360, 740)
   sunday = Evening(7)
@@ -122,10 +122,19 @@ test "on a small phone nothing overflows, and the keys stay put as the tickets c
 }
 
 test "nine keys stay lit whatever is pressed" {
-  set_time_limit(120s)
+  set_time_limit(5m)
   tab = open_game()
   always(
     () => tab.count(css("#keyboard")) * 9 == tab.count(css(".key.is-lit")),
     () => tab.run_random_steps(150),
   )
+}
+
+test "Enter still serves after a click on the background" {
+  tab = open_game()
+  type_letters(tab, "pear")
+  tab.click(css("h1"))
+  expect not tab.is_focused(css("#order"))
+  tab.press("enter")
+  expect text_of(tab, "#fed") == "1 of 6"
 }

@@ -1,5 +1,5 @@
 .eyes {
-  animation: blink 5s infinite;
+  animation: shut-eyes 5s infinite;
 }
 
 .pearls {
@@ -18,7 +18,7 @@
   animation: bounce 0.3s ease-out 4 alternate;
 }
 
-@keyframes blink {
+@keyframes shut-eyes {
   0%, 95%, 100% { scale: 1 1; }
   97% { scale: 1 0.1; }
 }

@@ -168,6 +168,11 @@ li .critic {
     font-size: 1.05rem;
   }
 
+  .clue {
+    font-size: 0.8rem;
+    letter-spacing: 0.08em;
+  }
+
   .craving :global(svg),
   li :global(svg) {
     display: none;
