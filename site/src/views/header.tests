@@ -74,3 +74,11 @@ test "the game plays with its sound on, and the sound stays off once it's switch
   tab.click("Turn sound on")
   expect tab.is_visible("Turn sound off")
 }
+
+test "an evening that was finished starts afresh when it's picked" {
+  tab = open_game()
+  feed_everyone(tab, "pea")
+  tab.click("Monday, week 1")
+  tab.click(css("#night-monday"))
+  expect text_of(tab, "#fed") == "0 of 6"
+}

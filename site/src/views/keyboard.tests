@@ -78,3 +78,13 @@ test "a spare move can be made with a dish typed, and the dish is then checked a
   tab.press("enter")
   expect text_of(tab, "#fed") == "0 of 6" and text_of(tab, ".is-picked") == "P"
 }
+
+test "a moved plug's cable runs to its new key, and one of the generator's lamps goes out" {
+  tab = open_game()
+  expect tab.count(css(".lamps .is-on")) == 2
+  type_letters(tab, " tq")
+  expect tab.count(css(".lamps .is-on")) == 1 and tab.count(css(".cable")) == 9
+
+  // Q's socket is 5% of the way across the keyboard, and 20.5% of the way down.
+  expect (tab.attribute(css(".cable.has-moved"), "d") else "").ends_with(" 5 20.5")
+}

@@ -40,3 +40,15 @@ test "a critic is marked at the door and then on their ticket, and the queue run
   order(tab, "tart")
   expect text_of(tab, ".door h2").lower_ascii() == "nobody else is coming"
 }
+
+test "the ticket in hand follows the dish or the choice, and then goes back to the longest wait" {
+  tab = open_game()
+  in_hand = ".ticket[aria-pressed=true] .craving"
+  expect text_of(tab, in_hand) == "A fruit"
+  tab.press("left")
+  expect text_of(tab, in_hand) == "Something sweet"
+  type_letters(tab, "carrot")
+  expect text_of(tab, in_hand) == "A vegetable"
+  tab.press("enter")
+  expect text_of(tab, in_hand) == "A fruit"
+}
