@@ -39,7 +39,7 @@ These are **proved**, for the values that hold the game, in site/src/rules/:
 - Every dish that's served is spelled with keys that were lit then, and is one that the menu lists
   for that diner's ticket.
 - No dish is served twice in an evening, under any of the names that the menu gives it.
-- While the restaurant is open, a dish from the menu is accepted whenever the diner asked for it,
+- Until the evening is over, a dish from the menu is accepted whenever the diner asked for it,
   it's lit and it hasn't been served. A letter can be repeated freely.
 - Each evening's tickets have a sequence of answers, the chef's, that starts from the player's keys
   and keeps the first four of these rules.

@@ -17,7 +17,11 @@ pub fn Ticket.price(self, answer: Answer) -> Int {
   answer.word.size * (if @is_critic { 2 } else { 1 })
 }
 
-pub fn Ticket.accepts(self, answer: Answer) -> Bool { answer.cravings.has(@craving) }
+pub fn Ticket.accepts(self, answer: Answer) -> Bool {
+  claim result == any listed in answer.cravings { listed == @craving }
+
+  answer.cravings.has(@craving)
+}
 
 pub type Evening {
   pub readonly number: EveningNumber,

@@ -42,7 +42,11 @@ pub fn Kitchen.moves_left(self) -> Int {
   moves_between_orders - @wiring.moves_since(@settled())
 }
 
-pub fn Kitchen.has_served(self, dish: Int) -> Bool { @orders.any(order => order.is_of_dish(dish)) }
+pub fn Kitchen.has_served(self, dish: Int) -> Bool {
+  claim result == any order in @orders { order.answer?.dish == dish }
+
+  @orders.any(order => order.is_of_dish(dish))
+}
 
 // Whether an answer could be the next order, if both moves were spent on it.
 pub fn Kitchen.can_reach(self, answer: Answer) -> Bool {
