@@ -1,7 +1,10 @@
-import test_tabs { open_tab }
+import test_tabs { css, open_tab }
 import ./helpers { draft, lit_keys, message, open_game, order, text_of, type_letters }
+import ./rules/craving { Craving }
 
 with test_tabs
+
+const published: Str = embed "rules/year.txt"
 
 test "a reload keeps the dishes, the moved plugs and the hints that were used" {
   tab = open_game()
@@ -14,10 +17,46 @@ test "a reload keeps the dishes, the moved plugs and the hints that were used" {
   expect text_of(tab, ".clue") == "A_P_E" and tab.is_visible("Hint (2)")
 }
 
+// This text was saved by the first release, and has a step of every kind.
+const first_logbook = """
+  \{"latest":1,"evenings":[[1,\{"best_stars":2,"steps":[
+    \{"move_plug":[116,120]},"put_plugs_back",\{"move_plug":[116,108]},
+    \{"serve":[0,"apple"]},\{"turn_away":1},\{"ask_chef":2}
+  ]}]]}
+  """
+
+test "a go that the first release saved is picked up where it was left" {
+  tab = open_game()
+  tab.store(:local, "nine-keys-logbook", first_logbook)
+  tab.reload()
+  expect text_of(tab, "header dd") == "1 of 6|5 · chef 28|1 of 3" and lit_keys(tab) == "ACELNOPRS"
+  expect text_of(tab, "#ticket-3 .clue") == "S_O_E"
+  tab.click("Monday, week 1")
+  expect tab.count(css("#night-monday .is-earned")) == 2
+}
+
 test "an address can name an evening, and one that makes no sense is passed over" {
   expect text_of(open_tab("/?evening=7"), "#fed") == "0 of 16"
   for number in ["0", "365", "-1", "soup", ""] {
     expect text_of(open_tab("/?evening={number}"), "#fed") == "0 of 6"
+  }
+}
+
+// The rules' own test of the whole year runs as native code. This one runs the page's JavaScript,
+// on every 11th evening from the first to the last.
+test "a link opens with the published keys, first tickets and chef's takings" {
+  set_time_limit(5m)
+  tab = open_game()
+  lines = published.lines()
+  for place in 0..364 by 11 {
+    [number, keys, tickets, takings] =
+      lines[place].split_text(" | ").list() else panic("not four parts")
+    cravings = tickets.replace("*", "").words().list().filter_map(name => Craving.from_name(name))
+    tab.visit("/?evening={number}")
+    expect lit_keys(tab).bytes == keys.upper_ascii().bytes.sorted()
+    expect text_of(tab, "header dd") == "0 of {cravings.size}|0 · chef {takings}|0 of 3"
+    expect text_of(tab, ".craving, .door li").replace(" ×2", "").lower_ascii()
+      == cravings[..6].map(craving => craving.wording.lower_ascii()).join("|")
   }
 }
 

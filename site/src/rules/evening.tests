@@ -1,3 +1,22 @@
+// The year as it was first published. A link promises a friend the same evening, and a saved go is
+// replayed against it, so a change that alters a line here breaks links and saves that people have.
+const published: Str = embed "year.txt"
+
+// An evening's number, its opening keys, its tickets with "*" for a critic, and the chef's takings.
+fn summary(evening: Evening) -> Text {
+  keys = evening.plan.opening.plugs.map(plug => "{Char(plug)}").join("")
+  tickets =
+    evening.tickets.map(ticket => "{ticket.craving.name}{if ticket.is_critic { "*" } else { "" }}")
+  "{evening.number} | {keys} | {tickets.join(" ")} | {evening.chef_takings()}"
+}
+
+test "every evening has the keys, the tickets and the chef's takings that were published" {
+  set_time_limit(120s)
+  lines = published.lines()
+  expect lines.size == 364
+  for place, line in lines { expect summary(Evening(place + 1)) == line }
+}
+
 test "every evening of the year has its full number of tickets" {
   set_time_limit(120s)
   for number in 1..=364 {
@@ -11,7 +30,8 @@ test "an evening is the same each time, and differs from next week's" {
 }
 
 test "no craving comes up twice in an evening" {
-  for number in 1..=28 {
+  set_time_limit(120s)
+  for number in 1..=364 {
     tickets = Evening(number).tickets
     expect Set.of(tickets.map(ticket => ticket.craving)).size == tickets.size
   }
