@@ -1,10 +1,13 @@
 // The built-in answers, which are read from menu.txt.
 import ./craving { Craving }
 
+// The menu is read as the page is built, so a name that no keys could spell stops the build.
+pub type Word = Text where it.bytes.all(byte => 'a' <= byte <= 'z')
+
 // One name for a dish. Only this file can make one, so every Answer is on the menu.
 pub type Answer {
   // The letters to type, such as "icecream".
-  pub readonly word: Text,
+  pub readonly word: Word,
   // The name to show, such as "ice cream".
   pub readonly label: Text,
   // The dish's number, which its plural and its other names share.
@@ -18,9 +21,16 @@ pub type Answer {
 const source: Str = embed "menu.txt"
 
 // Every answer, by its word.
-pub const answers: Map<Text, Answer> = parse(source)
+pub type Answers = Map<Text, Answer> where it.all((word, answer) => answer.word == word)
 
-pub fn find(word: Str) -> Answer? { try answers.get(word) }
+pub const answers: Answers = parse(source)
+
+pub fn find(word: Str) -> Answer? {
+  claim if result is some(answer) { answer.word == word }
+  claim (result is not none) == answers.has(word)
+
+  try answers.get(word)
+}
 
 pub fn classics_for(craving: Craving) -> List<Answer> {
   var found = List<Answer>()
@@ -36,7 +46,7 @@ data Dish { labels: List<Text> = [], cravings: List<Craving> = [], classic_for: 
 
 data Section { classics: List<Craving> = [], stretches: List<Craving> = [] }
 
-fn parse(text: Str) -> Map<Text, Answer> {
+fn parse(text: Str) -> Answers {
   var found = Map<Text, Answer>()
   for number, dish in gather_dishes(text) {
     for place, label in dish.labels {
@@ -113,8 +123,10 @@ fn parse_labels(item: Str) -> List<Text> {
 }
 
 fn plural(name: Str) -> Text {
-  if name.strip_suffix("y") is some(stem) and not stem.ends_with("e") { return "{stem}ies" }
-  if name.ends_with("ch") or name.ends_with("sh") { "{name}es" } else { "{name}s" }
+  if ["ay", "ey", "oy", "uy"].any(ending => name.ends_with(ending)) { return "{name}s" }
+  if name.strip_suffix("y") is some(stem) { return "{stem}ies" }
+  is_hissed = ["s", "x", "z", "ch", "sh"].any(ending => name.ends_with(ending))
+  if is_hissed { "{name}es" } else { "{name}s" }
 }
 
 fn letters_of(label: Str) -> Text { label.replace(" ", "").replace("-", "") }

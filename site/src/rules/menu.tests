@@ -38,3 +38,91 @@ test "every craving has plenty of answers" (craving: Craving) {
   expect answers.count((_, answer) => answer.classic_for.has(craving)) >= 12
   expect answers.count((_, answer) => answer.cravings.has(craving)) >= 40
 }
+
+test plural {
+  "pea"     => "peas"
+  "cherry"  => "cherries"
+  "kidney"  => "kidneys"
+  "saveloy" => "saveloys"
+  "peach"   => "peaches"
+  "radish"  => "radishes"
+  "octopus" => "octopuses"
+  "fizz"    => "fizzes"
+  "mix"     => "mixes"
+}
+
+// Plurals are written by a rule, and one slip of a "/" joins two foods, so names.txt spells out for
+// a reader each dish that has more names than a singular and a plain "s".
+const reviewed: Str = embed "names.txt"
+
+// It leaves out endings such as "o" and "f", which take a plain "s" in only some words.
+fn takes_plain_s(name: Str) -> Bool {
+  not ["s", "x", "z", "ch", "sh", "y", "o", "f", "fe"].any(ending => name.ends_with(ending))
+}
+
+test "the names that share a dish, and the plurals that aren't plain, are the reviewed ones" {
+  var names = Map<Int, List<Text>>()
+  for _, answer in answers { names.get_or_insert(answer.dish, []).push(answer.label) }
+  var found = List<Text>()
+  for _, labels in names {
+    is_plain = labels.size == 2 and labels[1] == "{labels[0]}s" and takes_plain_s(labels[0])
+    if labels.size > 1 and not is_plain { found.push(labels.join(", ")) }
+  }
+
+  listed = reviewed.lines().map(line => Text(line))
+  expect found.filter(line => not listed.has(line)) == []
+  expect listed.filter(line => not found.has(line)) == []
+}
+
+test "no word's plural is a dish of its own" {
+  for word, answer in answers {
+    var plurals: List<Text> = ["{word}s", "{word}es"]
+    for (ending, replacement) in [("y", "ies"), ("f", "ves"), ("fe", "ves")] {
+      if word.strip_suffix(ending) is some(stem) { plurals.push("{stem}{replacement}") }
+    }
+
+    for other in plurals.filter_map(it => find(it)) {
+      expect (word, other.dish) == (word, answer.dish)
+    }
+  }
+}
+
+test "foods that only begin with the same word are different dishes" {
+  for (short, long, craving) in [
+    ("pumpkin", "pumpkinseed", Craving.vegetable),
+    ("goat", "goatcheese", :meat),
+    ("soy", "soysauce", :grain),
+    ("caesar", "caesarsalad", :sauce),
+  ] {
+    expect find(long) is not none and dish_of(short) != dish_of(long)
+    expect fits(short, craving) and not fits(long, craving)
+  }
+}
+
+test "a longer name or another spelling doesn't make a second dish" {
+  for (one, other) in [("pinto", "pintobeans"), ("wings", "chickenwing"), ("pilaf", "pilau")] {
+    expect dish_of(one) is not none and dish_of(one) == dish_of(other)
+  }
+}
+
+test "each name answers just the cravings of the sections that mention its dish" {
+  var wanted = Map<Int, Set<Text>>(), heading = ""
+  for line in source.lines().filter(it => not it.is_blank() and not it.starts_with("#")) {
+    var plain = Text(line)
+    for mark in ["=", "(", ")", "~", "+", "-"] { plain = plain.replace(mark, "") }
+    if line.starts_with("=") {
+      heading = plain
+      continue
+    }
+
+    for name in plain.replace(" ", "").replace("/", ",").split(',') {
+      dish = dish_of(name) else panic("a name in menu.txt isn't an answer")
+      for craving in heading.words() { wanted.get_or_insert(dish, Set()).add(craving) }
+    }
+  }
+
+  for word, answer in answers {
+    cravings = Set.of(answer.cravings.map(craving => Text(craving.name)))
+    expect (word, wanted.get(answer.dish)) == (word, some(cravings))
+  }
+}

@@ -5,6 +5,7 @@
 # A line that begins with "~" has less familiar dishes, which are a stretch for every craving.
 # A "/" joins names for the same dish, and a "+" after a name allows its plural too.
 # A dish may be in several sections, under any of its names.
+# A word is one dish wherever it stands, so don't join "goat", which is also meat, to "goat cheese".
 
 = fruit (sweet cold breakfast)
 apple+, apricot+, banana+, blackberry+, blackcurrant+, blueberry+, cantaloupe+, cherry+
@@ -73,8 +74,8 @@ kebab+/kabob+, hot dog+
 ~ horse, kangaroo, kidney+, kofta+, lamb chop+, liver, loin, mince, moose, nugget+, offal, ostrich
 ~ oxtail, partridge, patty+, pigeon, pork belly, pork chop+, pulled pork, quail, reindeer, ribeye
 ~ roast+, roast beef, rump, satay, schnitzel+, shank+, shawarma, squab, t-bone, tenderloin, thigh+
-~ tongue, tripe, wing+, black pudding, doner, rissole+, deer, fried chicken, roast chicken
-~ andouille, barbacoa, breast+, carnitas, chicken wing+, chipolata+, flank, ground beef, hock+
+~ tongue, tripe, wing+/chicken wing+, black pudding, doner, rissole+, deer, fried chicken
+~ roast chicken, andouille, barbacoa, breast+, carnitas, chipolata+, flank, ground beef, hock+
 ~ kielbasa, leg+, meat pie+, merguez, pork pie+, porterhouse, poultry, rasher+, roast lamb
 ~ roast pork, saveloy+, skirt, steak pie+, sweetbread+, trotter+
 = meat (hot cold)
@@ -85,7 +86,7 @@ chorizo, ham, pastrami, pepperoni, prosciutto, salami
 brie, camembert, cheddar, edam, feta, gorgonzola, gouda, gruyere, halloumi, mascarpone, mozzarella
 parmesan/parmigiano, provolone, ricotta, roquefort, stilton, emmental/emmenthal, manchego
 ~ american, asiago, blue/blue cheese, boursin, burrata, caerphilly, cheshire, chevre, colby, comte
-~ cotija, cottage/cottage cheese, cream cheese, curd+, fontina, goat/goat cheese, havarti
+~ cotija, cottage/cottage cheese, cream cheese, curd+, fontina, goat, goat cheese, havarti
 ~ jack/monterey jack, jarlsberg, labneh, leicester/red leicester, limburger, munster/muenster
 ~ paneer, pecorino, quark, queso, raclette, reblochon, romano, swiss, taleggio, tilsit, wensleydale
 ~ morbier, string cheese, tomme
@@ -104,16 +105,16 @@ oregano, paprika, parsley, pepper, rosemary, saffron, sage, tarragon, thyme, tur
 almond+, cashew+, chestnut+, hazelnut+/filbert+, macadamia+, peanut+/groundnut+, pecan+, pine nut+
 pistachio+, sesame, walnut+, brazil nut+/brazil+
 ~ acorn+, caraway, chia, cobnut+, coconut, flax/flaxseed+/linseed+, hemp, hickory, kola, pepita+
-~ poppy/poppy seed+, pumpkin/pumpkin seed+, sunflower/sunflower seed+, quinoa, cumin, nutmeg
+~ poppy/poppy seed+, pumpkin, pumpkin seed+, sunflower/sunflower seed+, quinoa, cumin, nutmeg
 
 = grain (hot)
 barley, chickpea, couscous, lentil, millet, oat+, quinoa, rice, rye, wheat, kidney bean+
 buckwheat, soybean+/soy/soya, black bean+
 ~ adzuki, amaranth, arborio, baked beans, basmati, bean, borlotti, bran, broad bean, bulgur
 ~ butter bean+, cannellini, corn, dal/dhal/daal, durum, edamame, farro, freekeh, green bean, grits
-~ haricot+, kidney, lima+/lima bean+, malt, mung/mung bean+, navy bean+, oatmeal, pea, pinto+
-~ pinto bean+, polenta, runner bean, semolina, sorghum, spelt, split pea+, teff, tofu, wild rice
-~ cornmeal, flour
+~ haricot+, kidney, lima+/lima bean+, malt, mung/mung bean+, navy bean+, oatmeal, pea
+~ pinto+/pinto bean+, polenta, runner bean, semolina, sorghum, spelt, split pea+, teff, tofu
+~ wild rice, cornmeal, flour
 
 = drink hot
 cappuccino+, cocoa, coffee+, espresso+, hot chocolate, latte+, mocha+, tea+
@@ -204,7 +205,7 @@ aioli, hollandaise, relish, tahini, tzatziki, vinaigrette, marinara
 ~ alfredo, applesauce, barbecue/bbq, bearnaise, bechamel, bolognese, brown sauce, caesar, caramel
 ~ carbonara, chimichurri, coulis, cream, curry, custard, dijon, fondue, harissa, hoisin, honey
 ~ horseradish, hot sauce, jus, mint sauce, mole, mornay, oil/olive oil, passata, ponzu, queso, ragu
-~ raita, ranch, remoulade, romesco, sambal, satay, sour cream, soy/soy sauce, sriracha, syrup
+~ raita, ranch, remoulade, romesco, sambal, satay, sour cream, soy, soy sauce, sriracha, syrup
 ~ tabasco, tamari, tapenade, tartar/tartar sauce, teriyaki, veloute, vinegar, wasabi, worcestershire
 ~ baba ganoush, butter, cheese sauce, chili sauce, cranberry sauce, dressing, fish sauce, glaze
 ~ marinade, oyster sauce, peanut butter, piccalilli, pico de gallo, salsa verde, sweet and sour
@@ -263,17 +264,17 @@ curry, ramen, tempura, dumpling, naan, samosa, korma, biryani, teriyaki, noodle,
 pad thai, satay, dim sum, spring roll, udon, rice, wonton
 ~ adobo, balti, bao, bhaji, bibimbap, bulgogi, chai, chapati, chop suey, congee, dal, dashi, dosa+
 ~ egg roll, fried rice, gyoza, hotpot, idli, jalfrezi, katsu, kebab, laksa, lo mein, madras, masala
-~ matcha, miso, miso soup, momo+, nasi goreng, oolong, pakora, paratha+, peking duck, pho, pilau
-~ rendang, rogan josh, roti, saag, sencha, soba, somen, stir fry, sukiyaki, tandoori, tea, tempeh
+~ matcha, miso, miso soup, momo+, nasi goreng, oolong, pakora, paratha+, peking duck, pho
+~ pilaf/pilau, rendang, rogan josh, roti, saag, sencha, soba, somen, stir fry, sukiyaki, tandoori
 ~ tikka, tom yum, vindaloo, yakisoba, yakitori, green tea, butter chicken, tikka masala, basmati
 ~ chow fun, donburi, fried noodles, potsticker, rasam, rice noodles, sambar, sweet and sour
-~ tonkatsu
+~ tonkatsu, tea, tempeh
 = asian
 sushi, sashimi, kimchi, tofu, wasabi, miso
 ~ banh mi, bento, bok choy, chutney, daikon, durian, edamame, hoisin, kulfi, lassi, lychee, maki
 ~ mochi, nigiri, nori, onigiri, paneer, ponzu, poppadom, raita, sake, sambal, shiitake, soju, soy
 ~ sriracha, tamari, yuzu, bamboo, seaweed, bubble tea, enoki, fish sauce, ghee, oyster sauce
-~ prawn cracker+
+~ prawn cracker+, soy sauce
 
 = hot
 burrito+, enchilada+, fajita+, taco+, quesadilla+, nachos, paella, porridge, toast, soup, chili
@@ -291,7 +292,7 @@ salad, coleslaw/slaw, sushi, yogurt, sandwich, beer
 ~ antipasto, aspic, butter, caesar, caprese, carpaccio, cereal, cheese+, cold cuts, custard, granola
 ~ guacamole, hummus, kimchi, maki, muesli, nigiri, poke, potato salad, pudding, raita, salsa, sub+
 ~ tabbouleh, tzatziki, wrap+, sour cream, mayonnaise, cake, quiche, tofu, egg, chicken, turkey, blt
-~ caesar/caesar salad, greek salad, ice cube+, nicoise, tapas
+~ caesar salad, greek salad, ice cube+, nicoise, tapas
 
 = green
 asparagus, avocado, basil, broccoli, cabbage, celery, courgette, cucumber, kale, kiwi, leek, lettuce
