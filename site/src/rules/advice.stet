@@ -30,6 +30,9 @@ pub fn judge(service: Service, word: Str, chosen: Table?) -> Verdict {
 
 // The answers that a diner would take, and that could be the next order.
 pub fn answers_in_reach(service: Service, diner: Diner) -> List<Answer> {
+  claim result == menu.answers.values()
+    .filter(answer => diner.ticket.accepts(answer) and service.kitchen.can_reach(answer))
+
   var found = List<Answer>()
   for _, answer in menu.answers {
     if diner.ticket.accepts(answer) and service.kitchen.can_reach(answer) { found.push(answer) }
@@ -42,6 +45,15 @@ pub fn answers_in_reach(service: Service, diner: Diner) -> List<Answer> {
 pub data Prospects { lit: Int, in_reach: Int }
 
 pub fn prospects(service: Service, diner: Diner) -> Prospects {
+  spec choices = answers_in_reach(service, diner)
+  claim result.in_reach == Set.of(choices.map(answer => answer.dish)).size
+  claim result.lit
+    == Set.of(
+      choices
+        .filter(answer => service.kitchen.wiring.can_type(answer.word))
+        .map(answer => answer.dish)
+    ).size
+
   reachable = answers_in_reach(service, diner)
   lit = reachable.filter(answer => service.kitchen.wiring.can_type(answer.word))
   Prospects { lit: count_dishes(lit), in_reach: count_dishes(reachable) }
@@ -58,11 +70,17 @@ pub fn closes_if_turned_away(service: Service, diner: Diner) -> Bool {
 
 // The dark keys that a plug may move to.
 pub fn free_keys(service: Service, from: Letter) -> List<Letter> {
+  claim every to: Letter { result.has(to) == service.kitchen.can_move(from, to) }
+
   wiring.alphabet.filter(to => service.kitchen.can_move(from, to))
 }
 
 // The plugs that may move to a dark key, without putting out a letter of the word being typed.
 pub fn spare_plugs(service: Service, to: Letter, word: Str) -> List<Letter> {
+  claim every from: Letter {
+    result.has(from) == (not word.bytes.has(from) and service.kitchen.can_move(from, to))
+  }
+
   kitchen = service.kitchen
   kitchen.wiring.plugs.filter(plug => not word.has(plug) and kitchen.can_move(plug, to))
 }

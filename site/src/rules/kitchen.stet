@@ -1,5 +1,6 @@
 // The brief's rules. The player cooks in a Kitchen, and so does the chef who plans an evening.
 import ./menu { Answer }
+import ./reach
 import ./wiring { Letter, Wiring }
 
 pub const moves_between_orders = 2
@@ -34,10 +35,15 @@ pub type Kitchen {
 pub fn Kitchen.new(opening: Wiring) -> Kitchen { Kitchen { opening, orders: [], wiring: opening } }
 
 // The keys as the last order left them. Moves are counted from here, so one can be taken back.
-pub fn Kitchen.settled(self) -> Wiring { @orders.last()?.wiring else @opening }
+pub fn Kitchen.settled(self) -> Wiring {
+  claim result == if @orders.is_empty() { @opening } else { @orders[@orders.size - 1].wiring }
+
+  @orders.last()?.wiring else @opening
+}
 
 pub fn Kitchen.moves_left(self) -> Int {
   claim 0 <= result <= 2
+  claim result == 2 - @wiring.moves_since(@settled())
 
   moves_between_orders - @wiring.moves_since(@settled())
 }
@@ -50,9 +56,27 @@ pub fn Kitchen.has_served(self, dish: Int) -> Bool {
 
 // Whether an answer could be the next order, if both moves were spent on it.
 pub fn Kitchen.can_reach(self, answer: Answer) -> Bool {
-  letters = Set.of(answer.word.bytes).size
-  needed = @settled().dark_letters(answer.word).size
-  letters <= wiring.lit_keys and needed <= moves_between_orders and not @has_served(answer.dish)
+  // A dish is in reach just when it's new, and some nine keys within two moves would spell it.
+  claim result
+    == (not @has_served(answer.dish) and any keys: Wiring {
+      keys.moves_since(@settled()) <= 2 and keys.can_type(answer.word)
+    })
+
+  // The player is never stuck on the way there, wherever the plugs have been moved already.
+  claim if result {
+    every to: Letter {
+      if answer.word.bytes.has(to) and not @wiring.is_lit(to) {
+        any from in @wiring.plugs { not answer.word.bytes.has(from) and @can_move(from, to) }
+      }
+    }
+  }
+
+  letters = Set.of(answer.word.bytes)
+  dark = @settled().dark_letters(answer.word)
+  proof reach.counting_is_enough(answer.word, letters.keys(), dark, @settled(), @wiring)
+  letters.size <= wiring.lit_keys
+    and dark.size <= moves_between_orders
+    and not @has_served(answer.dish)
 }
 
 pub fn Kitchen.can_move(self, from: Letter, to: Letter) -> Bool {
@@ -65,7 +89,7 @@ pub fn Kitchen.move_plug(edit self, from: Letter, to: Letter) {
   claim succeeds == (moved is some(wanted) and wanted.moves_since(old @settled()) <= 2)
   claim succeeds == old @can_move(from, to)
   claim if fails { identical(self, old self) } else { moved == @wiring }
-  claim @orders == old @orders
+  claim @orders == old @orders and @opening == old @opening
 
   rewired = @wiring.with_move(from, to) else fail Refusal.no_such_move
   if rewired.moves_since(@settled()) > moves_between_orders { fail Refusal.no_moves_left }
@@ -74,6 +98,7 @@ pub fn Kitchen.move_plug(edit self, from: Letter, to: Letter) {
 
 pub fn Kitchen.put_plugs_back(edit self) {
   claim @moves_left() == 2 and @orders == old @orders
+  claim @wiring == old @settled()
 
   @wiring = @settled()
 }
@@ -95,6 +120,7 @@ pub fn Kitchen.serve(edit self, answer: Answer) {
 // Ends an order with nothing served.
 pub fn Kitchen.give_up_order(edit self) {
   claim @orders == old @orders + [Order { wiring: old @wiring, answer: none }]
+  claim @wiring == old @wiring and @moves_left() == 2
 
   @orders.push(Order { wiring: @wiring, answer: none })
 }

@@ -16,6 +16,12 @@ pub type Wiring { pub readonly plugs: List<Letter> }
 
 // Returns none unless the letters are nine different ones.
 pub fn Wiring.of(letters: [u8]) -> Wiring? {
+  claim (result is not none)
+    == (letters.size == 9 and letters.all_distinct(c => c) and letters.all(c => 'a' <= c <= 'z'))
+  claim if result is some(made) {
+    every i in 0..9 { made.plugs[i] == letters[i] }
+  }
+
   var plugs = List<Letter>()
   for byte in letters {
     letter = try Letter.of(byte)
@@ -44,6 +50,12 @@ pub fn Wiring.can_type(self, word: Str) -> Bool {
 
 // The keys that would have to be lit to type a word, each listed once.
 pub fn Wiring.dark_letters(self, word: Str) -> List<Letter> {
+  claim every key: Letter {
+    result.has(key) == (word.bytes.has(key) and not @is_lit(key))
+  }
+
+  claim result.all_distinct(key => key)
+
   var dark = List<Letter>()
   for byte in word.bytes {
     letter = Letter.of(byte) else continue
