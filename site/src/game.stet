@@ -9,8 +9,6 @@ import ./rules/wiring { Letter }
 import ./sound
 import ./wording { Message }
 
-const longest_draft = 16
-
 pub live service = progress.play.service
 pub live hints = progress.play.hints
 
@@ -68,7 +66,7 @@ pub fn press_letter(letter: Letter) {
 }
 
 fn type_letter(letter: Letter, is_lit: Bool) {
-  if @draft.size == longest_draft { return }
+  if @draft.size == menu.longest_word { return }
   @draft.push(letter)
   sound.play(if is_lit { :key } else { :dead_key })
 }

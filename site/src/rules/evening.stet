@@ -14,6 +14,8 @@ pub data Ticket { craving: Craving, is_critic: Bool }
 
 // A diner pays a coin for each letter, and a critic pays two.
 pub fn Ticket.price(self, answer: Answer) -> Int {
+  claim result == if @is_critic { answer.word.size + answer.word.size } else { answer.word.size }
+
   answer.word.size * (if @is_critic { 2 } else { 1 })
 }
 
@@ -37,6 +39,8 @@ pub type Evening {
 
 // The same number always gives the same evening.
 pub fn Evening.new(number: EveningNumber) -> Evening {
+  claim result.number == number
+
   night = calendar.night_of(number)
   var rng = random.new(number)
   var evening = Evening { number, tickets: [], plan: Kitchen(opening_wiring(edit rng)) }
@@ -49,10 +53,15 @@ pub fn Evening.new(number: EveningNumber) -> Evening {
 }
 
 pub fn Evening.chef_answer(self, ticket: Int) -> Answer {
+  require 0 <= ticket < @tickets.size
+  claim @plan.orders[ticket].answer == result
+
   @plan.orders[ticket].answer else panic("the chef answers every ticket")
 }
 
 pub fn Evening.chef_takings(self) -> Int {
+  claim result == range_list(0, @tickets.size).sum(i => @tickets[i].price(@chef_answer(i)))
+
   var total = 0
   for i, ticket in @tickets { total += ticket.price(@chef_answer(i)) }
   total

@@ -1,8 +1,11 @@
 // The built-in answers, which are read from menu.txt.
 import ./craving { Craving }
 
-// The menu is read as the page is built, so a name that no keys could spell stops the build.
-pub type Word = Text where it.bytes.all(byte => 'a' <= byte <= 'z')
+// The order pad holds no more letters than this.
+pub const longest_word = 16
+
+// The menu is read as the page is built, so a name that couldn't be typed stops the build.
+pub type Word = Text where it.size <= longest_word and it.bytes.all(byte => 'a' <= byte <= 'z')
 
 // One name for a dish. Only this file can make one, so every Answer is on the menu.
 pub type Answer {

@@ -1,8 +1,8 @@
 // An evening as it's played: who's at the tables, who has left, and what they paid.
 import ./evening { Evening, Ticket }
-import ./kitchen { Kitchen }
+import ./kitchen { Kitchen, Order }
 import ./menu { Answer }
-import ./wiring { Letter }
+import ./wiring { Letter, Wiring }
 
 pub const table_count = 3
 pub const full_candle = 5
@@ -44,15 +44,37 @@ pub type Service {
   claim @kitchen.opening == @evening.plan.opening
   // Nobody who comes in is lost: the seated and the departed add up to the arrivals.
   claim @seated.size + @departures.size == @arrivals and @arrivals <= @evening.tickets.size
+  // Each ticket comes in once, in its turn, and leaves once.
+  claim every diner in @seated { diner.number < @arrivals }
+  claim every left in @departures { left.diner.number < @arrivals }
+  claim are_in_turn(@seated)
+  claim @departures.all_distinct(left => left.diner.number)
+  claim every left in @departures { @seated.all(diner => diner.number != left.diner.number) }
+  // Each diner has a table to themselves, and a candle that's alight.
+  claim @seated.all_distinct(diner => diner.table)
+  claim every diner in @seated { 1 <= diner.candle <= 5 }
+  // Until the third walkout, nobody waits at the door while a table is empty.
+  claim if @arrivals < @evening.tickets.size and count_walkouts(@departures) < 3 {
+    @seated.size == 3
+  }
 
 pub fn Service.new(evening: Evening) -> Service {
-  kitchen = Kitchen(evening.plan.opening)
-  var service = Service { evening, kitchen, seated: [], departures: [], arrivals: 0 }
-  service.seat_newcomers()
-  service
+  claim result.evening == evening and result.kitchen == Kitchen(evening.plan.opening)
+  claim result.departures.is_empty()
+
+  // The first three diners' candles last for three, four and five orders.
+  claim every diner in result.seated { diner.candle == 3 + diner.number }
+
+  var seated = List<Diner>(), arrivals = 0
+  seat_newcomers(edit seated, edit arrivals, evening.tickets)
+  Service { evening, kitchen: Kitchen(evening.plan.opening), seated, departures: [], arrivals }
 }
 
 pub fn Service.diner_at(self, table: Table) -> Diner? {
+  claim every diner: Diner {
+    (result == diner) == (@seated.has(diner) and diner.table == table)
+  }
+
   try @seated.first_where(diner => diner.table == table)
 }
 
@@ -63,20 +85,45 @@ pub fn Service.last_leavers(self) -> List<Departure> {
   @departures.filter(left => left.order == @kitchen.orders.size)
 }
 
-pub fn Service.takings(self) -> Int { @departures.sum(left => left.coins()) }
+pub fn Service.takings(self) -> Int {
+  // Each meal pays a coin a letter, a critic's pays that again, and a walkout pays nothing.
+  claim result == @departures.sum(
+    left => (left.meal?.word.size else 0) * (1 + Int(left.diner.ticket.is_critic))
+  )
+
+  @departures.sum(left => left.coins())
+}
 
 pub fn Service.fed(self) -> Int { @departures.count(left => left.meal is not none) }
 
-pub fn Service.walkouts(self) -> Int { @departures.count(left => left.meal is none) }
+pub fn Service.walkouts(self) -> Int {
+  claim result == @departures.size - @fed()
 
-pub fn Service.has_closed_early(self) -> Bool { @walkouts() >= walkouts_to_close }
+  count_walkouts(@departures)
+}
 
-pub fn Service.is_over(self) -> Bool { @has_closed_early() or @seated.is_empty() }
+fn count_walkouts(departures: [Departure]) -> Int { departures.count(left => left.meal is none) }
+
+pub fn Service.has_closed_early(self) -> Bool {
+  claim result == (@walkouts() >= 3)
+
+  @walkouts() >= walkouts_to_close
+}
+
+pub fn Service.is_over(self) -> Bool {
+  // It ends at the third walkout, and otherwise not until every diner has come and gone.
+  claim result == (@walkouts() >= 3 or @departures.size == @evening.tickets.size)
+
+  @has_closed_early() or @seated.is_empty()
+}
 
 // One star is for lasting until closing, the second for feeding everyone, and the third for also
 // taking as much as the chef.
 pub fn Service.stars(self) -> Int {
   claim 0 <= result <= 3
+  claim (result >= 1) == (@departures.size == @evening.tickets.size and @walkouts() < 3)
+  claim (result >= 2) == (@fed() == @evening.tickets.size)
+  claim (result == 3) == (result >= 2 and @takings() >= @evening.chef_takings())
 
   if not @is_over() or @has_closed_early() { return 0 }
   if @walkouts() > 0 { return 1 }
@@ -84,11 +131,21 @@ pub fn Service.stars(self) -> Int {
 }
 
 pub fn Service.move_plug(edit self, from: Letter, to: Letter) {
+  claim succeeds == (not old @is_over() and old @kitchen.can_move(from, to))
+  claim if fails { identical(self, old self) }
+  claim if succeeds {
+    @is_rewired(old self, (old @kitchen.wiring).with_move(from, to))
+  }
+
   if @is_over() { fail Mistake.closed }
   @kitchen.move_plug(from, to)
 }
 
-pub fn Service.put_plugs_back(edit self) { @kitchen.put_plugs_back() }
+pub fn Service.put_plugs_back(edit self) {
+  claim @is_rewired(old self, old @kitchen.settled())
+
+  @kitchen.put_plugs_back()
+}
 
 pub fn Service.serve(edit self, table: Table, answer: Answer) {
   // A dish is refused only for one of the reasons that the rules give.
@@ -96,25 +153,79 @@ pub fn Service.serve(edit self, table: Table, answer: Answer) {
   spec is_allowed =
     old @kitchen.wiring.can_type(answer.word) and not old @kitchen.has_served(answer.dish)
   claim succeeds == (not old @is_over() and is_wanted and is_allowed)
-  claim if fails { identical(self, old self) }
+  claim if fails { identical(self, old self) } else { @follows_order(old self, table, answer) }
 
   place = @place_of(table)
   if not @seated[place].ticket.accepts(answer) { fail Mistake.not_what_they_asked }
-  @kitchen.serve(answer)
-  diner = @seated.remove(place)
-  @departures.push(Departure { diner, order: @kitchen.orders.size, meal: answer })
-  @finish_order()
+  @finish_order(place, answer)
 }
 
 // Sends a diner home hungry. That counts as an order, so the plugs can move again.
 pub fn Service.turn_away(edit self, table: Table) {
-  claim if fails { identical(self, old self) }
+  claim succeeds == (not old @is_over() and old @diner_at(table) is not none)
+  claim if fails { identical(self, old self) } else { @follows_order(old self, table, none) }
 
-  place = @place_of(table)
-  @kitchen.give_up_order()
-  diner = @seated.remove(place)
-  @departures.push(Departure { diner, order: @kitchen.orders.size, meal: none })
-  @finish_order()
+  @finish_order(@place_of(table), none)
+}
+
+spec fn are_in_turn(diners: [Diner]) -> Bool {
+  every later in 0..diners.size {
+    every earlier in 0..later { diners[earlier].number < diners[later].number }
+  }
+}
+
+spec fn burned(diner: Diner) -> Diner { Diner { ..diner, candle: max(diner.candle, 1) - 1 } }
+
+spec fn walkout(diner: Diner, order: Int) -> Departure {
+  Departure { diner: burned(diner), order, meal: none }
+}
+
+// These are the keys that are lit now, and nothing else has changed.
+pub spec fn Service.is_rewired(self, before: Service, keys: Wiring?) -> Bool {
+  keys == @kitchen.wiring
+    and @kitchen.orders == before.kitchen.orders
+    and @evening == before.evening
+    and @arrivals == before.arrivals
+    and @seated == before.seated
+    and @departures == before.departures
+}
+
+// All that an order does, when it gives a table a meal, or with none turns them away.
+pub spec fn Service.follows_order(self, before: Service, table: Table, meal: Answer?) -> Bool {
+  guest = before.diner_at(table) else return false
+  keys = before.kitchen.wiring
+  order = @kitchen.orders.size
+  gone = before.departures.size
+
+  // The kitchen sends it out, and the keys stay as they are.
+  is_cooked = @kitchen.orders == before.kitchen.orders + [Order { wiring: keys, answer: meal }]
+    and @kitchen.wiring == keys
+
+  // That table's diner is the next to leave.
+  has_guest_left = @departures.size > gone
+    and @departures[..gone] == before.departures
+    and @departures[gone] == Departure { diner: guest, order, meal }
+
+  // Every other candle burns down a notch. Those whose candles go out leave, and the rest stay.
+  others = before.seated.filter(diner => diner.table != table)
+  have_candles_burned = every diner in others {
+    if diner.candle > 1 {
+      @seated.has(burned(diner))
+    } else {
+      @departures.has(walkout(diner, order))
+    }
+  }
+
+  // Newcomers stay, with full candles, and none is let in after the third walkout.
+  have_newcomers_sat = @departures.all(left => left.diner.number < before.arrivals)
+    and @seated.all(diner => diner.number < before.arrivals or diner.candle == 5)
+    and (@walkouts() < 3 or @arrivals == before.arrivals)
+
+  @evening == before.evening
+    and is_cooked
+    and has_guest_left
+    and have_candles_burned
+    and have_newcomers_sat
 }
 
 fn Service.place_of(self, table: Table) -> Int {
@@ -122,25 +233,82 @@ fn Service.place_of(self, table: Table) -> Int {
   @seated.find_where(diner => diner.table == table) else fail Mistake.empty_table
 }
 
-// Every candle burns down a notch, those whose candles go out leave, and the tables fill again.
-fn Service.finish_order(edit self) {
-  for edit diner in @seated { diner.candle -= 1 }
-  while @seated.find_where(diner => diner.candle <= 0) is some(place) {
-    diner = @seated.remove(place)
-    @departures.push(Departure { diner, order: @kitchen.orders.size, meal: none })
-  }
+// The diner at `place` leaves, every other candle burns down a notch, those whose candles go out
+// leave too, and the tables fill again.
+fn Service.finish_order(edit self, place: Int, take meal: Answer?) {
+  proved require 0 <= place < @seated.size and @walkouts() < 3
+  proved require if meal is some(answer) { @seated[place].ticket.accepts(answer) }
+  spec table = (old @seated)[place].table
+  claim fails
+    == (meal is some(answer)
+      and (not old @kitchen.wiring.can_type(answer.word) or old @kitchen.has_served(answer.dish)))
+  claim if fails { identical(self, old self) } else { @follows_order(old self, table, meal) }
 
-  if not @has_closed_early() { @seat_newcomers() }
+  if meal is some(answer) { @kitchen.serve(answer) } else { @kitchen.give_up_order() }
+  order = @kitchen.orders.size
+  diner = @seated.remove(place)
+  @departures.push(Departure { diner, order, meal })
+  @departures.append(burn_candles(edit @seated, order))
+  if count_walkouts(@departures) < walkouts_to_close {
+    seat_newcomers(edit @seated, edit @arrivals, @evening.tickets)
+  }
 }
 
-fn Service.seat_newcomers(edit self) {
+// Returns those who leave because their candles have gone out.
+fn burn_candles(edit seated: List<Diner>, order: Int) -> List<Departure> {
+  proved require every diner in seated { 1 <= diner.candle <= 5 }
+  proved require are_in_turn(seated) and seated.all_distinct(diner => diner.table)
+  claim are_parted(old seated, seated, result, order)
+
+  var staying = List<Diner>(), leaving = List<Departure>()
+  for place, was in seated {
+    invariant are_parted(seated[..place], staying, leaving, order)
+
+    diner = Diner { ..was, candle: was.candle - 1 }
+    if diner.candle > 0 {
+      staying.push(diner)
+    } else {
+      leaving.push(Departure { diner, order, meal: none })
+    }
+  }
+
+  seated = staying
+  leaving
+}
+
+// Each of the diners is either staying or leaving, as their candle decides, and nobody else is.
+spec fn are_parted(diners: [Diner], staying: [Diner], leaving: [Departure], order: Int) -> Bool {
+  staying.size + leaving.size == diners.size
+    and diners.all(was => was.candle == 1 or staying.has(burned(was)))
+    and diners.all(was => was.candle > 1 or leaving.has(walkout(was, order)))
+    and staying.all(diner => diners.any(was => was.candle > 1 and diner == burned(was)))
+    and leaving.all(left => diners.any(was => was.candle == 1 and left == walkout(was, order)))
+    and are_in_turn(staying)
+    and staying.all_distinct(diner => diner.table)
+    and leaving.all_distinct(left => left.diner.number)
+}
+
+fn seat_newcomers(edit seated: List<Diner>, edit arrivals: Int, tickets: [Ticket]) {
+  proved require 0 <= arrivals <= tickets.size and seated.all_distinct(diner => diner.table)
+  spec stayed = (old seated).size
+  claim old arrivals <= arrivals <= tickets.size and seated.size - stayed == arrivals - old arrivals
+  claim seated[..stayed] == old seated and seated.all_distinct(diner => diner.table)
+  claim every i in stayed..seated.size {
+    number = old arrivals + i - stayed
+    seated[i].number == number
+      and seated[i].ticket == tickets[number]
+      and seated[i].candle == min(5, 3 + number)
+  }
+
+  claim seated.size == 3 or (seated.size < 3 and arrivals == tickets.size)
+
   for table in 0..table_count {
-    if @diner_at(table) is not none { continue }
-    ticket = @evening.tickets.get(@arrivals) else return
+    if seated.any(diner => diner.table == table) { continue }
+    ticket = tickets.get(arrivals) else return
 
     // The first diners are already waiting at opening time, so their candles don't go out together.
-    candle = min(full_candle, full_candle - table_count + 1 + @arrivals)
-    @seated.push(Diner { number: @arrivals, ticket, table, candle })
-    @arrivals += 1
+    candle = min(full_candle, full_candle - table_count + 1 + arrivals)
+    seated.push(Diner { number: arrivals, ticket, table, candle })
+    arrivals += 1
   }
 }
