@@ -14,6 +14,27 @@ pub type Verdict =
 
 // A dish goes to the chosen table if it suits them, and otherwise to whoever has waited longest.
 pub fn judge(service: Service, word: Str, chosen: Table?) -> Verdict {
+  spec kitchen = service.kitchen
+  claim (result is :unknown) == (menu.find(word) is none)
+  claim if menu.find(word) is some(answer) {
+    is_new = not kitchen.has_served(answer.dish)
+    is_wanted = service.seated.any(diner => diner.ticket.accepts(answer))
+
+    // A dish is ready whenever it's new, wanted and lit, and is otherwise given the true reason.
+    (result is :ready(_, _)) == (is_new and is_wanted and kitchen.wiring.can_type(word))
+      and (result is :already_served(_, _)) == not is_new
+      and (result is :unwanted(_)) == (is_new and not is_wanted)
+      and (result is :out_of_reach(_)) == (is_new and is_wanted and not kitchen.can_reach(answer))
+  }
+
+  claim if result is :ready(answer, diner) | :needs_plugs(answer, diner, _) {
+    menu.find(word) == answer and is_first_in_line(service, answer, chosen, diner)
+  }
+
+  claim if result is :needs_plugs(_, _, dark) {
+    dark.size > 0 and dark == kitchen.wiring.dark_letters(word)
+  }
+
   answer = menu.find(word) else return :unknown
   meals = service.departures.filter_map(left => left.meal)
   if meals.first_where(meal => meal.dish == answer.dish) is some(earlier) {
@@ -26,6 +47,16 @@ pub fn judge(service: Service, word: Str, chosen: Table?) -> Verdict {
   if service.kitchen.wiring.can_type(word) { return :ready(answer, diner) }
   if not service.kitchen.can_reach(answer) { return :out_of_reach(answer) }
   :needs_plugs(answer, diner, service.kitchen.wiring.dark_letters(word))
+}
+
+spec fn is_first_in_line(service: Service, answer: Answer, chosen: Table?, diner: Diner) -> Bool {
+  service.diner_at(diner.table) == diner
+    and diner.ticket.accepts(answer)
+    and every other in service.seated {
+      if other.ticket.accepts(answer) and diner.table != chosen {
+        other.table != chosen and diner.number <= other.number
+      }
+    }
 }
 
 // The answers that a diner would take, and that could be the next order.
@@ -63,6 +94,10 @@ fn count_dishes(answers: [Answer]) -> Int { Set.of(answers.map(answer => answer.
 
 // Other candles may go out too, so it isn't enough to count one more walkout.
 pub fn closes_if_turned_away(service: Service, diner: Diner) -> Bool {
+  claim if service.seated.has(diner) and not service.is_over() {
+    result == (service.walkouts() + 1 + service.last_chances_besides(diner.table) >= 3)
+  }
+
   var trial = copy service
   trial.turn_away(diner.table) catch _ { return false }
   trial.has_closed_early()

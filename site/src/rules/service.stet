@@ -190,6 +190,11 @@ pub spec fn Service.is_rewired(self, before: Service, keys: Wiring?) -> Bool {
     and @departures == before.departures
 }
 
+// How many will leave if the next order goes to this table, and not to them.
+pub spec fn Service.last_chances_besides(self, table: Table) -> Int {
+  @seated.count(diner => diner.table != table and diner.candle == 1)
+}
+
 // All that an order does, when it gives a table a meal, or with none turns them away.
 pub spec fn Service.follows_order(self, before: Service, table: Table, meal: Answer?) -> Bool {
   guest = before.diner_at(table) else return false
@@ -216,6 +221,8 @@ pub spec fn Service.follows_order(self, before: Service, table: Table, meal: Ans
     }
   }
 
+  walkouts = before.walkouts() + Int(meal is none) + before.last_chances_besides(table)
+
   // Newcomers stay, with full candles, and none is let in after the third walkout.
   have_newcomers_sat = @departures.all(left => left.diner.number < before.arrivals)
     and @seated.all(diner => diner.number < before.arrivals or diner.candle == 5)
@@ -225,6 +232,7 @@ pub spec fn Service.follows_order(self, before: Service, table: Table, meal: Ans
     and is_cooked
     and has_guest_left
     and have_candles_burned
+    and @walkouts() == walkouts
     and have_newcomers_sat
 }
 
@@ -247,8 +255,19 @@ fn Service.finish_order(edit self, place: Int, take meal: Answer?) {
   if meal is some(answer) { @kitchen.serve(answer) } else { @kitchen.give_up_order() }
   order = @kitchen.orders.size
   diner = @seated.remove(place)
+  prove @seated.count(other => other.table != table and other.candle == 1)
+    == (old self).last_chances_besides(table)
+  proof count_same(
+    @seated,
+    other => other.candle == 1,
+    other => other.table != table and other.candle == 1,
+  )
   @departures.push(Departure { diner, order, meal })
-  @departures.append(burn_candles(edit @seated, order))
+  leavers = burn_candles(edit @seated, order)
+  prove leavers.count(left => left.meal is none) == (old self).last_chances_besides(table)
+  @departures.append(leavers)
+  prove count_walkouts(@departures)
+    == old @walkouts() + Int(old meal is none) + (old self).last_chances_besides(table)
   if count_walkouts(@departures) < walkouts_to_close {
     seat_newcomers(edit @seated, edit @arrivals, @evening.tickets)
   }
@@ -279,6 +298,7 @@ fn burn_candles(edit seated: List<Diner>, order: Int) -> List<Departure> {
 // Each of the diners is either staying or leaving, as their candle decides, and nobody else is.
 spec fn are_parted(diners: [Diner], staying: [Diner], leaving: [Departure], order: Int) -> Bool {
   staying.size + leaving.size == diners.size
+    and leaving.size == diners.count(was => was.candle == 1)
     and diners.all(was => was.candle == 1 or staying.has(burned(was)))
     and diners.all(was => was.candle > 1 or leaving.has(walkout(was, order)))
     and staying.all(diner => diners.any(was => was.candle > 1 and diner == burned(was)))
