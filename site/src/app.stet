@@ -13,6 +13,9 @@ import ./views/keyboard { Keyboard }
 import ./views/order_pad { OrderPad }
 import ./views/tickets { Tickets }
 
+// Whichever control asks for it, nobody is sent home until the player has said yes.
+claim before game.turn_away(_) { dialog.confirm returned true }
+
 fn handle_key(event: KeyEvent) {
   if event.ctrl or event.meta or event.alt { return }
   if event.target_is_self { order_pad.handle_key(event) }

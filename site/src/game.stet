@@ -137,10 +137,13 @@ pub fn choose_neighbor(step: Int) {
 }
 
 pub fn submit() {
-  if @draft.is_empty() { return }
+  if @draft.is_empty() or @service.is_over() { return }
   match copy @verdict {
     :ready(answer, diner) => {
-      progress.take_step(:serve(diner.table, answer.word)) catch _ { return }
+      progress.take_step(:serve(diner.table, answer.word)) catch _ {
+        panic("a dish that's ready is always accepted")
+      }
+
       finish_order(none)
     }
     :needs_plugs(_, _, _) => {

@@ -1,6 +1,7 @@
 // The chef's help. A first hint shows half of a dish's letters, and a second shows the rest.
 import ./advice
 import ./calendar
+import ./evening { Evening }
 import ./menu { Answer }
 import ./service { Diner, Service }
 
@@ -10,15 +11,27 @@ pub type NoHint = none_left | nothing_in_reach | already_told
 
 pub data Hint { diner: Int, answer: Answer, is_whole: Bool }
 
-pub type Hints { given: List<Hint> }
+pub type Hints { pub readonly given: List<Hint> }
   claim @given.size <= hints_an_evening
 
-pub fn Hints.new() -> Hints { Hints { given: [] } }
+pub fn Hints.new() -> Hints {
+  claim result.left() == 3
 
-pub fn Hints.left(self) -> Int { hints_an_evening - @given.size }
+  Hints { given: [] }
+}
+
+pub fn Hints.left(self) -> Int {
+  claim 0 <= result <= 3
+
+  hints_an_evening - @given.size
+}
 
 // A hint lasts for as long as its dish could be the next order.
 pub fn Hints.for_diner(self, service: Service, diner: Diner) -> Hint? {
+  claim if result is some(hint) {
+    @given.has(hint) and hint.diner == diner.number and service.kitchen.can_reach(hint.answer)
+  }
+
   try @given.last_where(
     hint => hint.diner == diner.number and service.kitchen.can_reach(hint.answer)
   )
@@ -26,6 +39,14 @@ pub fn Hints.for_diner(self, service: Service, diner: Diner) -> Hint? {
 
 pub fn Hints.ask(edit self, service: Service, diner: Diner) {
   claim if fails { identical(self, old self) } else { @left() == old @left() - 1 }
+  claim succeeds == (old self).can_give(service, diner)
+  claim if succeeds {
+    @for_diner(service, diner) is some(hint) and @given == old @given + [hint]
+  }
+
+  claim if succeeds and (old self).all_suit(service.evening) and service.seated.has(diner) {
+    @all_suit(service.evening)
+  }
 
   if @left() == 0 { fail NoHint.none_left }
   earlier = @for_diner(service, diner)
@@ -34,8 +55,28 @@ pub fn Hints.ask(edit self, service: Service, diner: Diner) {
   @given.push(Hint { diner: diner.number, answer, is_whole: earlier is not none })
 }
 
+// A hint is refused only if none is left, it's spelled out already, or nothing is in reach.
+pub spec fn Hints.can_give(self, service: Service, diner: Diner) -> Bool {
+  @left() > 0 and match @for_diner(service, diner) {
+    some(earlier) => not earlier.is_whole
+    none => suggestion(service, diner) is not none
+  }
+}
+
+// Each hint is of a dish that its diner would accept.
+pub spec fn Hints.all_suit(self, evening: Evening) -> Bool {
+  every hint in @given {
+    evening.tickets.get(hint.diner) is some(ticket) and ticket.accepts(hint.answer)
+  }
+}
+
 // The best-known dish in reach, with a name about as long as the chef's own that night.
 pub fn suggestion(service: Service, diner: Diner) -> Answer? {
+  claim (result is none) == advice.answers_in_reach(service, diner).is_empty()
+  claim if result is some(answer) {
+    diner.ticket.accepts(answer) and service.kitchen.can_reach(answer)
+  }
+
   wanted = calendar.night_of(service.evening.number).chef_letters + 1
   choices = advice.answers_in_reach(service, diner)
   try choices.min_by(

@@ -12,15 +12,29 @@ pub data Logbook { latest: EveningNumber = 1, evenings: Map<Int, Entry> = Map() 
 pub Entry is Json
 pub Logbook is Json
 
-pub fn Logbook.best_stars(self, number: Int) -> Stars { @evenings.get(number)?.best_stars else 0 }
+pub fn Logbook.best_stars(self, number: Int) -> Stars {
+  claim result == if @evenings.get(number) is some(entry) { entry.best_stars } else { 0 }
+
+  @evenings.get(number)?.best_stars else 0
+}
 
 pub fn Logbook.resume(self, number: EveningNumber) -> Play {
+  claim result.service.evening.number == number
+
   Play(number, @evenings.get(number)?.steps else [])
 }
 
 pub fn Logbook.record(edit self, play: Play) {
   // Playing an evening again never loses the stars that it has earned.
   claim every number: Int { @best_stars(number) >= old @best_stars(number) }
+
+  // It keeps this go's steps and stars under its own evening, and leaves the other evenings alone.
+  spec played = play.service.evening.number
+  claim @latest == played and @evenings.get(played)?.steps == play.steps
+  claim @best_stars(played) == max(old @best_stars(played), play.service.stars())
+  claim every number: Int {
+    number == played or @evenings.get(number) == (old @evenings).get(number)
+  }
 
   @latest = play.service.evening.number
   best_stars = max(@best_stars(@latest), play.service.stars())

@@ -1,4 +1,5 @@
 import ./advice
+import ./logbook { Logbook }
 
 // A step that's chosen from what's possible, so that a generated run gets through an evening.
 type Choice = shift(plug: u8, to: Letter) | dish(table: Table, pick: u16) | any(Step)
@@ -41,4 +42,20 @@ test "saved steps that break a rule are dropped, with all that follows them" {
   expect Play(1, steps).steps == steps[..1]
   expect Play(1, [:serve(0, "kiwi")]).service.fed() == 0
   expect Play(1, [:serve(0, "parrot")]).service.fed() == 0
+}
+
+test "a logbook that's saved and read back resumes the same go" (
+  number: EveningNumber,
+  choices: List<Choice>,
+) {
+  set_time_limit(120s)
+  var play = Play(number, []), book = Logbook {}
+  for choice in choices {
+    for step in steps_for(play, choice) {
+      play.apply(step) catch _ { continue }
+      book.record(play)
+    }
+  }
+
+  expect json.decode<Logbook>(json.encode(book)).resume(number) == play
 }
