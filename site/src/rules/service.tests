@@ -11,6 +11,15 @@ fn candles(service: Service) -> List<Int> {
   List.filled_by(3, table => service.diner_at(table)?.candle else 0)
 }
 
+fn serve_anything(edit service: Service, table: Table) {
+  for _, candidate in menu.answers {
+    service.serve(table, candidate) catch _ { continue }
+    return
+  }
+
+  panic("nothing that they want is lit")
+}
+
 // Moves the plugs to where the chef had them, and serves what the chef served.
 fn follow_the_chef(edit service: Service) {
   while service.seated.first() is some(first) {
@@ -56,6 +65,18 @@ test "a diner whose candle goes out leaves hungry" {
   expect not service.is_over() and service.stars() == 0
   service.serve(2, answer("scone"))
   expect service.is_over() and service.stars() == 1
+}
+
+test "two candles can go out at once, and nobody comes in after the third walkout" {
+  var service = Service(Evening(6))
+
+  // Table 1 walks out as table 2's third meal ends, so both get new diners together.
+  for table in [1, 1, 1, 2, 2, 2, 2] { serve_anything(edit service, table) }
+  expect candles(service) == [1, 1, 5] and service.walkouts() == 1
+  waiting = service.at_the_door()
+  serve_anything(edit service, 2)
+  expect service.walkouts() == 3 and service.is_over() and service.stars() == 0
+  expect service.seated.is_empty() and service.at_the_door() == waiting
 }
 
 test "a dish that a diner didn't ask for is refused" {

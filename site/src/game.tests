@@ -1,0 +1,198 @@
+// Whole evenings are played at random on the page, beside a plain model that's written from
+// README.md. It takes only the menu and the tickets from the rules.
+import random { Rng }
+import test_tabs { BrowserTab, css }
+import ./helpers { draft, lit_keys, open_game, order, text_of, type_letters }
+import ./rules/calendar { EveningNumber }
+import ./rules/evening { Evening, Ticket }
+
+with test_tabs
+
+data Guest { table: Int, ticket: Ticket, candle: Int }
+
+data Model {
+  keys: List<u8>,
+  keys_at_last_order: List<u8>,
+  door: List<Ticket>,
+  // These are in the order that they came in.
+  guests: List<Guest> = [],
+  served: List<Answer> = [],
+  coins: Int = 0,
+  walkouts: Int = 0,
+}
+
+fn Model.new(evening: Evening) -> Model {
+  keys = evening.plan.opening.plugs.map(plug => u8(plug))
+  var model = Model { keys, keys_at_last_order: keys, door: evening.tickets }
+  for table in 0..3 {
+    model.guests.push(Guest { table, ticket: model.door.remove(0), candle: 3 + table })
+  }
+
+  model
+}
+
+fn Model.is_over(self) -> Bool { @walkouts >= 3 or @guests.is_empty() }
+
+fn count_missing(letters: [u8], keys: [u8]) -> Int { Set.of(letters).count(it => not keys.has(it)) }
+
+fn Model.is_new(self, answer: Answer) -> Bool { @served.all(it => it.dish != answer.dish) }
+
+// The new answers for a guest that need at most `moves` more letters than these keys have.
+fn Model.choices(self, guest: Guest, keys: [u8], moves: Int) -> List<Answer> {
+  var found = List<Answer>()
+  for word, answer in menu.answers {
+    if not answer.cravings.has(guest.ticket.craving) or not @is_new(answer) { continue }
+    if count_missing(word.bytes, keys) <= moves and count_missing(word.bytes, []) <= 9 {
+      found.push(answer)
+    }
+  }
+
+  found
+}
+
+fn Model.move_plug(edit self, from: u8, to: u8) -> Bool {
+  moved = @keys.map(key => if key == from { to } else { key })
+  is_allowed = not @keys.has(to) and count_missing(moved, @keys_at_last_order) <= 2
+  if is_allowed { @keys = moved }
+  is_allowed
+}
+
+// Serves a dish if the rules allow it: to the picked table, or else to the longest wait.
+fn Model.offer(edit self, picked: Int, answer: Answer) {
+  if not @is_new(answer) or count_missing(answer.word.bytes, @keys) > 0 { return }
+  takers = @guests.filter(guest => answer.cravings.has(guest.ticket.craving))
+  guest = takers.first_where(taker => taker.table == picked) else takers.first() else return
+  @served.push(answer)
+  @coins += answer.word.size * (if guest.ticket.is_critic { 2 } else { 1 })
+  @end_order(guest.table)
+}
+
+fn Model.end_order(edit self, table: Int) {
+  @keys_at_last_order = @keys
+  @guests.retain(guest => guest.table != table)
+  for edit guest in @guests { guest.candle -= 1 }
+  @walkouts += @guests.count(guest => guest.candle == 0)
+  @guests.retain(guest => guest.candle > 0)
+  for free in 0..3 {
+    if @door.is_empty() or @guests.any(guest => guest.table == free) { continue }
+    @guests.push(Guest { table: free, ticket: @door.remove(0), candle: 5 })
+  }
+}
+
+fn Model.stars(self, chef_takings: Int) -> Int {
+  match @walkouts {
+    0 => if @coins >= chef_takings { 3 } else { 2 }
+    1 | 2 => 1
+    else => 0
+  }
+}
+
+fn count_dishes(answers: [Answer]) -> Int { Set.of(answers.map(answer => answer.dish)).size }
+
+fn expect_same_room(tab: BrowserTab, model: Model) {
+  expect lit_keys(tab).lower_ascii().bytes == model.keys.sorted()
+  moves_left = 2 - count_missing(model.keys, model.keys_at_last_order)
+  expect text_of(tab, "#moves") == "{moves_left.with_noun("move")} left"
+  expect text_of(tab, "aside li span").lower_ascii() == model.served.map(it => it.label).join("|")
+  expect tab.count(css(".ticket")) == model.guests.size
+  for guest in model.guests {
+    ticket = "#ticket-{guest.table + 1}"
+    wording = guest.ticket.craving.wording
+    expect text_of(tab, "{ticket} .craving").lower_ascii() == wording.lower_ascii()
+    expect (text_of(tab, "{ticket} .patience") == "Last chance") == (guest.candle == 1)
+    expect guest.candle == 1 or tab.count(css("{ticket} .is-burning")) == guest.candle
+    lit = count_dishes(model.choices(guest, model.keys, 0))
+    in_reach = count_dishes(model.choices(guest, model.keys_at_last_order, 2))
+    expect text_of(tab, "{ticket} .prospects") == "{lit} lit · {in_reach} in reach"
+  }
+}
+
+fn pick<T: Copy>(items: [T], edit rng: Rng) -> T { items[rng.below(items.size)] }
+
+// Types a dish that's in reach, and gives up any key that the page offers until it's lit.
+fn serve_in_reach(tab: BrowserTab, edit model: Model, table: Int, answer: Answer, edit rng: Rng) {
+  order(tab, answer.word)
+  is_lit_already = count_missing(answer.word.bytes, model.keys) == 0
+  while answer.word.bytes.first_where(letter => not model.keys.has(letter)) is some(to) {
+    offered = tab.texts(css(".is-offered")).join("").lower_ascii()
+    expect not offered.is_empty()
+    from = pick(offered.bytes, edit rng)
+    expect not answer.word.has(from) and model.move_plug(from, to)
+    tab.press("{Char(from)}")
+  }
+
+  if not is_lit_already { tab.press("enter") }
+  model.offer(table, answer)
+}
+
+fn take_a_turn(tab: BrowserTab, edit model: Model, is_careful: Bool, edit rng: Rng) {
+  guest = copy (if is_careful { model.guests[0] } else { pick(model.guests, edit rng) })
+  in_reach = model.choices(guest, model.keys_at_last_order, 2)
+  tab.click(css("#ticket-{guest.table + 1}"))
+  match rng.below(12) {
+    0..=2 => {
+      (from, to) = (pick(model.keys, edit rng), pick(wiring.alphabet, edit rng))
+      type_letters(tab, " {Char(from)}{Char(to)}")
+      _ = model.move_plug(from, to)
+      tab.press("escape")
+    }
+    3 if count_missing(model.keys, model.keys_at_last_order) > 0 => {
+      tab.click("Put back")
+      model.keys = model.keys_at_last_order
+    }
+    4 => tab.reload()
+    // Another name for a dish that has gone out, or any dish that's lit, whoever may want it.
+    5 | 6 => {
+      tries = menu.answers.values()
+        .filter(it => not model.is_new(it) or count_missing(it.word.bytes, model.keys) == 0)
+      if tries.is_empty() { return }
+      answer = pick(tries, edit rng)
+      order(tab, answer.word)
+      model.offer(guest.table, answer)
+      tab.press("escape")
+    }
+    roll if in_reach.is_empty() or (roll == 7 and not is_careful) => {
+      helpers.turn_away(tab)
+      model.walkouts += 1
+      model.end_order(guest.table)
+    }
+    else => serve_in_reach(tab, edit model, guest.table, pick(in_reach, edit rng), edit rng)
+  }
+}
+
+// Returns the stars that were earned. A careful player always attends to the longest wait.
+fn play_beside_the_model(number: EveningNumber, is_careful: Bool) -> Int {
+  evening = Evening(number)
+  tab = open_game(address: "/?evening={number}")
+  var model = Model(evening), rng = random.new(number)
+  while not model.is_over() {
+    expect_same_room(tab, model)
+    take_a_turn(tab, edit model, is_careful, edit rng)
+    expect text_of(tab, "#fed") == "{model.served.size} of {evening.tickets.size}"
+    expect text_of(tab, "#takings") == "{model.coins} · chef {evening.chef_takings()}"
+    expect text_of(tab, "#walkouts").cut(' ').0 == "{model.walkouts}"
+  }
+
+  expect tab.count(css("#keyboard")) == 0 and tab.count(css("#headline")) == 1
+  stars = model.stars(evening.chef_takings())
+  expect tab.count(css(".award .is-earned")) == stars
+  stars
+}
+
+test "the page agrees with a plain model through whole evenings, to every ending" {
+  set_time_limit(5m)
+  var endings = Set<Int>()
+
+  // That's two of each night, of which one is played carefully.
+  for number in 1..=364 by 27 { endings.add(play_beside_the_model(number, number % 2 == 1)) }
+  expect endings == Set.of([0, 1, 2, 3])
+}
+
+test "the longest name on the menu fits on the order pad, and a further letter doesn't" {
+  longest = menu.answers.keys().max_by(word => word.size) else panic("the menu is empty")
+  tab = open_game()
+  type_letters(tab, longest)
+  expect draft(tab).lower_ascii() == longest
+  type_letters(tab, "a".repeat(17))
+  expect draft(tab).size == 16
+}
