@@ -85,8 +85,6 @@ proof fn a_plug_is_spare(
     if keys.with_move(from, to) is some(moved) {
       pigeonhole(moved.plugs.filter(plug => not settled.plugs.has(plug)), key => key, dark)
     }
-
-    prove is_spare(word, settled, keys, from, to)
   } else {
     // With all nine plugs in the word's letters, none of those could still be dark.
     pigeonhole(keys.plugs, key => u8(key), letters)
@@ -108,9 +106,8 @@ proof fn the_word_can_be_lit(
   claim any lit: Wiring { lit.moves_since(settled) <= 2 and lit.can_type(word) }
   decreases word.size - lit_so_far
 
-  if lit_so_far == word.size {
-    prove keys.can_type(word)
-  } else if keys.is_lit(word.bytes[lit_so_far]) {
+  if lit_so_far == word.size { return }
+  if keys.is_lit(word.bytes[lit_so_far]) {
     the_word_can_be_lit(word, letters, dark, settled, keys, lit_so_far + 1)
   } else {
     to = Letter(word.bytes[lit_so_far])
