@@ -2,6 +2,7 @@
 import widgets/dialog
 import widgets/toasts
 import ./game
+import ./progress
 import ./rules/wiring { Letter }
 import ./views/chalkboard { Chalkboard }
 import ./views/chef { Chef }
@@ -14,7 +15,7 @@ import ./views/order_pad { OrderPad }
 import ./views/tickets { Tickets }
 
 // Whichever control asks for it, nobody is sent home until the player has said yes.
-claim before game.turn_away(_) { dialog.confirm returned true }
+claim before progress.take_step(step) { step is not :turn_away(_) or dialog.confirm returned true }
 
 fn handle_key(event: KeyEvent) {
   if event.ctrl or event.meta or event.alt { return }

@@ -21,7 +21,7 @@ pub fn Hints.new() -> Hints {
 }
 
 pub fn Hints.left(self) -> Int {
-  claim 0 <= result <= 3
+  claim 0 <= result == 3 - @given.size
 
   hints_an_evening - @given.size
 }

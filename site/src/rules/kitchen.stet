@@ -32,7 +32,11 @@ pub type Kitchen {
     }
   }
 
-pub fn Kitchen.new(opening: Wiring) -> Kitchen { Kitchen { opening, orders: [], wiring: opening } }
+pub fn Kitchen.new(opening: Wiring) -> Kitchen {
+  claim result.orders.is_empty() and result.opening == opening and result.wiring == opening
+
+  Kitchen { opening, orders: [], wiring: opening }
+}
 
 // The keys as the last order left them. Moves are counted from here, so one can be taken back.
 pub fn Kitchen.settled(self) -> Wiring {
@@ -80,6 +84,11 @@ pub fn Kitchen.can_reach(self, answer: Answer) -> Bool {
 }
 
 pub fn Kitchen.can_move(self, from: Letter, to: Letter) -> Bool {
+  // Lighting a key costs a move unless it was lit for the last order. Darkening one that wasn't
+  // gives a move back.
+  spec cost = Int(not @settled().is_lit(to)) - Int(not @settled().is_lit(from))
+  claim result == (@wiring.is_lit(from) and not @wiring.is_lit(to) and cost <= @moves_left())
+
   rewired = @wiring.with_move(from, to) else return false
   rewired.moves_since(@settled()) <= moves_between_orders
 }

@@ -51,7 +51,7 @@ pub type Service {
   claim @departures.all_distinct(left => left.diner.number)
   claim every left in @departures { @seated.all(diner => diner.number != left.diner.number) }
   // Each diner has a table to themselves, and a candle that's alight.
-  claim @seated.all_distinct(diner => diner.table)
+  claim @seated.size <= 3 and @seated.all_distinct(diner => diner.table)
   claim every diner in @seated { 1 <= diner.candle <= 5 }
   // Until the third walkout, nobody waits at the door while a table is empty.
   claim if @arrivals < @evening.tickets.size and count_walkouts(@departures) < 3 {
@@ -61,6 +61,8 @@ pub type Service {
 pub fn Service.new(evening: Evening) -> Service {
   claim result.evening == evening and result.kitchen == Kitchen(evening.plan.opening)
   claim result.departures.is_empty()
+
+  claim result.is_keeping_up()
 
   // The first three diners' candles last for three, four and five orders.
   claim every diner in result.seated { diner.candle == 3 + diner.number }
@@ -94,7 +96,11 @@ pub fn Service.takings(self) -> Int {
   @departures.sum(left => left.coins())
 }
 
-pub fn Service.fed(self) -> Int { @departures.count(left => left.meal is not none) }
+pub fn Service.fed(self) -> Int {
+  claim result == @departures.filter_map(left => left.meal).size
+
+  @departures.count(left => left.meal is not none)
+}
 
 pub fn Service.walkouts(self) -> Int {
   claim result == @departures.size - @fed()
@@ -234,6 +240,44 @@ pub spec fn Service.follows_order(self, before: Service, table: Table, meal: Ans
     and have_candles_burned
     and @walkouts() == walkouts
     and have_newcomers_sat
+}
+
+// Nobody has been passed over, and each candle will last until its diner's turn.
+pub spec fn Service.is_keeping_up(self) -> Bool {
+  @departures.all(left => left.diner.number < @departures.size)
+    and @seated.all(diner => 0 <= diner.number - @departures.size < diner.candle)
+}
+
+// A player who always attends to the longest wait never loses a diner to a candle.
+pub proof fn candles_last_until_their_turn(before: Service, after: Service, meal: Answer?) {
+  require before.is_keeping_up() and not before.is_over()
+  require after.follows_order(before, before.seated[0].table, meal)
+  claim after.walkouts() == before.walkouts() + Int(meal is none)
+  claim after.is_keeping_up()
+
+  spec gone = before.departures.size
+  prove every i, diner in before.seated { diner.number == gone + i }
+  prove before.last_chances_besides(before.seated[0].table) == 0
+  prove every i in 1..before.seated.size { after.seated.has(burned(before.seated[i])) }
+  prove after.departures.size == gone + 1
+  prove after.departures.all(left => left.diner.number <= gone)
+  prove every diner in after.seated { diner.number > gone } by {
+    pigeonhole_in_range(
+      after.departures + [walkout(diner, 0)],
+      left => left.diner.number,
+      0,
+      max(diner.number, gone) + 1,
+    )
+  }
+
+  prove every diner in after.seated {
+    if diner.number < before.arrivals { diner == burned(before.seated[diner.number - gone]) }
+  }
+
+  prove after.arrivals <= gone + 4
+  prove every diner in after.seated { diner.number - (gone + 1) < diner.candle } by {
+    cases diner.number < before.arrivals
+  }
 }
 
 fn Service.place_of(self, table: Table) -> Int {
