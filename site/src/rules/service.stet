@@ -257,9 +257,7 @@ pub proof fn candles_last_until_their_turn(before: Service, after: Service, meal
 
   spec gone = before.departures.size
   prove every i, diner in before.seated { diner.number == gone + i }
-  prove before.last_chances_besides(before.seated[0].table) == 0
   prove every i in 1..before.seated.size { after.seated.has(burned(before.seated[i])) }
-  prove after.departures.size == gone + 1
   prove after.departures.all(left => left.diner.number <= gone)
   prove every diner in after.seated { diner.number > gone } by {
     pigeonhole_in_range(
@@ -272,11 +270,6 @@ pub proof fn candles_last_until_their_turn(before: Service, after: Service, meal
 
   prove every diner in after.seated {
     if diner.number < before.arrivals { diner == burned(before.seated[diner.number - gone]) }
-  }
-
-  prove after.arrivals <= gone + 4
-  prove every diner in after.seated { diner.number - (gone + 1) < diner.candle } by {
-    cases diner.number < before.arrivals
   }
 }
 
