@@ -126,3 +126,13 @@ test "each name answers just the cravings of the sections that mention its dish"
     expect (word, wanted.get(answer.dish)) == (word, some(cravings))
   }
 }
+
+// A saved go is cut short at a dish that's no longer accepted, so these numbers shouldn't fall.
+// Raise them when you add a dish.
+test "each craving has as many answers as were published" {
+  counts = Craving.all.map(craving => answers.count((_, answer) => answer.cravings.has(craving)))
+  expect counts == [
+    179, 224, 130, 1090, 416, 230, 180, 620, 197, 87, 278, 184, 192,
+    140, 134, 64, 151, 99, 164, 144, 65, 88, 129, 60, 78,
+  ]
+}
