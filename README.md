@@ -33,38 +33,72 @@ browser, and a link such as `?evening=12` gives a friend the same tickets.
 
 These are **proved**, for the values that hold the game, in site/src/rules/:
 
-- Exactly nine different keys are lit at all times.
-- At most two of the lit keys change before the first order, and between one order and the next.
-  Turning a diner away counts as an order.
-- Every dish that's served is spelled with keys that were lit then, and is one that the menu lists
-  for that diner's ticket.
-- No dish is served twice in an evening, under any of the names that the menu gives it.
-- Until the evening is over, a dish from the menu is accepted whenever the diner asked for it,
-  it's lit and it hasn't been served. A letter can be repeated freely.
-- Each evening's tickets have a sequence of answers, the chef's, that starts from the player's keys
-  and keeps the first four of these rules.
-- A step that's refused changes nothing, there are at most three hints in a go at an evening, and
-  recording a go never lowers an evening's best stars.
+- **Keys.** Exactly nine different keys are lit at all times. At most two of them change before the
+  first order, and between one order and the next. Turning a diner away counts as an order. Until
+  the evening is over, any move within that limit is allowed.
+- **Dishes.** Every dish that's served is spelled with keys that were lit then, and is one that the
+  menu lists for that diner's ticket. A letter can be repeated freely. No two of an evening's meals
+  have the same dish number. Which names share a number is only tested.
+- **Serving.** Until the evening is over, a typed word is called ready just when it's on the menu,
+  lit, not yet served and wanted by someone seated, and the step that serves it is then accepted.
+  It goes to the picked table if it suits them, and otherwise to the longest wait that it suits.
+- **Reach.** A dish is in reach just when it hasn't been served, and some nine keys within two moves
+  of the last order spell it. Each of its dark letters then has a plug to offer, wherever the plugs
+  have been moved. A ticket's counts are of the dishes in reach that it accepts, and of those that
+  are lit.
+- **Steps.** Moving a plug, putting them back, serving, turning away and asking the chef each do
+  what they name and nothing else. A step that's refused changes nothing.
+- **Candles.** The first three last for three, four and five orders, and later ones for five. An
+  order sends off its own diner and burns each other candle by one. Just those whose candles go out
+  leave too. That never happens to a player who always attends to the longest wait.
+- **Closing.** Diners come in once each, in turn, and don't wait at the door while a table is free.
+  The evening ends when three have walked out or all have left, and not before. The warning that
+  turning someone away will close early is worked out exactly.
+- **Stars.** A dish pays a coin a letter, and double from a critic. There's a star just when all
+  have left with fewer than three walkouts, a second just when all were fed, and a third just when
+  the takings also match or beat the chef's.
+- **Hints.** There are at most three in a go. Each is of a dish that's in reach and that its diner
+  accepts. One is refused only if none is left, it's spelled out already or nothing is in reach.
+- **Evenings.** Each evening's tickets have a sequence of answers, the chef's, that starts from the
+  player's keys and keeps the rules for keys and dishes. How many tickets there are is only tested.
+- **Saving.** Recording a go keeps its steps, never lowers the best stars, and leaves the other
+  evenings alone. Restoring takes the saved steps up to the first that the rules refuse.
+
+One thing is proved of the page itself, with Stet's experimental model of pages: no handler turns a
+diner away without a yes in a dialog. Otherwise the proofs stop at the rules. They don't say that a
+control passes on the right word or table, or that a view draws the right value, and they say
+nothing of a call that panics.
+
+These are **checked as the page is built**: each name on the menu is at most 16 plain letters, which
+is what the order pad holds, and no name belongs to two dishes.
 
 These are **only tested**:
 
-- All 364 evenings have their full number of tickets, and serving the chef's dishes feeds everyone
-  before a candle goes out and earns three stars. The tests play every one. That's from the start of
-  an evening: your own choices can still leave a ticket with nothing in reach.
-- Candles, prices, stars, the counts on the tickets, and what the hints say.
-- Reading the menu, saving and restoring, and play in two tabs.
-- All that the page draws and all of its controls, including dragging and a phone's layout.
+- All 364 evenings have their full number of tickets, and the keys, tickets and chef's takings that
+  are written in rules/year.txt. The tests check every one in the rules, and 34 on the page.
+- Serving the chef's dishes earns three stars. The tests play every evening. That's from the start:
+  your own choices can still leave a ticket with nothing in reach.
+- The menu. Each name answers the cravings of its dish's sections, and no word's plural is another
+  dish. The names that share a dish, and each plural that isn't a plain "s", match rules/names.txt.
+- The page keeps the rules. Fourteen whole evenings are played at random beside a plain model, which
+  checks the keys, tickets, candles, counts, takings and stars.
+- A saved go comes back as the same go, including one from the first release. Play in two tabs.
+- Which dish a hint picks, the wording, the bill, and all else that the page draws, and its
+  controls, including dragging and a phone's layout. The tests play the sounds, but don't listen.
 
-The menu was written by hand, and only spot checks test what's in it. It will lack some real dishes,
-and it treats a few near twins, such as prawn and shrimp, as different. The tests play the sounds,
-but don't listen to them.
+The menu was written by hand, and only spot checks test whether a food suits a craving. It will lack
+some real dishes, and it treats a few near twins, such as prawn and shrimp, as different. A word
+with two meanings, such as goat or soy, is one dish that answers the cravings of both, and goat
+cheese or soy sauce is another.
 
 ## The code
 
 | In site/src/ | |
 |-|-|
 | rules/ | The game, with no vars or views. `wiring` and `kitchen` have the brief's rules, `evening` writes the tickets, and `service` runs the dining room |
+| rules/reach.stet | The proof that counting letters tells what's within two moves |
 | rules/menu.txt | The dishes. Changing a familiar one can change the evenings, and cut a saved go short |
+| rules/year.txt, rules/names.txt | What the tests hold the evenings and the menu's names to. If a line of year.txt has to change, so does what that evening's links and saves mean |
 | game.stet, progress.stet | The order in hand, and the saved evenings |
 | views/ | The HTML and SVG, each with its styles beside it |
 
