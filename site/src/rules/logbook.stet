@@ -20,6 +20,11 @@ pub fn Logbook.best_stars(self, number: Int) -> Stars {
 
 pub fn Logbook.resume(self, number: EveningNumber) -> Play {
   claim result.service.evening.number == number
+  claim if @evenings.get(number) is some(entry) {
+    result == Play(number, entry.steps)
+  } else {
+    result.steps.is_empty()
+  }
 
   Play(number, @evenings.get(number)?.steps else [])
 }
