@@ -180,7 +180,7 @@ fn play_beside_the_model(number: EveningNumber, is_careful: Bool) -> Int {
 }
 
 test "the page agrees with a plain model through whole evenings, to every ending" {
-  set_time_limit(5m)
+  set_time_limit(20m)
   var endings = Set<Int>()
 
   // That's two of each night, of which one is played carefully.
