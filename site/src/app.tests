@@ -57,6 +57,17 @@ test "each kind of mistake is explained, and costs nothing" {
   expect text_of(tab, "header dd") == "1 of 6|4 · chef 28|0 of 3" and draft(tab) == ""
 }
 
+test "a dish can't go out again under another of its names" {
+  tab = open_game()
+  for word in ["pear", "pea", "tart"] { order(tab, word) }
+  type_letters(tab, " cd")
+  order(tab, "deer")
+  type_letters(tab, " pv ti")
+  order(tab, "venison")
+  expect message(tab) == "Venison has been served tonight already, as deer."
+  expect text_of(tab, "#fed") == "4 of 6"
+}
+
 test "a dish that suits two tables goes to the one that's chosen" {
   tab = open_game()
   type_letters(tab, "pear")
