@@ -1,5 +1,6 @@
 americano, americanos
 anchovy, anchovies
+angel hair, capellini
 anise, aniseed
 antipasto, antipasti
 aubergine, aubergines, eggplant, eggplants
@@ -7,6 +8,7 @@ avocado, avocados
 barbecue, bbq
 bass, sea bass
 bay, bay leaf
+bechamel, white sauce
 beet, beets, beetroot, beetroots
 bell pepper, bell peppers, capsicum, capsicums
 berry, berries
@@ -29,6 +31,7 @@ cappuccino, cappuccinos
 cassava, yuca, manioc
 chamomile, camomile
 cherry, cherries
+chevre, goat cheese
 chickpea, chickpeas, garbanzo, garbanzos
 chili, chilli, chilies, chillies, chile, chiles
 churro, churros
@@ -36,6 +39,8 @@ chutney, chutneys
 cloudberry, cloudberries
 cola, colas, coke, cokes
 coleslaw, slaw
+coley, saithe
+conchiglie, shells
 coriander, cilantro
 corn, sweetcorn, maize
 cortado, cortados
@@ -45,9 +50,9 @@ cotton candy, candyfloss
 courgette, courgettes, zucchini, zucchinis
 cranberry, cranberries
 crayfish, crawfish
-cream puff, cream puffs
 curry, curries
 dal, dhal, daal
+dogfish, huss
 dory, john dory
 doughnut, doughnuts, donut, donuts
 dragon fruit, pitaya, pitayas
@@ -55,16 +60,19 @@ elderberry, elderberries
 emmental, emmenthal
 escargot, escargots, snail, snails
 espresso, espressos
+farfalle, bowtie, bowties
 fillet, fillets, filet, filets
 flax, flaxseed, flaxseeds, linseed, linseeds
 frankfurter, frankfurters, wiener, wieners
-fries, french fries
+fries, french fries, frites
 gar, garfish
 gooseberry, gooseberries
+green bean, green beans, string bean, string beans
 gummy, gummies
 gyro, gyros
 habanero, habaneros
-hazelnut, hazelnuts, filbert, filberts
+haricot, haricots, navy bean, navy beans
+hazelnut, hazelnuts, filbert, filberts, cobnut, cobnuts
 huckleberry, huckleberries
 hummus, houmous
 hush puppy, hush puppies
@@ -79,12 +87,12 @@ kiwi, kiwis, kiwi fruit
 lasagne, lasagna
 leicester, red leicester
 licorice, liquorice
-lima, limas, lima bean, lima beans
+lima, limas, lima bean, lima beans, butter bean, butter beans
 lingonberry, lingonberries
 linguine, linguini
 loaf, loaves
 loganberry, loganberries
-lolly, lollies, popsicle, popsicles
+lolly, lollies, popsicle, popsicles, ice pop, ice pops
 lychee, lychees, litchi, litchis
 macchiato, macchiatos
 mahi mahi, mahi
@@ -107,6 +115,7 @@ pasty, pasties
 patty, patties
 peach, peaches
 peanut, peanuts, groundnut, groundnuts
+pepita, pepitas, pumpkin seed, pumpkin seeds
 pilaf, pilau
 pilsner, pilsners, pils
 pimento, pimentos
@@ -121,6 +130,7 @@ poppy, poppy seed, poppy seeds
 porcini, cep, ceps
 portobello, portobellos
 potato, potatoes, spud, spuds, tater, taters
+profiterole, profiteroles, cream puff, cream puffs
 pufferfish, fugu
 radish, radishes
 raspberry, raspberries
@@ -131,26 +141,30 @@ sandwich, sandwiches
 sausage, sausages, banger, bangers
 saveloy, saveloys
 scallion, scallions, spring onion, spring onions, green onion, green onions
+seltzer, sparkling water
 serrano, serranos
 slush, slushie, slushies
 snap pea, snap peas, sugar snap, sugar snaps
+soda, sodas, pop
 soybean, soybeans, soy, soya
 sponge, sponge cake
 sprout, sprouts, brussels sprout, brussels sprouts
 star fruit, carambola, carambolas
 strawberry, strawberries
 sunflower, sunflower seed, sunflower seeds
-swede, swedes, rutabaga, rutabagas
+swede, swedes, rutabaga, rutabagas, neep, neeps
 sweet potato, sweet potatoes
 taco, tacos
 tangelo, tangelos
 tartar, tartar sauce
 tater tot, tater tots, tots
+tisane, tisanes, herbal tea
 toddy, toddies, hot toddy
 tomatillo, tomatillos
 tomato, tomatoes
 tonic, tonic water
 urchin, urchins, sea urchin, sea urchins, uni
+venison, deer
 whisky, whiskey
 wing, wings, chicken wing, chicken wings
 winkle, winkles, periwinkle, periwinkles
