@@ -27,15 +27,16 @@ lemon+, lime+
 artichoke+, asparagus, aubergine+/eggplant+, beet+/beetroot+, broccoli, cabbage+, carrot+
 cauliflower+, celery, corn/sweetcorn/maize, courgette+/zucchini+, fennel, kale, leek+, mushroom+
 okra, onion+, parsnip+, pea+, pepper+, potato/potatoes/spud+/tater+, pumpkin+, shallot+, spinach
-sprout+/brussels sprout+, squash, sweet potato/sweet potatoes, turnip+, yam+, green bean+, tomato
+sprout+/brussels sprout+, squash, sweet potato/sweet potatoes, turnip+, yam+
+green bean+/string bean+, tomato
 ~ bamboo, bean+, bean sprout+, bell pepper+/capsicum+, bok choy/pak choi, broad bean+/fava+
 ~ butternut/butternut squash, cardoon+, cassava/yuca/manioc, celeriac, chard, chanterelle+, collard+
 ~ daikon, edamame, garlic, gourd+, greens, jicama, kohlrabi, mangetout/snow pea+, marrow+, morel+
 ~ nettle+, porcini/cep+, red cabbage, red onion+, red pepper+, green pepper+, runner bean+, salsify
-~ samphire, scallion+/spring onion+/green onion+, shiitake, swede+/rutabaga+, taro, chili/chilli
-~ jalapeno+, lentil+, chickpea+/garbanzo+, plantain, rhubarb, ginger, horseradish, rapini
-~ broccolini, enoki, lotus root, neep+, poblano+, portobello+, ramp+, romanesco, savoy, serrano+
-~ snap pea+/sugar snap+, string bean+, sunchoke+, tomatillo+, water chestnut+
+~ samphire, scallion+/spring onion+/green onion+, shiitake, swede+/rutabaga+/neep+, taro
+~ chili/chilli, jalapeno+, lentil+, chickpea+/garbanzo+, plantain, rhubarb, ginger, horseradish
+~ rapini, broccolini, enoki, lotus root, poblano+, portobello+, ramp+, romanesco, savoy, serrano+
+~ snap pea+/sugar snap+, sunchoke+, tomatillo+, water chestnut+
 = vegetable (cold)
 cucumber+, lettuce+, radish+, watercress
 ~ avocado, beet, carrot, celery, chicory, cress, endive+, escarole, gherkin+, iceberg, kelp, olive
@@ -47,12 +48,12 @@ anchovy+, bass/sea bass, carp, catfish, cod, eel+, flounder, haddock, hake, hali
 kipper+, mackerel, monkfish, perch, pike, plaice, pollock/pollack, salmon, sardine+, snapper, sole
 swordfish, tilapia, trout, tuna, turbot
 ~ ahi, albacore, barracuda, barramundi, basa, bluefish, bonito, branzino, bream/sea bream, brill
-~ char, chub, coley, conger, dab+, dace, dogfish, dorado, dory/john dory, grouper, gurnard, hoki
-~ ling, mahi mahi/mahi, marlin, minnow+, mullet, pilchard+, pompano, ray, red snapper, roach
-~ rockfish, shad, shark, skate, smelt, sprat+, sturgeon, tench, wahoo, walleye, whitebait, whitefish
-~ whiting, yellowtail, zander, fishcake+, fish pie+, fish finger+, fish and chips, pufferfish/fugu
-~ barbel, bluegill, chinook, cobia, coho, crappie, gar/garfish, grayling, huss, koi, lamprey
-~ lingcod, rainbow trout, redfish, rudd, sablefish, saithe, sea trout, snook, sockeye, sunfish
+~ char, chub, coley/saithe, conger, dab+, dace, dogfish/huss, dorado, dory/john dory, grouper
+~ gurnard, hoki, ling, mahi mahi/mahi, marlin, minnow+, mullet, pilchard+, pompano, ray, red snapper
+~ roach, rockfish, shad, shark, skate, smelt, sprat+, sturgeon, tench, wahoo, walleye, whitebait
+~ whitefish, whiting, yellowtail, zander, fishcake+, fish pie+, fish finger+, fish and chips
+~ pufferfish/fugu, barbel, bluegill, chinook, cobia, coho, crappie, gar/garfish, grayling, koi
+~ lamprey, lingcod, rainbow trout, redfish, rudd, sablefish, sea trout, snook, sockeye, sunfish
 ~ tarpon, wrasse, fried fish
 = fish seafood (cold)
 ~ lox, gravlax, smoked salmon, rollmop+, sashimi, sushi, ceviche, salmon, tuna, herring, sardine
@@ -67,14 +68,14 @@ scampi, shrimp+, squid
 
 = meat hot
 bacon, beef, brisket, burger+/hamburger+, chicken, duck, goose, lamb, meatball+, meatloaf, mutton
-pheasant, pork, rabbit, rib+/spare rib+, sausage+/banger+, sirloin+, steak+, turkey, veal, venison
-kebab+/kabob+, hot dog+
+pheasant, pork, rabbit, rib+/spare rib+, sausage+/banger+, sirloin+, steak+, turkey, veal
+venison/deer, kebab+/kabob+, hot dog+
 ~ bison, boar, bratwurst+/brat+, buffalo, capon, cheeseburger+, chop+, chuck, cutlet+, drumstick+
 ~ elk, fillet+/filet+, frankfurter+/wiener+, gammon, goat, grouse, gyro+, haggis, hare, heart, hen
 ~ horse, kangaroo, kidney+, kofta+, lamb chop+, liver, loin, mince, moose, nugget+, offal, ostrich
 ~ oxtail, partridge, patty+, pigeon, pork belly, pork chop+, pulled pork, quail, reindeer, ribeye
 ~ roast+, roast beef, rump, satay, schnitzel+, shank+, shawarma, squab, t-bone, tenderloin, thigh+
-~ tongue, tripe, wing+/chicken wing+, black pudding, doner, rissole+, deer, fried chicken
+~ tongue, tripe, wing+/chicken wing+, black pudding, doner, rissole+, fried chicken
 ~ roast chicken, andouille, barbacoa, breast+, carnitas, chipolata+, flank, ground beef, hock+
 ~ kielbasa, leg+, meat pie+, merguez, pork pie+, porterhouse, poultry, rasher+, roast lamb
 ~ roast pork, saveloy+, skirt, steak pie+, sweetbread+, trotter+
@@ -85,8 +86,8 @@ chorizo, ham, pastrami, pepperoni, prosciutto, salami
 = cheese (cold)
 brie, camembert, cheddar, edam, feta, gorgonzola, gouda, gruyere, halloumi, mascarpone, mozzarella
 parmesan/parmigiano, provolone, ricotta, roquefort, stilton, emmental/emmenthal, manchego
-~ american, asiago, blue/blue cheese, boursin, burrata, caerphilly, cheshire, chevre, colby, comte
-~ cotija, cottage/cottage cheese, cream cheese, curd+, fontina, goat, goat cheese, havarti
+~ american, asiago, blue/blue cheese, boursin, burrata, caerphilly, cheshire, chevre/goat cheese
+~ colby, comte, cotija, cottage/cottage cheese, cream cheese, curd+, fontina, goat, havarti
 ~ jack/monterey jack, jarlsberg, labneh, leicester/red leicester, limburger, munster/muenster
 ~ paneer, pecorino, quark, queso, raclette, reblochon, romano, swiss, taleggio, tilsit, wensleydale
 ~ morbier, string cheese, tomme
@@ -102,31 +103,32 @@ oregano, paprika, parsley, pepper, rosemary, saffron, sage, tarragon, thyme, tur
 ~ nigella, verbena
 
 = nut
-almond+, cashew+, chestnut+, hazelnut+/filbert+, macadamia+, peanut+/groundnut+, pecan+, pine nut+
-pistachio+, sesame, walnut+, brazil nut+/brazil+
-~ acorn+, caraway, chia, cobnut+, coconut, flax/flaxseed+/linseed+, hemp, hickory, kola, pepita+
-~ poppy/poppy seed+, pumpkin, pumpkin seed+, sunflower/sunflower seed+, quinoa, cumin, nutmeg
+almond+, cashew+, chestnut+, hazelnut+/filbert+/cobnut+, macadamia+, peanut+/groundnut+, pecan+
+pine nut+, pistachio+, sesame, walnut+, brazil nut+/brazil+
+~ acorn+, caraway, chia, coconut, flax/flaxseed+/linseed+, hemp, hickory, kola
+~ pepita+/pumpkin seed+, poppy/poppy seed+, pumpkin, sunflower/sunflower seed+, quinoa, cumin
+~ nutmeg
 
 = grain (hot)
 barley, chickpea, couscous, lentil, millet, oat+, quinoa, rice, rye, wheat, kidney bean+
 buckwheat, soybean+/soy/soya, black bean+
 ~ adzuki, amaranth, arborio, baked beans, basmati, bean, borlotti, bran, broad bean, bulgur
-~ butter bean+, cannellini, corn, dal/dhal/daal, durum, edamame, farro, freekeh, green bean, grits
-~ haricot+, kidney, lima+/lima bean+, malt, mung/mung bean+, navy bean+, oatmeal, pea
+~ cannellini, corn, dal/dhal/daal, durum, edamame, farro, freekeh, green bean, grits
+~ haricot+/navy bean+, kidney, lima+/lima bean+/butter bean+, malt, mung/mung bean+, oatmeal, pea
 ~ pinto+/pinto bean+, polenta, runner bean, semolina, sorghum, spelt, split pea+, teff, tofu
 ~ wild rice, cornmeal, flour
 
 = drink hot
 cappuccino+, cocoa, coffee+, espresso+, hot chocolate, latte+, mocha+, tea+
 ~ americano+, assam, chai, chamomile, cortado+, darjeeling, decaf, earl grey, flat white, green tea
-~ macchiato+, matcha, mate, mint tea, oolong, rooibos, sencha, tisane+, black tea, herbal tea
+~ macchiato+, matcha, mate, mint tea, oolong, rooibos, sencha, tisane+/herbal tea, black tea
 ~ milk tea
 = drink cold
-cola+/coke+, juice+, lemonade, milk, milkshake+/shake+, smoothie+, soda+, water, iced tea
+cola+/coke+, juice+, lemonade, milk, milkshake+/shake+, smoothie+, soda+/pop, water, iced tea
 ~ apple juice, orange juice, buttermilk, cordial, cream soda, frappe+, ginger ale, ginger beer
-~ horchata, iced coffee, kefir, kombucha, lassi+, limeade, nectar, orangeade, pop, root beer
-~ seltzer, slush/slushie+, squash, tonic, malt, float+, bubble tea/boba, coconut water
-~ cranberry juice, grape juice, ice water, iced latte+, oat milk, soy milk, sparkling water
+~ horchata, iced coffee, kefir, kombucha, lassi+, limeade, nectar, orangeade, root beer
+~ seltzer/sparkling water, slush/slushie+, squash, tonic, malt, float+, bubble tea/boba
+~ coconut water, cranberry juice, grape juice, ice water, iced latte+, oat milk, soy milk
 ~ tomato juice, tonic/tonic water
 = bar drink (cold)
 ale+, beer+, bourbon, brandy, champagne, cider+, cognac, daiquiri+, gin, lager+, margarita+
@@ -146,16 +148,16 @@ whisky/whiskey, wine+
 brownie+, cake+, cookie+, cupcake+, muffin+, pie+, scone+, shortbread, strudel+, tart+, biscuit+
 gingerbread, macaroon+, meringue+, pastry+, eclair+, apple pie+
 ~ baklava, blondie+, bun+, carrot cake, cheesecake+, cobbler+, crumble+, danish, flapjack+
-~ fruitcake+, gateau, macaron+, madeleine+, panettone, profiterole+, shortcake, sponge/sponge cake
-~ stollen, teacake+, torte+, turnover+, wafer+, biscotti, pecan pie, pumpkin pie, cherry pie
-~ banana bread, cinnamon roll+, doughnut+/donut+, souffle+, flan+, pavlova+, roulade+, tartlet+
-~ baked alaska, chocolate cake+, clafoutis, cream puff+, crisp, digestive+, gingersnap+, iced bun+
+~ fruitcake+, gateau, macaron+, madeleine+, panettone, profiterole+/cream puff+, shortcake
+~ sponge/sponge cake, stollen, teacake+, torte+, turnover+, wafer+, biscotti, pecan pie, pumpkin pie
+~ cherry pie, banana bread, cinnamon roll+, doughnut+/donut+, souffle+, flan+, pavlova+, roulade+
+~ tartlet+, baked alaska, chocolate cake+, clafoutis, crisp, digestive+, gingersnap+, iced bun+
 ~ jam tart+, key lime pie, lemon tart+, mince pie+, parkin, rhubarb pie
 = sweet cold
 gelato, ice cream+, sorbet+, sundae+, mousse+, trifle+, cheesecake, tiramisu
-~ banana split, granita, ice+, jelly+/jello, lolly+/popsicle+, panna cotta, parfait+, sherbet+
-~ yogurt+/yoghurt+, milkshake, smoothie, lemonade, cola, soda, juice, kulfi, flan, fool, cream
-~ affogato, cone+, ice pop+, snow cone+, spumoni
+~ banana split, granita, ice+, jelly+/jello, lolly+/popsicle+/ice pop+, panna cotta, parfait+
+~ sherbet+, yogurt+/yoghurt+, milkshake, smoothie, lemonade, cola, soda, juice, kulfi, flan, fool
+~ cream, affogato, cone+, snow cone+, spumoni
 = sweet
 candy+, caramel+, chocolate+, custard+, doughnut, fudge, honey, lollipop+, marshmallow+, marzipan
 nougat, pudding+, toffee+, truffle+, syrup+
@@ -178,13 +180,13 @@ pretzel+, quiche+, roll+, sourdough
 = pasta italian hot
 fettuccine, fusilli, gnocchi, lasagne/lasagna, linguine/linguini, macaroni, penne, ravioli
 rigatoni, spaghetti, tagliatelle, tortellini, cannelloni
-~ agnolotti, angel hair, bucatini, capellini, carbonara, conchiglie, ditalini, farfalle, gemelli
-~ manicotti, orecchiette, orzo, pappardelle, pasta, rotelle, rotini, vermicelli, ziti, bolognese
-~ arrabbiata, bowtie+, campanelle, cavatappi, gnudi, pastina, primavera, puttanesca, tagliolini
-~ tortelloni, trofie
+~ agnolotti, angel hair/capellini, bucatini, carbonara, conchiglie/shells, ditalini
+~ farfalle/bowtie+, gemelli, manicotti, orecchiette, orzo, pappardelle, pasta, rotelle, rotini
+~ vermicelli, ziti, bolognese, arrabbiata, campanelle, cavatappi, gnudi, pastina, primavera
+~ puttanesca, tagliolini, tortelloni, trofie
 = pasta hot
 ramen, udon, noodle+, chow mein, pad thai
-~ soba, somen, lo mein, laksa, pho, spaetzle, yakisoba, mac and cheese, shells, egg noodles
+~ soba, somen, lo mein, laksa, pho, spaetzle, yakisoba, mac and cheese, egg noodles
 ~ chow fun, rice noodles, fried noodles
 
 = soup hot
@@ -202,18 +204,18 @@ gazpacho
 = sauce
 gravy, guacamole, hummus/houmous, ketchup/catsup, mayonnaise/mayo, mustard, pesto, salsa, chutney+
 aioli, hollandaise, relish, tahini, tzatziki, vinaigrette, marinara
-~ alfredo, applesauce, barbecue/bbq, bearnaise, bechamel, bolognese, brown sauce, caesar, caramel
-~ carbonara, chimichurri, coulis, cream, curry, custard, dijon, fondue, harissa, hoisin, honey
-~ horseradish, hot sauce, jus, mint sauce, mole, mornay, oil/olive oil, passata, ponzu, queso, ragu
-~ raita, ranch, remoulade, romesco, sambal, satay, sour cream, soy, soy sauce, sriracha, syrup
+~ alfredo, applesauce, barbecue/bbq, bearnaise, bechamel/white sauce, bolognese, brown sauce, caesar
+~ caramel, carbonara, chimichurri, coulis, cream, curry, custard, dijon, fondue, harissa, hoisin
+~ honey, horseradish, hot sauce, jus, mint sauce, mole, mornay, oil/olive oil, passata, ponzu, queso
+~ ragu, raita, ranch, remoulade, romesco, sambal, satay, sour cream, soy, soy sauce, sriracha, syrup
 ~ tabasco, tamari, tapenade, tartar/tartar sauce, teriyaki, veloute, vinegar, wasabi, worcestershire
 ~ baba ganoush, butter, cheese sauce, chili sauce, cranberry sauce, dressing, fish sauce, glaze
 ~ marinade, oyster sauce, peanut butter, piccalilli, pico de gallo, salsa verde, sweet and sour
-~ taramasalata, tomato sauce, white sauce
+~ taramasalata, tomato sauce
 
 = fried hot
-chip+, fries/french fries, fritter+, tempura, falafel+, hash brown+, onion ring+, samosa+, schnitzel
-calamari, bacon, omelette+/omelet+, spring roll+, croquette+
+chip+, fries/french fries/frites, fritter+, tempura, falafel+, hash brown+, onion ring+, samosa+
+schnitzel, calamari, bacon, omelette+/omelet+, spring roll+, croquette+
 ~ arancini, beignet+, bhaji+, burger, churro, corn dog+, crab cake, doughnut, dumpling+, egg+
 ~ egg roll+, fish and chips, fish finger, fishcake, french toast, fried chicken, fried egg+, chicken
 ~ fried rice, frittata+, gyoza, hash, katsu, latke+, noodle, nugget, pakora+, pancake, plantain
@@ -304,7 +306,7 @@ lime, mint, parsley, pea, pesto, spinach, sprout, watercress, guacamole, pistach
 ~ pepper, bell pepper, peppermint, pickle, rapini, rocket, romaine, rosemary, runner bean, saag
 ~ sage, salad, samphire, scallion, seaweed, sorrel, spearmint, tarragon, thyme, wasabi, mojito
 ~ lemongrass, chimichurri, guava, feijoa, mint sauce, lima, split pea, mung, broccolini, cornichon
-~ mizuna, romanesco, salsa verde, savoy, snap pea, string bean, tomatillo
+~ mizuna, romanesco, salsa verde, savoy, snap pea, tomatillo
 
 = red
 beet, cherry, cranberry, ketchup, lobster, pomegranate, radish, raspberry, strawberry, tomato
