@@ -68,6 +68,13 @@ test "a dish can't go out again under another of its names" {
   expect text_of(tab, "#fed") == "4 of 6"
 }
 
+test "a meat pie does for a diner who wants something baked" {
+  tab = open_game(address: "/?evening=9")
+  expect text_of(tab, "#ticket-2 .craving") == "Something baked"
+  order(tab, "meat pie")
+  expect message(tab) == "Table 2 paid 7 for the meat pie."
+}
+
 test "a dish that suits two tables goes to the one that's chosen" {
   tab = open_game()
   type_letters(tab, "pear")
