@@ -28,6 +28,58 @@ test "everyday answers are accepted, and wrong ones aren't" {
   expect not fits("pear", :fish) and not fits("prawn", :fish) and not fits("sorbet", :hot)
 }
 
+// What a name's first word says of a dish, as in "baked potato".
+table described_as(first: Str) -> Craving? {
+  "baked" => :baked
+  "cold"  => :cold
+  "fried" => :fried
+  "green" => :green
+  "hot"   => :hot
+  "red"   => :red
+  else    => none
+}
+
+// What a name's last word says that a dish is, as in "pork pie".
+fn kind_of(last: Str) -> Craving? {
+  match last {
+    "bread" | "cake" | "pie" | "tart" => :baked
+    "bean" | "beans" | "rice" => :grain
+    "beef" | "chicken" | "duck" | "lamb" | "pork" => :meat
+    "cabbage" | "onion" | "potato" | "potatoes" => :vegetable
+    "coffee" | "juice" | "milk" | "tea" | "water" => :drink
+    "cheese" => :cheese
+    "fish" => :fish
+    "fruit" => :fruit
+    "noodles" | "pasta" => :pasta
+    "nut" | "seed" => :nut
+    "salad" => :cold
+    "sauce" => :sauce
+    "soup" | "stew" => :soup
+    "wine" => :bar
+    else => none
+  }
+}
+
+// These aren't what their last word says.
+const misleading_names: List<Text> = [
+  "crab cake", "fry bread", "funnel cake", "grilled cheese", "jelly bean", "jelly beans",
+  "mac and cheese",
+]
+
+test "a dish suits each craving that its own name spells out" {
+  var refused = List<Text>()
+  for _, answer in answers {
+    if misleading_names.has(answer.label) { continue }
+    words = answer.label.words().list()
+    for said in [described_as(words[0]), kind_of(words[words.size - 1])] {
+      craving = said else continue
+      if not answer.cravings.has(craving) { refused.push("{answer.label}: {craving.name}") }
+    }
+  }
+
+  expect refused == []
+}
+
 test "every answer is 3 to 16 plain letters" {
   for word, answer in answers {
     expect word == answer.word and 3 <= word.size <= 16 and word.bytes.all(c => c is 'a'..='z')
