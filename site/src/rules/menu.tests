@@ -184,7 +184,7 @@ test "each name answers just the cravings of the sections that mention its dish"
 test "each craving has as many answers as were published" {
   counts = Craving.all.map(craving => answers.count((_, answer) => answer.cravings.has(craving)))
   expect counts == [
-    179, 224, 130, 1090, 417, 230, 180, 620, 197, 87, 278, 186, 192,
-    141, 135, 64, 152, 99, 164, 145, 65, 90, 135, 60, 78,
+    179, 229, 130, 1090, 417, 230, 182, 620, 208, 87, 278, 186, 192,
+    141, 135, 66, 152, 99, 164, 145, 65, 91, 135, 60, 78,
   ]
 }

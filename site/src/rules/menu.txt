@@ -36,7 +36,7 @@ green bean+/string bean+, tomato
 ~ samphire, scallion+/spring onion+/green onion+, shiitake, swede+/rutabaga+/neep+, taro
 ~ chili/chilli, jalapeno+, lentil+, chickpea+/garbanzo+, plantain, rhubarb, ginger, horseradish
 ~ rapini, broccolini, enoki, lotus root, poblano+, portobello+, ramp+, romanesco, savoy, serrano+
-~ snap pea+/sugar snap+, sunchoke+, tomatillo+, water chestnut+
+~ snap pea+/sugar snap+, sunchoke+, tomatillo+, water chestnut+, baked potato, mash, roast potatoes
 = vegetable (cold)
 cucumber+, lettuce+, radish+, watercress
 ~ avocado, beet, carrot, celery, chicory, cress, endive+, escarole, gherkin+, iceberg, kelp, olive
@@ -78,7 +78,7 @@ venison/deer, kebab+/kabob+, hot dog+
 ~ tongue, tripe, wing+/chicken wing+, black pudding, doner, rissole+, fried chicken
 ~ roast chicken, andouille, barbacoa, breast+, carnitas, chipolata+, flank, ground beef, hock+
 ~ kielbasa, leg+, meat pie+, merguez, pork pie+, porterhouse, poultry, rasher+, roast lamb
-~ roast pork, saveloy+, skirt, steak pie+, sweetbread+, trotter+
+~ roast pork, saveloy+, skirt, steak pie+, sweetbread+, trotter+, butter chicken, peking duck
 = meat (hot cold)
 chorizo, ham, pastrami, pepperoni, prosciutto, salami
 ~ bologna, bresaola, corned beef, jerky, mortadella, pancetta, pate, spam, tartare, terrine
@@ -90,7 +90,7 @@ parmesan/parmigiano, provolone, ricotta, roquefort, stilton, emmental/emmenthal,
 ~ colby, comte, cotija, cottage/cottage cheese, cream cheese, curd+, fontina, goat, havarti
 ~ jack/monterey jack, jarlsberg, labneh, leicester/red leicester, limburger, munster/muenster
 ~ paneer, pecorino, quark, queso, raclette, reblochon, romano, swiss, taleggio, tilsit, wensleydale
-~ morbier, string cheese, tomme
+~ morbier, string cheese, tomme, cheese
 
 = herb
 basil, cardamom, chive+, cinnamon, clove+, coriander/cilantro, cumin, dill, ginger, mint, nutmeg
@@ -116,7 +116,7 @@ buckwheat, soybean+/soy/soya, black bean+
 ~ cannellini, corn, dal/dhal/daal, durum, edamame, farro, freekeh, green bean, grits
 ~ haricot+/navy bean+, kidney, lima+/lima bean+/butter bean+, malt, mung/mung bean+, oatmeal, pea
 ~ pinto+/pinto bean+, polenta, runner bean, semolina, sorghum, spelt, split pea+, teff, tofu
-~ wild rice, cornmeal, flour
+~ wild rice, cornmeal, flour, fried rice
 
 = drink hot
 cappuccino+, cocoa, coffee+, espresso+, hot chocolate, latte+, mocha+, tea+
@@ -175,7 +175,8 @@ pretzel+, quiche+, roll+, sourdough
 ~ flatbread+, garlic bread, gratin, loaf/loaves, matzo, pasty+, pizza+, pumpernickel, roti+, rye
 ~ sausage roll+, soda bread, toast, tortilla+, lasagne, casserole+, baked potato, meatloaf, pie
 ~ tart, scone, muffin, crumble, cobbler, apple pie, strudel, souffle, biscuit, pot pie+, oatcake+
-~ bannock+, cob+, farl+, lavash, popover+, yorkshire pudding
+~ bannock+, cob+, farl+, lavash, popover+, yorkshire pudding, baked beans, cottage pie, fish pie
+~ meat pie, pork pie, shepherds pie, steak pie
 
 = pasta italian hot
 fettuccine, fusilli, gnocchi, lasagne/lasagna, linguine/linguini, macaroni, penne, ravioli
