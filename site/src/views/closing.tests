@@ -66,3 +66,10 @@ test "the copied result has the score and a link, and no answers" {
   expect title == "Nine Keys Still Lit: Monday, week 1" and score == "★★☆ 6 of 6 fed, 27 coins"
   expect link.starts_with("http") and link.ends_with("/?evening=1")
 }
+
+test "the copied link leaves out a fragment that the page was opened with" {
+  tab = open_game(address: "/#_=_")
+  feed_everyone(tab, "pea")
+  tab.click("Copy result")
+  expect (tab.copied() else "").ends_with(".test/?evening=1")
+}
