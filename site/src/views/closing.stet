@@ -29,10 +29,9 @@ fn remark(service: Service) -> Text {
 }
 
 // This gives away no answers, so that a friend can try the same evening.
-fn boast(service: Service, address: Str) -> Text {
+fn boast(service: Service, page: Str) -> Text {
   number = service.evening.number
   stars = "★".repeat(service.stars()) + "☆".repeat(3 - service.stars())
-  (page, _) = address.cut('?')
   """
     Nine Keys Still Lit: {wording.evening_name(number)}
     {stars} {service.fed()} of {service.evening.tickets.size} fed, {service.takings().with_noun("coin")}
@@ -43,7 +42,7 @@ fn boast(service: Service, address: Str) -> Text {
 action share() {
   skip if running
 
-  if await Clipboard.write(boast(game.service, window.origin + Window.address())) {
+  if await Clipboard.write(boast(game.service, window.origin + window.location.pathname)) {
     toasts.show("Copied, with a link to this evening.", kind: :success)
   } else {
     toasts.show("This browser wouldn't copy it.", kind: :error)
