@@ -111,6 +111,13 @@ test "capitals type, and the browser's shortcuts don't" {
   expect draft(tab) == "T"
 }
 
+test "switching the keyboard's language with Ctrl+Space doesn't make the next word move a plug" {
+  tab = open_game()
+  tab.press("ctrl+space")
+  type_letters(tab, "lemon")
+  expect lit_keys(tab) == "ACENOPRST" and draft(tab) == "LEMON"
+}
+
 test "a whole Sunday can be played from the keyboard, with nine keys lit throughout" {
   set_time_limit(5m)
   tab = open_game(address: "/?evening=7")
