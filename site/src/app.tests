@@ -118,6 +118,21 @@ test "switching the keyboard's language with Ctrl+Space doesn't make the next wo
   expect lit_keys(tab) == "ACENOPRST" and draft(tab) == "LEMON"
 }
 
+test "no key of the game does anything with Ctrl, Alt or Meta held, on the pad or off it" {
+  for (word, place) in [("", "#order"), ("pear", "#order"), ("", "h1"), ("pear", "h1")] {
+    tab = open_game()
+    type_letters(tab, word)
+    tab.click(css(place))
+    before = tab.screen()
+    for held in ["ctrl", "alt", "meta"] {
+      for key in ["a", "space", "enter", "backspace", "escape", "left", "right"] {
+        tab.press("{held}+{key}")
+        expect (held, key, tab.screen() == before) == (held, key, true)
+      }
+    }
+  }
+}
+
 test "a whole Sunday can be played from the keyboard, with nine keys lit throughout" {
   set_time_limit(5m)
   tab = open_game(address: "/?evening=7")
