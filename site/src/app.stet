@@ -18,7 +18,7 @@ import ./views/tickets { Tickets }
 claim before progress.take_step(step) { step is not :turn_away(_) or dialog.confirm returned true }
 
 fn handle_key(event: KeyEvent) {
-  if event.ctrl or event.meta or event.alt { return }
+  if order_pad.is_shortcut(event) { return }
   if event.target_is_self { order_pad.handle_key(event) }
   match event.key {
     "Backspace" => game.erase_letter()

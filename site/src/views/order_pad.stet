@@ -6,9 +6,12 @@ pub fn focus() {
   if not game.service.is_over() { Window.focus("order") }
 }
 
+// These are left to the browser and the system.
+pub fn is_shortcut(event: KeyEvent) -> Bool { event.ctrl or event.meta or event.alt }
+
 // Enter and Space belong to a button while one has the focus, and otherwise they come here.
 pub fn handle_key(event: KeyEvent) {
-  if event.key != "Enter" and event.key != " " { return }
+  if is_shortcut(event) or (event.key != "Enter" and event.key != " ") { return }
   event.prevent_default()
   if event.repeat { return }
   if event.key == "Enter" { return game.submit() }
