@@ -88,3 +88,12 @@ test "a moved plug's cable runs to its new key, and one of the generator's lamps
   // Q's socket is 5% of the way across the keyboard, and 20.5% of the way down.
   expect (tab.attribute(css(".cable.has-moved"), "d") else "").ends_with(" 5 20.5")
 }
+
+test "typing the dish that the chef has just whispered doesn't move plugs" {
+  tab = open_game()
+  order(tab, "lemon")
+  tab.click("Hint (3)")
+  expect message(tab) == "The chef whispers A_P_E for table 1, in 5 letters."
+  type_letters(tab, "apple")
+  expect lit_keys(tab) == "ACENOPRST"
+}
