@@ -7,8 +7,8 @@ import test_tabs { BrowserTab, css, open_blank_tab }
 import ./rules/evening { Evening }
 
 // The sound is off, so that a test can run in the simulated browser, which has no audio.
-pub fn open_game(address: Str = "/") -> BrowserTab {
-  tab = open_blank_tab()
+pub fn open_game(address: Str = "/", browser: Str = "tab") -> BrowserTab {
+  tab = open_blank_tab(browser: browser)
   tab.store(:local, "nine-keys-muted", "true")
   tab.visit(address)
   tab

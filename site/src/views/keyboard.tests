@@ -97,3 +97,26 @@ test "typing the dish that the chef has just whispered doesn't move plugs" {
   type_letters(tab, "apple")
   expect lit_keys(tab) == "ACENOPRST"
 }
+
+test "whatever interrupts a move, the pad goes on asking about it just if it's still under way" {
+  set_time_limit(120s)
+
+  // These are a dish that's lit, one that needs plugs, one that nobody wants, and no dish at all.
+  for word in ["pear", "lemon", "carp", "xyz"] {
+    for first_key in ["", "t", "z"] {
+      for control in ["Hint (3)", css("#ticket-2"), css("#ticket-3"), css("#submit")] {
+        tab = open_game(browser: "{word} {first_key} {control}")
+        type_letters(tab, word)
+        tab.click("Move a plug")
+        type_letters(tab, first_key)
+        tab.click(control)
+        is_asking = message(tab).contains("Press ")
+        before = draft(tab)
+        tab.press("a")
+        expect (word, first_key, control, draft(tab) == before)
+          == (word, first_key, control, is_asking)
+        tab.close()
+      }
+    }
+  }
+}
