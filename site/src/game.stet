@@ -72,7 +72,7 @@ fn type_letter(letter: Letter, is_lit: Bool) {
 }
 
 fn take_plug_for(to: Letter, from: Letter) {
-  if @word_to_keep.has(from) { return refuse(wording.letter_is_needed(from, to)) }
+  if @word_to_keep.has(from) { return refuse_key(wording.letter_is_needed(from, to)) }
 
   move_plug(from, to)
   if @hand == :typing { ask_for_next_plug() }
@@ -83,7 +83,7 @@ fn ask_for_next_plug() {
 }
 
 pub fn move_plug(from: Letter, to: Letter) {
-  progress.take_step(:move_plug(from, to)) catch _ { return refuse(wording.no_moves_left) }
+  progress.take_step(:move_plug(from, to)) catch _ { return refuse_key(wording.no_moves_left) }
 
   sound.play(:plug)
   @hand = :typing
@@ -160,6 +160,7 @@ pub fn ask_chef(diner: Diner) {
     return
   }
 
+  @hand = :typing
   @news = @hints.for_diner(@service, diner).map(hint => wording.about_hint(hint, diner))
 }
 
@@ -180,7 +181,14 @@ fn finish_order(missed: Answer?) {
   )
 }
 
+// The reason takes the place of any question about a move, so that move is given up.
 fn refuse(take reason: Message) {
+  @hand = :typing
+  refuse_key(reason)
+}
+
+// The move stays under way, for the player to try another key.
+fn refuse_key(take reason: Message) {
   @news = reason
   sound.play(:refusal)
 }

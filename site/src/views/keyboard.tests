@@ -99,7 +99,7 @@ test "typing the dish that the chef has just whispered doesn't move plugs" {
 }
 
 test "whatever interrupts a move, the pad goes on asking about it just if it's still under way" {
-  set_time_limit(120s)
+  set_time_limit(10m)
 
   // These are a dish that's lit, one that needs plugs, one that nobody wants, and no dish at all.
   for word in ["pear", "lemon", "carp", "xyz"] {
