@@ -32,6 +32,10 @@ pub fn Hints.for_diner(self, service: Service, diner: Diner) -> Hint? {
     @given.has(hint) and hint.diner == diner.number and service.kitchen.can_reach(hint.answer)
   }
 
+  claim if result is none {
+    @given.all(hint => hint.diner != diner.number or not service.kitchen.can_reach(hint.answer))
+  }
+
   try @given.last_where(
     hint => hint.diner == diner.number and service.kitchen.can_reach(hint.answer)
   )
@@ -42,6 +46,11 @@ pub fn Hints.ask(edit self, service: Service, diner: Diner) {
   claim succeeds == (old self).can_give(service, diner)
   claim if succeeds {
     @for_diner(service, diner) is some(hint) and @given == old @given + [hint]
+  }
+
+  // A hint is never spent on what the player has been told already.
+  claim if succeeds and (old self).for_diner(service, diner) is some(half) {
+    @for_diner(service, diner) == Hint { ..half, is_whole: true }
   }
 
   claim if succeeds and (old self).all_suit(service.evening) and service.seated.has(diner) {
