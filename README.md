@@ -12,11 +12,29 @@ and you name a dish for each with the letters that are lit.
 It's written in Stet, and needs Node 22.15 or later. Stet's pages are experimental, and this one
 has been tried only in Chromium.
 
+## Open questions for the owner
+
+1. **Should a word with two meanings use up both?** Today it's a dish of its own that answers the
+   cravings of both. So GOAT can go out as a cheese and GOAT CHEESE after it, which bends "no dish
+   is served twice". Soy, miso, kidney, caesar and pumpkin are alike. Its other names share both
+   meanings too, so SOYBEANS passes for a sauce. The alternatives are to refuse the short word for
+   one meaning, or to refuse GOAT CHEESE even after GOAT went out as meat.
+2. **Are near twins one dish?** Prawn and shrimp, squid and calamari, chips and fries, and porridge
+   and oatmeal are separate, and the chef serves both of the last pair on evening 181. The chef
+   picks from all of these, so joining them can change evenings that people have links to.
+3. **Should the page ask before it drops a go?** "Restart this evening" doesn't, and picking a
+   finished evening starts it afresh, so its bill is gone. The best stars are kept.
+4. **Should the page say when it can't restore a save?** It says nothing today. A go stops at a step
+   that the menu no longer allows. If any of the save is damaged, every evening starts again with no
+   stars, though the old text stays in the browser's storage, as "nine-keys-logbook.unread".
+5. **Should a replay earn stars?** It does today, with three fresh hints, and after the bill has
+   shown the chef's answers.
+
 ## How to play
 
 - **Serve.** Type a dish for any of the three tables, and press Enter. If it suits several, it goes
   to the longest wait, unless you pick a ticket by clicking it or with the arrow keys. The menu has
-  about 1,350 dishes, and spaces in their names aren't typed.
+  over 1,300 dishes, and spaces in their names aren't typed.
 - **Move plugs.** Two can move before each order, and can be put back until you serve. Drag one to
   a dark key, or press Space and then the two letters. You can also type a dish that has dark
   letters and press Enter, to be asked which keys to give up.
@@ -24,7 +42,7 @@ has been tried only in Chromium.
   diner whose candle goes out leaves, and three walkouts close the restaurant.
 - **Earn stars.** A dish pays a coin a letter, and critics pay double. The stars are for lasting
   until closing, for feeding everyone, and for also taking as much as the chef's own plan.
-- **If you're stuck,** the chef has three hints an evening, or you can turn a diner away.
+- **If you're stuck,** the chef has three hints a go, or you can turn a diner away.
 
 There are 52 weeks of evenings, which get harder from Monday to Sunday. Progress is kept in the
 browser, and a link such as `?evening=12` gives a friend the same tickets.
@@ -58,7 +76,8 @@ These are **proved**, for the values that hold the game, in site/src/rules/:
   have left with fewer than three walkouts, a second just when all were fed, and a third just when
   the takings also match or beat the chef's.
 - **Hints.** There are at most three in a go. Each is of a dish that's in reach and that its diner
-  accepts. One is refused only if none is left, it's spelled out already or nothing is in reach.
+  accepts. It lasts while that dish is in reach, and asking again spells it out. One is refused only
+  if none is left, it's spelled out already or nothing is in reach.
 - **Evenings.** Each evening's tickets have a sequence of answers, the chef's, that starts from the
   player's keys and keeps the rules for keys and dishes. How many tickets there are is only tested.
 - **Saving.** Recording a go keeps its steps, never lowers the best stars, and leaves the other
@@ -80,16 +99,16 @@ These are **only tested**:
   your own choices can still leave a ticket with nothing in reach.
 - The menu. Each name answers the cravings of its dish's sections, and no word's plural is another
   dish. The names that share a dish, and each plural that isn't a plain "s", match rules/names.txt.
+  A dish suits the cravings that its name spells out, as a pork pie is baked.
 - The page keeps the rules. Fourteen whole evenings are played at random beside a plain model, which
   checks the keys, tickets, candles, counts, takings and stars.
 - A saved go comes back as the same go, including one from the first release. Play in two tabs.
 - Which dish a hint picks, the wording, the bill, and all else that the page draws, and its
   controls, including dragging and a phone's layout. The tests play the sounds, but don't listen.
 
-The menu was written by hand, and only spot checks test whether a food suits a craving. It will lack
-some real dishes, and it treats a few near twins, such as prawn and shrimp, as different. A word
-with two meanings, such as goat or soy, is one dish that answers the cravings of both, and goat
-cheese or soy sauce is another.
+The menu was written by hand. Beyond what its name says, only spot checks test whether a food suits
+a craving, and only a reader can tell that two names mean one food. It will lack some real dishes,
+and a few that it has need more than nine different letters, so they can never be served.
 
 ## The code
 
