@@ -93,8 +93,9 @@ is what the order pad holds, and no name belongs to two dishes.
 
 These are **only tested**:
 
-- All 364 evenings have their full number of tickets, and the keys, tickets and chef's takings that
-  are written in rules/year.txt. The tests check every one in the rules, and 34 on the page.
+- All 364 evenings have their full number of tickets, and the keys, tickets, chef's dishes and
+  takings that are written in rules/year.txt. The tests check every one in the rules, and open 34 on
+  the page.
 - Serving the chef's dishes earns three stars. The tests play every evening. That's from the start:
   your own choices can still leave a ticket with nothing in reach.
 - The menu. Each name answers the cravings of its dish's sections, and no word's plural is another

@@ -49,8 +49,8 @@ test "a link opens with the published keys, first tickets and chef's takings" {
   tab = open_game()
   lines = published.lines()
   for place in 0..364 by 11 {
-    [number, keys, tickets, takings] =
-      lines[place].split_text(" | ").list() else panic("not four parts")
+    [number, keys, tickets, takings, _] =
+      lines[place].split_text(" | ").list() else panic("not five parts")
     cravings = tickets.replace("*", "").words().list().filter_map(name => Craving.from_name(name))
     tab.visit("/?evening={number}")
     expect lit_keys(tab).bytes == keys.upper_ascii().bytes.sorted()

@@ -2,15 +2,17 @@
 // replayed against it, so a change that alters a line here breaks links and saves that people have.
 const published: Str = embed "year.txt"
 
-// An evening's number, its opening keys, its tickets with "*" for a critic, and the chef's takings.
+// An evening's number, its opening keys, its tickets with "*" for a critic, and the chef's takings
+// and dishes.
 fn summary(evening: Evening) -> Text {
   keys = evening.plan.opening.plugs.map(plug => "{Char(plug)}").join("")
   tickets =
     evening.tickets.map(ticket => "{ticket.craving.name}{if ticket.is_critic { "*" } else { "" }}")
-  "{evening.number} | {keys} | {tickets.join(" ")} | {evening.chef_takings()}"
+  dishes = List.filled_by(tickets.size, ticket => Text(evening.chef_answer(ticket).word)).join(" ")
+  "{evening.number} | {keys} | {tickets.join(" ")} | {evening.chef_takings()} | {dishes}"
 }
 
-test "every evening has the keys, the tickets and the chef's takings that were published" {
+test "every evening has the keys, the tickets and the chef's dishes that were published" {
   set_time_limit(120s)
   lines = published.lines()
   expect lines.size == 364
