@@ -68,6 +68,63 @@ test "a dish can't go out again under another of its names" {
   expect text_of(tab, "#fed") == "4 of 6"
 }
 
+test "goat is meat and not a cheese, so only goat cheese does for one" {
+  tab = open_game(address: "/?evening=6")
+  expect lit_keys(tab) == "ACELMNORT"
+  expect text_of(tab, ".craving") == "A cheese|Something baked|Some meat"
+  type_letters(tab, " lggoat")
+  tab.click(css("#ticket-1"))
+  expect message(tab) == "Goat won't do for table 1."
+  tab.press("enter")
+  expect message(tab) == "Table 3 paid 4 for the goat."
+  type_letters(tab, " mh ns")
+  order(tab, "goat cheese")
+  expect message(tab) == "Table 1 paid 10 for the goat cheese."
+  expect text_of(tab, "#takings").starts_with("14 · ")
+}
+
+test "soy isn't a sauce, and soy sauce is" {
+  tab = open_game(address: "/?evening=46")
+  expect lit_keys(tab) == "ACEMNOPST" and text_of(tab, "#ticket-3 .craving") == "A sauce or dip"
+  type_letters(tab, " my pu")
+  order(tab, "soy")
+  expect message(tab).starts_with("No table wants soy.")
+  order(tab, " sauce")
+  expect message(tab) == "Table 3 paid 8 for the soy sauce."
+}
+
+test "pumpkin isn't a seed" {
+  tab = open_game(address: "/?evening=125")
+  expect text_of(tab, "#ticket-2 .craving") == "A nut or seed"
+  type_letters(tab, " ck lu")
+  order(tab, "pumpkin")
+  expect message(tab).starts_with("No table wants pumpkin.")
+}
+
+test "miso and miso soup are one dish" {
+  tab = open_game(address: "/?evening=119")
+  type_letters(tab, " ci lm")
+  order(tab, "miso")
+  expect message(tab) == "Table 1 paid 4 for the miso."
+  expect text_of(tab, "#ticket-3 .craving") == "A soup or stew"
+  type_letters(tab, " nu")
+  order(tab, "miso soup")
+  expect message(tab) == "Miso soup has been served tonight already, as miso."
+  expect text_of(tab, "#takings").starts_with("4 · ")
+}
+
+test "caesar and caesar salad are one dish, which is cold and isn't a sauce" {
+  tab = open_game(address: "/?evening=67")
+  expect text_of(tab, ".craving").starts_with("Something cold|A sauce or dip|")
+  type_letters(tab, " mccaesar")
+  tab.click(css("#ticket-2"))
+  expect message(tab) == "Caesar won't do for table 2."
+  tab.press("enter")
+  expect message(tab) == "Table 1 paid 6 for the caesar."
+  order(tab, "caesar salad")
+  expect message(tab) == "Caesar salad has been served tonight already, as caesar."
+}
+
 test "a meat pie does for a diner who wants something baked" {
   tab = open_game(address: "/?evening=9")
   expect text_of(tab, "#ticket-2 .craving") == "Something baked"
