@@ -151,6 +151,28 @@ test "foods that only begin with the same word are different dishes" {
   }
 }
 
+// The words that people leave off the end of a name, and the craving that each one names.
+const optional_endings: List<(Text, Craving)> = [
+  ("cheese", :cheese), ("sauce", :sauce), ("soup", :soup), ("salad", :cold), ("bean", :grain),
+  ("seed", :nut),
+]
+
+// This goes by the letters that are typed, so it takes in a name such as "applesauce" too.
+test "a name without its ending is the same dish, or doesn't answer the craving that it names" {
+  var twice = List<Text>()
+  for word, long in answers {
+    for (ending, craving) in optional_endings {
+      stem = word.strip_suffix(ending) else word.strip_suffix("{ending}s") else continue
+      short = find(stem) else continue
+      if short.dish != long.dish and short.cravings.has(craving) {
+        twice.push("{short.label}, {long.label}")
+      }
+    }
+  }
+
+  expect twice == []
+}
+
 test "a longer name or another spelling doesn't make a second dish" {
   for (one, other) in [("pinto", "pintobeans"), ("wings", "chickenwing"), ("pilaf", "pilau")] {
     expect dish_of(one) is not none and dish_of(one) == dish_of(other)
