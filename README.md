@@ -14,21 +14,11 @@ has been tried only in Chromium.
 
 ## Open questions for the owner
 
-1. **Should a word with two meanings use up both?** Today it's a dish of its own that answers the
-   cravings of both. So GOAT can go out as a cheese and GOAT CHEESE after it, which bends "no dish
-   is served twice". Soy, miso, kidney, caesar and pumpkin are alike. Its other names share both
-   meanings too, so SOYBEANS passes for a sauce. The alternatives are to refuse the short word for
-   one meaning, or to refuse GOAT CHEESE even after GOAT went out as meat.
-2. **Are near twins one dish?** Prawn and shrimp, squid and calamari, chips and fries, and porridge
-   and oatmeal are separate, and the chef serves both of the last pair on evening 181. The chef
-   picks from all of these, so joining them can change evenings that people have links to.
-3. **Should the page ask before it drops a go?** "Restart this evening" doesn't, and picking a
+1. **Should the page ask before it drops a go?** "Restart this evening" doesn't, and picking a
    finished evening starts it afresh, so its bill is gone. The best stars are kept.
-4. **Should the page say when it can't restore a save?** It says nothing today. A go stops at a step
+2. **Should the page say when it can't restore a save?** It says nothing today. A go stops at a step
    that the menu no longer allows. If any of the save is damaged, every evening starts again with no
    stars, though the old text stays in the browser's storage, as "nine-keys-logbook.unread".
-5. **Should a replay earn stars?** It does today, with three fresh hints, and after the bill has
-   shown the chef's answers.
 
 ## How to play
 
@@ -43,9 +33,25 @@ has been tried only in Chromium.
 - **Earn stars.** A dish pays a coin a letter, and critics pay double. The stars are for lasting
   until closing, for feeding everyone, and for also taking as much as the chef's own plan.
 - **If you're stuck,** the chef has three hints a go, or you can turn a diner away.
+- **Play it again.** A replay earns stars like any other go, and has three fresh hints. Each evening
+  keeps its best stars.
 
 There are 52 weeks of evenings, which get harder from Monday to Sunday. Progress is kept in the
 browser, and a link such as `?evening=12` gives a friend the same tickets.
+
+## What counts as one dish
+
+No dish goes out twice in an evening, under any of its names.
+
+- **A short name and a long one.** Take a name that ends in cheese, sauce, soup, salad, bean or
+  seed, or their plurals, and leave off that word. If what's left is on the menu, it's either the
+  same dish, or it doesn't answer the craving which that word names (for salad, something cold). So
+  MISO and MISO SOUP are one dish, while GOAT is meat and isn't a cheese.
+- **That rule has a limit.** It covers just those six endings, and just the craving that each names.
+  ORANGE and ORANGE JUICE are two dishes, and either does for breakfast. So are SOY and SOY SAUCE,
+  and either is something Asian.
+- **Near twins are separate dishes,** such as prawn and shrimp, or porridge and oatmeal. So are a
+  general word and its kinds, such as pepper and black pepper.
 
 ## The rules that it keeps
 
@@ -100,7 +106,8 @@ These are **only tested**:
   your own choices can still leave a ticket with nothing in reach.
 - The menu. Each name answers the cravings of its dish's sections, and no word's plural is another
   dish. The names that share a dish, and each plural that isn't a plain "s", match rules/names.txt.
-  A dish suits the cravings that its name spells out, as a pork pie is baked.
+  A dish suits the cravings that its name spells out, as a pork pie is baked. Every name with one
+  of the six endings keeps the rule for short names.
 - The page keeps the rules. Fourteen whole evenings are played at random beside a plain model, which
   checks the keys, tickets, candles, counts, takings and stars.
 - A saved go comes back as the same go, including one from the first release. Play in two tabs.

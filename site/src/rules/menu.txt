@@ -6,6 +6,8 @@
 # A "/" joins names for the same dish, and a "+" after a name allows its plural too.
 # A dish may be in several sections, under any of its names.
 # A word is one dish wherever it stands, so don't join "goat", which is also meat, to "goat cheese".
+# If a name is another's without its last cheese, sauce, soup, salad, bean or seed, either join the
+# two or keep the short one out of that word's section, which for a salad is "cold".
 
 = fruit (sweet cold breakfast)
 apple+, apricot+, banana+, blackberry+, blackcurrant+, blueberry+, cantaloupe+, cherry+
@@ -87,7 +89,7 @@ chorizo, ham, pastrami, pepperoni, prosciutto, salami
 brie, camembert, cheddar, edam, feta, gorgonzola, gouda, gruyere, halloumi, mascarpone, mozzarella
 parmesan/parmigiano, provolone, ricotta, roquefort, stilton, emmental/emmenthal, manchego
 ~ american, asiago, blue/blue cheese, boursin, burrata, caerphilly, cheshire, chevre/goat cheese
-~ colby, comte, cotija, cottage/cottage cheese, cream cheese, curd+, fontina, goat, havarti
+~ colby, comte, cotija, cottage/cottage cheese, cream cheese, curd+, fontina, havarti
 ~ jack/monterey jack, jarlsberg, labneh, leicester/red leicester, limburger, munster/muenster
 ~ paneer, pecorino, quark, queso, raclette, reblochon, romano, swiss, taleggio, tilsit, wensleydale
 ~ morbier, string cheese, tomme, cheese
@@ -106,7 +108,7 @@ oregano, paprika, parsley, pepper, rosemary, saffron, sage, tarragon, thyme, tur
 almond+, cashew+, chestnut+, hazelnut+/filbert+/cobnut+, macadamia+, peanut+/groundnut+, pecan+
 pine nut+, pistachio+, sesame, walnut+, brazil nut+/brazil+
 ~ acorn+, caraway, chia, coconut, flax/flaxseed+/linseed+, hemp, hickory, kola
-~ pepita+/pumpkin seed+, poppy/poppy seed+, pumpkin, sunflower/sunflower seed+, quinoa, cumin
+~ pepita+/pumpkin seed+, poppy/poppy seed+, sunflower/sunflower seed+, quinoa, cumin
 ~ nutmeg
 
 = grain (hot)
@@ -114,7 +116,7 @@ barley, chickpea, couscous, lentil, millet, oat+, quinoa, rice, rye, wheat, kidn
 buckwheat, soybean+/soy/soya, black bean+
 ~ adzuki, amaranth, arborio, baked beans, basmati, bean, borlotti, bran, broad bean, bulgur
 ~ cannellini, corn, dal/dhal/daal, durum, edamame, farro, freekeh, green bean, grits
-~ haricot+/navy bean+, kidney, lima+/lima bean+/butter bean+, malt, mung/mung bean+, oatmeal, pea
+~ haricot+/navy bean+, lima+/lima bean+/butter bean+, malt, mung/mung bean+, oatmeal, pea
 ~ pinto+/pinto bean+, polenta, runner bean, semolina, sorghum, spelt, split pea+, teff, tofu
 ~ wild rice, cornmeal, flour, fried rice
 
@@ -191,11 +193,12 @@ ramen, udon, noodle+, chow mein, pad thai
 ~ chow fun, rice noodles, fried noodles
 
 = soup hot
-broth+, chowder+, goulash, gumbo, minestrone, stew+, bisque+, borscht, casserole, ramen, miso
+broth+, chowder+, goulash, gumbo, minestrone, stew+, bisque+, borscht, casserole, ramen
+miso/miso soup
 ~ bouillabaisse, bouillon, cassoulet, chicken soup, chili, clam chowder, congee, consomme, curry+
 ~ dal, dashi, hotpot, irish stew, laksa, lentil soup, menudo, mulligatawny, onion soup, oxtail
 ~ pea soup, pho, potage, pozole, ragout, ratatouille, soup+, stock, stroganoff, tagine+, tom yum
-~ tomato soup, wonton+, jambalaya, miso soup, mushroom soup, noodle soup, beef stew, daube
+~ tomato soup, wonton+, jambalaya, mushroom soup, noodle soup, beef stew, daube
 ~ bourguignon, cioppino, fish soup, harira, leek soup, potato soup, pottage, rasam, ribollita
 ~ sambar, scouse
 = soup cold
@@ -205,10 +208,10 @@ gazpacho
 = sauce
 gravy, guacamole, hummus/houmous, ketchup/catsup, mayonnaise/mayo, mustard, pesto, salsa, chutney+
 aioli, hollandaise, relish, tahini, tzatziki, vinaigrette, marinara
-~ alfredo, applesauce, barbecue/bbq, bearnaise, bechamel/white sauce, bolognese, brown sauce, caesar
+~ alfredo, applesauce, barbecue/bbq, bearnaise, bechamel/white sauce, bolognese, brown sauce
 ~ caramel, carbonara, chimichurri, coulis, cream, curry, custard, dijon, fondue, harissa, hoisin
 ~ honey, horseradish, hot sauce, jus, mint sauce, mole, mornay, oil/olive oil, passata, ponzu, queso
-~ ragu, raita, ranch, remoulade, romesco, sambal, satay, sour cream, soy, soy sauce, sriracha, syrup
+~ ragu, raita, ranch, remoulade, romesco, sambal, satay, sour cream, soy sauce, sriracha, syrup
 ~ tabasco, tamari, tapenade, tartar/tartar sauce, teriyaki, veloute, vinegar, wasabi, worcestershire
 ~ baba ganoush, butter, cheese sauce, chili sauce, cranberry sauce, dressing, fish sauce, glaze
 ~ marinade, oyster sauce, peanut butter, piccalilli, pico de gallo, salsa verde, sweet and sour
@@ -267,7 +270,7 @@ curry, ramen, tempura, dumpling, naan, samosa, korma, biryani, teriyaki, noodle,
 pad thai, satay, dim sum, spring roll, udon, rice, wonton
 ~ adobo, balti, bao, bhaji, bibimbap, bulgogi, chai, chapati, chop suey, congee, dal, dashi, dosa+
 ~ egg roll, fried rice, gyoza, hotpot, idli, jalfrezi, katsu, kebab, laksa, lo mein, madras, masala
-~ matcha, miso, miso soup, momo+, nasi goreng, oolong, pakora, paratha+, peking duck, pho
+~ matcha, miso, momo+, nasi goreng, oolong, pakora, paratha+, peking duck, pho
 ~ pilaf/pilau, rendang, rogan josh, roti, saag, sencha, soba, somen, stir fry, sukiyaki, tandoori
 ~ tikka, tom yum, vindaloo, yakisoba, yakitori, green tea, butter chicken, tikka masala, basmati
 ~ chow fun, donburi, fried noodles, potsticker, rasam, rice noodles, sambar, sweet and sour
@@ -292,10 +295,10 @@ pancake, waffle, moussaka, fondue, gravy
 
 = cold
 salad, coleslaw/slaw, sushi, yogurt, sandwich, beer
-~ antipasto, aspic, butter, caesar, caprese, carpaccio, cereal, cheese+, cold cuts, custard, granola
+~ antipasto, aspic, butter, caprese, carpaccio, cereal, cheese+, cold cuts, custard, granola
 ~ guacamole, hummus, kimchi, maki, muesli, nigiri, poke, potato salad, pudding, raita, salsa, sub+
 ~ tabbouleh, tzatziki, wrap+, sour cream, mayonnaise, cake, quiche, tofu, egg, chicken, turkey, blt
-~ caesar salad, greek salad, ice cube+, nicoise, tapas
+~ caesar/caesar salad, greek salad, ice cube+, nicoise, tapas
 
 = green
 asparagus, avocado, basil, broccoli, cabbage, celery, courgette, cucumber, kale, kiwi, leek, lettuce

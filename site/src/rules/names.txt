@@ -26,6 +26,7 @@ bubble tea, boba
 burger, burgers, hamburger, hamburgers
 burrito, burritos
 butternut, butternut squash
+caesar, caesar salad
 candy, candies
 cappuccino, cappuccinos
 cassava, yuca, manioc
@@ -101,6 +102,7 @@ mango, mangos, mangoes
 mash, mashed potato, mashed potatoes
 mayonnaise, mayo
 milkshake, milkshakes, shake, shakes
+miso, miso soup
 mojito, mojitos
 momo, momos
 mulberry, mulberries
