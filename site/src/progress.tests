@@ -1,5 +1,6 @@
-import test_tabs { css, open_tab }
+import test_tabs { BrowserTab, css, open_tab }
 import ./helpers { draft, lit_keys, message, open_game, order, text_of, type_letters }
+import ./rules/calendar { Night }
 import ./rules/craving { Craving }
 
 with test_tabs
@@ -86,6 +87,44 @@ test "tabs on different evenings keep both" {
   tuesday.click("Hint (3)")
   expect text_of(open_tab("/?evening=1"), "#fed") == "1 of 6"
   expect open_tab("/?evening=2").is_visible("Hint (2)")
+}
+
+// Tuesday's second step names a table that doesn't exist.
+const damaged_logbook = """
+  \{"latest":1,"evenings":[[1,\{"best_stars":3,"steps":[]}],
+    [2,\{"best_stars":2,"steps":[\{"serve":[0,"pita"]},\{"serve":[7,"mint"]}]}],
+    [3,\{"best_stars":1,"steps":[]}]]}
+  """
+
+fn open_with_save(save: Str, address: Str = "/") -> BrowserTab {
+  tab = open_game(address: address)
+  tab.store(:local, "nine-keys-logbook", save)
+  tab.reload()
+  tab
+}
+
+// The stars that the week's list shows, from Monday on.
+fn weeks_stars(tab: BrowserTab) -> List<Int> {
+  tab.click(css("#evening"))
+  stars = Night.all.map(night => tab.count(css("#night-{night.name} .is-earned")))
+  tab.click("Back to work")
+  stars
+}
+
+fn pick(tab: BrowserTab, night: Night) {
+  tab.click(css("#evening"))
+  tab.click(css("#night-{night.name}"))
+}
+
+test "a damaged step costs no stars and no earlier step, and the damaged text is kept aside" {
+  tab = open_with_save(damaged_logbook)
+  expect text_of(tab, "#evening") == "Monday, week 1" and weeks_stars(tab) == [3, 2, 1, 0, 0, 0, 0]
+  order(tab, "pear")
+  tab.reload()
+  expect text_of(tab, "#fed") == "1 of 6" and weeks_stars(tab) == [3, 2, 1, 0, 0, 0, 0]
+  pick(tab, :tuesday)
+  expect text_of(tab, "header dd") == "1 of 8|4 · chef 44|0 of 3"
+  expect tab.stored(:local, "nine-keys-logbook.unread") == damaged_logbook
 }
 
 test "the game goes on if the save is unreadable, or the storage is full" {
