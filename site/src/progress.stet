@@ -5,12 +5,20 @@ import ./game
 import ./rules/calendar { EveningNumber }
 import ./rules/logbook { Logbook }
 import ./rules/play { Play, Step }
+import ./rules/rescue
 
-live saved = storage.slot("nine-keys-logbook", Logbook {}, on.outside_change: follow_other_tab())
+const save_key = "nine-keys-logbook"
+
+// It stands in for a damaged save, whose text the slot keeps aside when it next saves.
+var rescued = read_save()
+
+live saved = storage.slot(save_key, @rescued, on.outside_change: follow_other_tab())
 
 pub live logbook = @saved.value
 
 pub var play = @logbook.resume(evening_in_address() else @logbook.latest)
+
+fn read_save() -> Logbook { rescue.read(Storage.get(:local, save_key) else return Logbook {}) }
 
 fn evening_in_address() -> EveningNumber? {
   EveningNumber.of(try (try router.query("evening")).to_int())
@@ -42,6 +50,7 @@ fn save() {
 }
 
 fn follow_other_tab() {
+  @rescued = read_save()
   theirs = @logbook.resume(@play.service.evening.number)
   if theirs.steps == @play.steps { return }
   @play = theirs
