@@ -16,9 +16,7 @@ has been tried only in Chromium.
 
 1. **Should the page ask before it drops a go?** "Restart this evening" doesn't, and picking a
    finished evening starts it afresh, so its bill is gone. The best stars are kept.
-2. **Should the page say when it can't restore a save?** It says nothing today. A go stops at a step
-   that the menu no longer allows. If any of the save is damaged, every evening starts again with no
-   stars, though the old text stays in the browser's storage, as "nine-keys-logbook.unread".
+2. **Should the page say when it can't restore a save?** It says nothing today.
 
 ## How to play
 
@@ -52,6 +50,20 @@ No dish goes out twice in an evening, under any of its names.
   and either is something Asian.
 - **Near twins are separate dishes,** such as prawn and shrimp, or porridge and oatmeal. So are a
   general word and its kinds, such as pepper and black pepper.
+
+## If the save is damaged
+
+While the save is still JSON with its list of evenings, damage to one evening never costs another
+its stars or its go.
+
+- Each evening keeps its best stars, and its steps up to the first that's unreadable or refused.
+  Unreadable stars count as none, and an entry that names no real evening is skipped. A field that's
+  missing counts as unreadable, since the page always writes them all.
+- If two entries name one evening, it keeps the better stars. It keeps the go that its rules accept
+  to the end, or else the one that they accept more of, as nothing else tells which is the true one.
+- If the last evening played is unreadable, the page opens the linked evening, or else the first.
+- The next save writes what was rescued, and keeps the damaged text in the browser's storage, as
+  "nine-keys-logbook.unread".
 
 ## The rules that it keeps
 
@@ -88,6 +100,9 @@ These are **proved**, for the values that hold the game, in site/src/rules/:
   player's keys and keeps the rules for keys and dishes. How many tickets there are is only tested.
 - **Saving.** Recording a go keeps its steps, never lowers the best stars, and leaves the other
   evenings alone. Restoring takes the saved steps up to the first that the rules refuse.
+- **Reading a save.** What the page writes is read back whole, and is never called damaged. Of the
+  entries that are read from a damaged save, each evening keeps its best stars and one of its own
+  goes, whatever the others hold. Reading those entries out of the text is only tested.
 
 One thing is proved of the page itself, with Stet's experimental model of pages: no handler turns a
 diner away without a yes in a dialog. Otherwise the proofs stop at the rules. They don't say that a
@@ -111,6 +126,8 @@ These are **only tested**:
 - The page keeps the rules. Fourteen whole evenings are played at random beside a plain model, which
   checks the keys, tickets, candles, counts, takings and stars.
 - A saved go comes back as the same go, including one from the first release. Play in two tabs.
+- A damaged save. Each part of a generated save is replaced with 13 kinds of wrong JSON, and just
+  that part may be lost. What was rescued outlasts play, reloads, other tabs and full storage.
 - Which dish a hint picks, the wording, the bill, and all else that the page draws, and its
   controls, including dragging and a phone's layout. The tests play the sounds, but don't listen.
 
@@ -124,6 +141,7 @@ and a few that it has need more than nine different letters, so they can never b
 |-|-|
 | rules/ | The game, with no vars or views. `wiring` and `kitchen` have the brief's rules, `evening` writes the tickets, and `service` runs the dining room |
 | rules/reach.stet | The proof that counting letters tells what's within two moves |
+| rules/rescue.stet | Reads the save, and keeps what it can of a damaged one |
 | rules/menu.txt | The dishes. Changing a familiar one can change the evenings, and cut a saved go short |
 | rules/year.txt, rules/names.txt | What the tests hold the evenings and the menu's names to. If a line of year.txt has to change, so does what that evening's links and saves mean |
 | game.stet, progress.stet | The order in hand, and the saved evenings |

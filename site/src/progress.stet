@@ -5,20 +5,30 @@ import ./game
 import ./rules/calendar { EveningNumber }
 import ./rules/logbook { Logbook }
 import ./rules/play { Play, Step }
-import ./rules/rescue
+import ./rules/rescue { Rescue }
 
 const save_key = "nine-keys-logbook"
 
 // It stands in for a damaged save, whose text the slot keeps aside when it next saves.
 var rescued = read_save()
 
-live saved = storage.slot(save_key, @rescued, on.outside_change: follow_other_tab())
+live saved = storage.slot(
+  save_key,
+  @rescued.logbook,
+  from_text: rescue.read_if_intact,
+  on.outside_change: follow_other_tab(),
+)
+
+// The slot doesn't report every change to a text that it can't read.
+live other_tabs = storage.watch(save_key, on.outside_change: follow_other_tab())
 
 pub live logbook = @saved.value
 
 pub var play = @logbook.resume(evening_in_address() else @logbook.latest)
 
-fn read_save() -> Logbook { rescue.read(Storage.get(:local, save_key) else return Logbook {}) }
+fn read_save() -> Rescue {
+  rescue.read(Storage.get(:local, save_key) else return Rescue {})
+}
 
 fn evening_in_address() -> EveningNumber? {
   EveningNumber.of(try (try router.query("evening")).to_int())

@@ -127,6 +127,50 @@ test "a damaged step costs no stars and no earlier step, and the damaged text is
   expect tab.stored(:local, "nine-keys-logbook.unread") == damaged_logbook
 }
 
+test "if the last evening played is unreadable, the linked one opens, or else the first" {
+  save = `{"latest":999,"evenings":[[2,{"best_stars":2,"steps":[]}]]}`
+  for (address, name) in [("/?evening=3", "Wednesday, week 1"), ("/", "Monday, week 1")] {
+    tab = open_with_save(save, address: address)
+    expect text_of(tab, "#evening") == name and weeks_stars(tab) == [0, 2, 0, 0, 0, 0, 0]
+  }
+}
+
+test "an entry that names no real evening is left out of the next save, and kept aside" {
+  save = `{"latest":1,"evenings":[[365,{"best_stars":2,"steps":[]}]]}`
+  tab = open_with_save(save)
+  order(tab, "pear")
+  expect tab.stored(:local, "nine-keys-logbook")
+    == `{"latest":1,"evenings":[[1,{"steps":[{"serve":[0,"pear"]}],"best_stars":0}]]}`
+  expect tab.stored(:local, "nine-keys-logbook.unread") == save
+}
+
+test "tabs that are open when the save is damaged all keep what was rescued, and their own play" {
+  monday = open_game()
+  tuesday = open_tab("/?evening=2")
+  monday.store(:local, "nine-keys-logbook", `{"latest": 999`)
+  monday.store(:local, "nine-keys-logbook", damaged_logbook)
+  expect text_of(tuesday, "#fed") == "1 of 8"
+  order(monday, "pear")
+  tuesday.click("Hint (3)")
+  later = open_tab("/?evening=1")
+  expect text_of(later, "#fed") == "1 of 6" and weeks_stars(later) == [3, 2, 1, 0, 0, 0, 0]
+  pick(later, :tuesday)
+  expect text_of(later, "#fed") == "1 of 8" and later.is_visible("Hint (2)")
+}
+
+test "what was rescued, and the play since, outlast a spell of full storage" {
+  tab = open_with_save(damaged_logbook)
+  tab.set_storage_full(true)
+  order(tab, "pear")
+  pick(tab, :tuesday)
+  expect text_of(tab, "#fed") == "1 of 8"
+  tab.set_storage_full(false)
+  pick(tab, :monday)
+  tab.reload()
+  expect text_of(tab, "#fed") == "1 of 6" and weeks_stars(tab) == [3, 2, 1, 0, 0, 0, 0]
+  expect tab.stored(:local, "nine-keys-logbook.unread") == damaged_logbook
+}
+
 test "the game goes on if the save is unreadable, or the storage is full" {
   tab = open_game()
   tab.store(:local, "nine-keys-logbook", `{"latest": 999`)

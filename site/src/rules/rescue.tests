@@ -49,11 +49,11 @@ test "damage costs just the part that it's in, and never another evening's stars
     var items = saved.map((number, it) => json.encode((number, it)))
     items.insert(Int(place) % (items.size + 1), spoiled_entry(victim, entry, part, bad))
     last = if part == :latest { bad } else { "{latest}" }
-    book = read("\{\"latest\":{last},\"evenings\":[{items.join(",")}]}")
+    Rescue { logbook: book, loss } = read("\{\"latest\":{last},\"evenings\":[{items.join(",")}]}")
 
     var rest = copy book.evenings
     expect (rest.swap_remove(victim) else Entry {}) == what_survives(entry, part)
-    expect rest == saved
+    expect rest == saved and loss == :part
     expect book.latest == if part == :latest { 1 } else { latest }
   }
 }
@@ -64,7 +64,37 @@ test "an entry whose number was damaged into another evening's doesn't take that
   for other in [stray, Entry {}] {
     for items in [[(1, monday), (1, other)], [(1, other), (1, monday)]] {
       text = "\{\"latest\":1,\"evenings\":{json.encode(items[..].list())}}"
-      expect read(text).evenings.get(1) == monday
+      expect read(text).logbook.evenings.get(1) == monday and read(text).loss == :part
     }
+  }
+}
+
+test "an intact save is read whole, however it's laid out" (
+  evenings: List<(EveningNumber, Entry)>,
+  latest: EveningNumber,
+) {
+  logbook = Logbook { latest, evenings: Map.of(evenings, ((number, it)) => (Int(number), it)) }
+  for text in [json.encode(logbook), json.pretty(json.encode(logbook))] {
+    expect read(text) == Rescue { logbook, loss: :nothing } and read_if_intact(text) == logbook
+  }
+}
+
+test "nothing is kept of a save that isn't JSON with a list of evenings, or has nothing readable" {
+  for text in junk + ["", `{"latest": 999`, `{"latest":5}`, `{"latest":0,"evenings":[7]}`] {
+    expect read(text) == Rescue { logbook: Logbook {}, loss: :everything }
+  }
+}
+
+test "a part that's missing, repeated or out of place is damage, and an unknown field isn't" {
+  for (item, stars, loss) in [
+    (`[1,{"best_stars":2,"stpes":[]}]`, 2, Loss.part),
+    (`[1,{"steps":[]}]`, 0, :part),
+    (`[1,{"best_stars":4,"steps":[]}]`, 0, :part),
+    (`[1,{"best_stars":2,"best_stars":2,"steps":[]}]`, 2, :part),
+    (`[1,{"best_stars":2,"steps":[]},3]`, 2, :part),
+    (`[1,{"best_stars":2,"steps":[],"tips":5}]`, 2, :nothing),
+  ] {
+    rescue = read("\{\"latest\":1,\"evenings\":[{item}]}")
+    expect (item, rescue.logbook.best_stars(1), rescue.loss) == (item, stars, loss)
   }
 }
