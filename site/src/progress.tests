@@ -171,6 +171,44 @@ test "what was rescued, and the play since, outlast a spell of full storage" {
   expect tab.stored(:local, "nine-keys-logbook.unread") == damaged_logbook
 }
 
+const some_was_lost = "Some of your saved progress couldn't be read. The rest has been kept."
+const all_was_lost = "None of your saved progress could be read, so you're starting afresh."
+const go_was_cut = "Only part of your go at this evening could be restored. Its stars are kept."
+
+fn notice(tab: BrowserTab) -> Text { text_of(tab, "#notice p") }
+
+test "the page says that some of a save couldn't be read, until it has been saved again" {
+  tab = open_with_save(damaged_logbook)
+  expect notice(tab) == some_was_lost
+  order(tab, "pear")
+  expect text_of(tab, "#fed") == "1 of 6" and notice(tab) == some_was_lost
+  tab.reload()
+  expect notice(tab) == ""
+  pick(tab, :tuesday)
+  expect notice(tab) == ""
+}
+
+test "the page says that none of a save could be read, and Monday can be played" {
+  tab = open_with_save(`{"latest": 999`)
+  expect notice(tab) == all_was_lost
+  order(tab, "pear")
+  expect text_of(tab, "#fed") == "1 of 6"
+}
+
+// This was saved while goat still did for a cheese.
+const goat_logbook = """
+  \{"latest":41,"evenings":[[41,\{"best_stars":2,"steps":[
+    \{"move_plug":[112,103]},\{"move_plug":[108,116]},\{"serve":[0,"goat"]}
+  ]}]]}
+  """
+
+test "the page says that a go was cut short by a dish that's now refused" {
+  tab = open_with_save(goat_logbook)
+  expect text_of(tab, "#fed") == "0 of 14" and lit_keys(tab) == "ACEGMORST"
+  expect text_of(tab, "#moves") == "0 moves left" and notice(tab) == go_was_cut
+  expect weeks_stars(tab) == [0, 0, 0, 0, 0, 2, 0]
+}
+
 test "the game goes on if the save is unreadable, or the storage is full" {
   tab = open_game()
   tab.store(:local, "nine-keys-logbook", `{"latest": 999`)
