@@ -1,7 +1,9 @@
+import json
 import test_tabs { BrowserTab, css, open_tab }
 import ./helpers { draft, lit_keys, message, open_game, order, text_of, type_letters }
 import ./rules/calendar { Night }
 import ./rules/craving { Craving }
+import ./rules/logbook { Entry }
 
 with test_tabs
 
@@ -173,7 +175,7 @@ test "what was rescued, and the play since, outlast a spell of full storage" {
 
 const some_was_lost = "Some of your saved progress couldn't be read. The rest has been kept."
 const all_was_lost = "None of your saved progress could be read, so you're starting afresh."
-const go_was_cut = "Only part of your go at this evening could be restored. Its stars are kept."
+const go_was_cut = "Only part of your go at this evening could be restored."
 
 fn notice(tab: BrowserTab) -> Text { text_of(tab, "#notice p") }
 
@@ -207,6 +209,51 @@ test "the page says that a go was cut short by a dish that's now refused" {
   expect text_of(tab, "#fed") == "0 of 14" and lit_keys(tab) == "ACEGMORST"
   expect text_of(tab, "#moves") == "0 moves left" and notice(tab) == go_was_cut
   expect weeks_stars(tab) == [0, 0, 0, 0, 0, 2, 0]
+}
+
+type Arrival = link | last_played | weeks_list | on_to | other_tab
+
+// Reaches Tuesday, with these steps saved for it and with Monday finished.
+fn arrive_at_tuesday(way: Arrival, steps: List<Step>, is_damaged: Bool) -> BrowserTab {
+  monday = Entry { steps: [:turn_away(0), :turn_away(1), :turn_away(2)] }
+  var book = Logbook { latest: if way == :last_played { 2 } else { 1 } }
+  book.evenings[1] = monday
+  book.evenings[2] = Entry { steps }
+  if is_damaged { book.evenings[0] = monday }
+  save = json.encode(book)
+
+  address = if way is :link | :other_tab { "/?evening=2" } else { "/" }
+  tab = open_with_save(
+    if way == :other_tab { json.encode(Logbook {}) } else { save },
+    address: address,
+  )
+  match way {
+    :link | :last_played => {}
+    :weeks_list => pick(tab, :tuesday)
+    :on_to => tab.click("On to Tuesday")
+    :other_tab => tab.store(:local, "nine-keys-logbook", save)
+  }
+
+  tab
+}
+
+test "however an evening is reached, there's a notice just when something was lost" {
+  set_time_limit(5m)
+  kept: List<Step> = [:ask_chef(1), :ask_chef(1), :ask_chef(2), :serve(0, "pita")]
+  refused: List<Step> = [:serve(1, "parrot"), :serve(2, "peas"), :move_plug('x', 'y'), :ask_chef(0)]
+  for way in Arrival.all {
+    for (steps, said) in [(kept, "")] + refused.map(step => (kept + [step], go_was_cut)) {
+      tab = arrive_at_tuesday(way, steps, false)
+      expect (way, text_of(tab, "#fed"), notice(tab)) == (way, "1 of 8", said)
+      tab.close()
+    }
+  }
+
+  for way in [Arrival.link, :last_played, :other_tab] {
+    tab = arrive_at_tuesday(way, kept + refused, true)
+    expect (way, notice(tab)) == (way, "{some_was_lost}|{go_was_cut}")
+    tab.close()
+  }
 }
 
 test "the game goes on if the save is unreadable, or the storage is full" {
