@@ -16,7 +16,6 @@ has been tried only in Chromium.
 
 1. **Should the page ask before it drops a go?** "Restart this evening" doesn't, and picking a
    finished evening starts it afresh, so its bill is gone. The best stars are kept.
-2. **Should the page say when it can't restore a save?** It says nothing today.
 
 ## How to play
 
@@ -63,7 +62,11 @@ its stars or its go.
   to the end, or else the one that they accept more of, as nothing else tells which is the true one.
 - If the last evening played is unreadable, the page opens the linked evening, or else the first.
 - The next save writes what was rescued, and keeps the damaged text in the browser's storage, as
-  "nine-keys-logbook.unread".
+  "nine-keys-logbook.unread". A tab that had read the save before it was damaged writes its own copy.
+
+A notice above the dining room says when some of the save couldn't be read, or none could. It also
+says when the evening that's opened had its go cut short by a step that the rules now refuse. It
+stays until it's dismissed or another go is opened, and play goes on meanwhile.
 
 ## The rules that it keeps
 
@@ -99,7 +102,8 @@ These are **proved**, for the values that hold the game, in site/src/rules/:
 - **Evenings.** Each evening's tickets have a sequence of answers, the chef's, that starts from the
   player's keys and keeps the rules for keys and dishes. How many tickets there are is only tested.
 - **Saving.** Recording a go keeps its steps, never lowers the best stars, and leaves the other
-  evenings alone. Restoring takes the saved steps up to the first that the rules refuse.
+  evenings alone. Restoring takes the saved steps up to the first that the rules refuse, and a go
+  is called cut short just when there was such a step.
 - **Reading a save.** What the page writes is read back whole, and is never called damaged. Of the
   entries that are read from a damaged save, each evening keeps its best stars and one of its own
   goes, whatever the others hold. Reading those entries out of the text is only tested.
@@ -128,6 +132,7 @@ These are **only tested**:
 - A saved go comes back as the same go, including one from the first release. Play in two tabs.
 - A damaged save. Each part of a generated save is replaced with 13 kinds of wrong JSON, and just
   that part may be lost. What was rescued outlasts play, reloads, other tabs and full storage.
+  The notice is checked for each way of reaching an evening.
 - Which dish a hint picks, the wording, the bill, and all else that the page draws, and its
   controls, including dragging and a phone's layout. The tests play the sounds, but don't listen.
 
@@ -150,3 +155,5 @@ and a few that it has need more than nine different letters, so they can never b
 The page uses Stet's look, icons, dialogs and toasts, and extra/data_table for the bill. It leaves
 widgets/shortcuts, since every letter is a key of the game and Enter and Space depend on the focus.
 It also leaves extra/sortable, which reorders lists, as a plug is dragged to a fixed key.
+The notice about a save is the look's alert and not a toast, since it has to stay until it's read,
+and on a phone a toast would cover the controls.

@@ -11,6 +11,7 @@ import ./views/dining_room { DiningRoom }
 import ./views/drag
 import ./views/header { Header }
 import ./views/keyboard { Keyboard }
+import ./views/notice { Notice }
 import ./views/order_pad { OrderPad }
 import ./views/tickets { Tickets }
 
@@ -44,6 +45,7 @@ fn letter_of(key: Str) -> Letter? {
 view Page() {
   <main class="dark" on.keydown={if not game.service.is_over() { handle_key(event) }}>
     <Header/>
+    <Notice/>
     <DiningRoom key={game.service.evening.number}/>
     if game.service.is_over() { <Closing/> } else { <Kitchen key={game.service.evening.number}/> }
     <dialog.ConfirmDialog/>

@@ -5,7 +5,7 @@ import ./game
 import ./rules/calendar { EveningNumber }
 import ./rules/logbook { Logbook }
 import ./rules/play { Play, Step }
-import ./rules/rescue { Rescue }
+import ./rules/rescue { Loss, Rescue }
 
 const save_key = "nine-keys-logbook"
 
@@ -19,12 +19,22 @@ live saved = storage.slot(
   on.outside_change: follow_other_tab(),
 )
 
-// The slot doesn't report every change to a text that it can't read.
+// The slot doesn't report a change to a text that it can't read.
 live other_tabs = storage.watch(save_key, on.outside_change: follow_other_tab())
 
 pub live logbook = @saved.value
 
 pub var play = @logbook.resume(evening_in_address() else @logbook.latest)
+
+// What couldn't be restored. The page says so until that's dismissed, or another go takes this
+// one's place.
+pub var loss: Loss = @rescued.loss
+pub var is_cut_short = @logbook.is_cut_short(@play)
+
+pub fn dismiss_notice() {
+  @loss = :nothing
+  @is_cut_short = false
+}
 
 fn read_save() -> Rescue {
   rescue.read(Storage.get(:local, save_key) else return Rescue {})
@@ -42,7 +52,9 @@ pub fn take_step(step: Step) {
 // Picks an evening up where it was left, or starts it again if it was finished.
 pub fn open(number: EveningNumber) {
   resumed = @logbook.resume(number)
+  was_cut_short = @logbook.is_cut_short(resumed)
   begin(if resumed.service.is_over() { Play(number, []) } else { resumed })
+  @is_cut_short = was_cut_short
   router.replace("?evening={number}")
 }
 
@@ -50,6 +62,7 @@ pub fn start_over() { begin(Play(@play.service.evening.number, [])) }
 
 fn begin(take next: Play) {
   @play = next
+  dismiss_notice()
   game.clear_order()
   save()
 }
@@ -60,9 +73,15 @@ fn save() {
 }
 
 fn follow_other_tab() {
-  @rescued = read_save()
+  // A tab that has read an intact save keeps that if the text is then damaged, and loses nothing.
+  if @saved.found is none {
+    @rescued = read_save()
+    if @rescued.loss != :nothing { @loss = @rescued.loss }
+  }
+
   theirs = @logbook.resume(@play.service.evening.number)
   if theirs.steps == @play.steps { return }
+  @is_cut_short = @logbook.is_cut_short(theirs)
   @play = theirs
   game.clear_order()
 }

@@ -1,6 +1,8 @@
 import json
 import test_tabs { BrowserTab, css, open_tab }
-import ./helpers { draft, lit_keys, message, open_game, order, text_of, type_letters }
+import ./helpers {
+  draft, feed_everyone, lit_keys, message, open_game, order, text_of, type_letters,
+}
 import ./rules/calendar { Night }
 import ./rules/craving { Craving }
 import ./rules/logbook { Entry }
@@ -211,9 +213,34 @@ test "the page says that a go was cut short by a dish that's now refused" {
   expect weeks_stars(tab) == [0, 0, 0, 0, 0, 2, 0]
 }
 
+test "a notice goes when it's dismissed, which leaves the order in hand, or with its go" {
+  tab = open_with_save(damaged_logbook)
+  type_letters(tab, "pear")
+  tab.click("Dismiss this notice")
+  expect notice(tab) == ""
+  tab.press("enter")
+  expect text_of(tab, "#fed") == "1 of 6"
+
+  goat = open_with_save(goat_logbook)
+  expect notice(goat) == go_was_cut
+  pick(goat, :monday)
+  expect notice(goat) == ""
+}
+
+test "a tab that has the whole logbook when the text is damaged loses nothing, and says nothing" {
+  tab = open_game()
+  feed_everyone(tab, "pea")
+  tab.click("On to Tuesday")
+  tab.store(:local, "nine-keys-logbook", `{"latest": 999`)
+  expect notice(tab) == ""
+  order(tab, "pita")
+  tab.reload()
+  expect text_of(tab, "#fed") == "1 of 8" and weeks_stars(tab) == [2, 0, 0, 0, 0, 0, 0]
+}
+
 type Arrival = link | last_played | weeks_list | on_to | other_tab
 
-// Reaches Tuesday, with these steps saved for it and with Monday finished.
+// Reaches Tuesday in a new browser, with these steps saved for it and with Monday finished.
 fn arrive_at_tuesday(way: Arrival, steps: List<Step>, is_damaged: Bool) -> BrowserTab {
   monday = Entry { steps: [:turn_away(0), :turn_away(1), :turn_away(2)] }
   var book = Logbook { latest: if way == :last_played { 2 } else { 1 } }
@@ -222,16 +249,16 @@ fn arrive_at_tuesday(way: Arrival, steps: List<Step>, is_damaged: Bool) -> Brows
   if is_damaged { book.evenings[0] = monday }
   save = json.encode(book)
 
-  address = if way is :link | :other_tab { "/?evening=2" } else { "/" }
-  tab = open_with_save(
-    if way == :other_tab { json.encode(Logbook {}) } else { save },
-    address: address,
+  tab = open_game(
+    address: if way is :link | :other_tab { "/?evening=2" } else { "/" },
+    browser: "{way.name} {save}",
   )
+  tab.store(:local, "nine-keys-logbook", save)
+  if way != :other_tab { tab.reload() }
   match way {
-    :link | :last_played => {}
+    :link | :last_played | :other_tab => {}
     :weeks_list => pick(tab, :tuesday)
     :on_to => tab.click("On to Tuesday")
-    :other_tab => tab.store(:local, "nine-keys-logbook", save)
   }
 
   tab

@@ -29,6 +29,25 @@ pub fn Logbook.resume(self, number: EveningNumber) -> Play {
   Play(number, @evenings.get(number)?.steps else [])
 }
 
+// Whether a go that has just been resumed stopped before the end of its saved steps.
+pub fn Logbook.is_cut_short(self, resumed: Play) -> Bool {
+  (@evenings.get(resumed.service.evening.number)?.steps.size else 0) > resumed.steps.size
+}
+
+// A go is called cut short just when the rules refused a saved step, and otherwise it has them all.
+pub proof fn no_step_is_dropped_unnoticed(logbook: Logbook, number: EveningNumber) {
+  spec resumed = logbook.resume(number)
+  claim if logbook.evenings.get(number) is some(entry) {
+    if logbook.is_cut_short(resumed) {
+      entry.steps.get(resumed.steps.size) is some(next) and not resumed.allows(next)
+    } else {
+      resumed.steps == entry.steps
+    }
+  } else {
+    not logbook.is_cut_short(resumed)
+  }
+}
+
 pub fn Logbook.record(edit self, play: Play) {
   // Playing an evening again never loses the stars that it has earned.
   claim every number: Int { @best_stars(number) >= old @best_stars(number) }
