@@ -4,6 +4,7 @@
 // tickets are for a fruit, a vegetable, something sweet, something hot, a fish for a critic, and
 // some meat.
 import test_tabs { BrowserTab, css, open_blank_tab }
+import ./rules/calendar { Night }
 import ./rules/evening { Evening }
 
 // The sound is off, so that a test can run in the simulated browser, which has no audio.
@@ -42,6 +43,19 @@ pub fn feed_everyone(tab: BrowserTab, vegetable: Str) {
 pub fn turn_away(tab: BrowserTab) {
   tab.click("Turn away")
   tab.click("Send them home")
+}
+
+// The stars that the week's list shows, from Monday on.
+pub fn weeks_stars(tab: BrowserTab) -> List<Int> {
+  tab.click(css("#evening"))
+  stars = Night.all.map(night => tab.count(css("#night-{night.name} .is-earned")))
+  tab.click("Back to work")
+  stars
+}
+
+pub fn pick(tab: BrowserTab, night: Night) {
+  tab.click(css("#evening"))
+  tab.click(css("#night-{night.name}"))
 }
 
 // Serves the chef's dish for the ticket that has waited longest, moving the plugs that the chef

@@ -1,9 +1,9 @@
 import json
 import test_tabs { BrowserTab, css, open_tab }
 import ./helpers {
-  draft, feed_everyone, lit_keys, message, open_game, order, text_of, type_letters,
+  draft, feed_everyone, lit_keys, message, open_game, order, pick, text_of, type_letters,
+  weeks_stars,
 }
-import ./rules/calendar { Night }
 import ./rules/craving { Craving }
 import ./rules/logbook { Entry }
 
@@ -105,19 +105,6 @@ fn open_with_save(save: Str, address: Str = "/") -> BrowserTab {
   tab.store(:local, "nine-keys-logbook", save)
   tab.reload()
   tab
-}
-
-// The stars that the week's list shows, from Monday on.
-fn weeks_stars(tab: BrowserTab) -> List<Int> {
-  tab.click(css("#evening"))
-  stars = Night.all.map(night => tab.count(css("#night-{night.name} .is-earned")))
-  tab.click("Back to work")
-  stars
-}
-
-fn pick(tab: BrowserTab, night: Night) {
-  tab.click(css("#evening"))
-  tab.click(css("#night-{night.name}"))
 }
 
 test "a damaged step costs no stars and no earlier step, and the damaged text is kept aside" {

@@ -1,6 +1,7 @@
 import test_tabs { css, open_tab }
 import ../helpers {
-  draft, feed_everyone, message, open_game, order, text_of, turn_away, type_letters,
+  draft, feed_everyone, message, open_game, order, pick, text_of, turn_away, type_letters,
+  weeks_stars,
 }
 
 with test_tabs
@@ -75,10 +76,25 @@ test "the game plays with its sound on, and the sound stays off once it's switch
   expect tab.is_visible("Turn sound off")
 }
 
-test "an evening that was finished starts afresh when it's picked" {
+test "restarting an unfinished go asks first" {
   tab = open_game()
-  feed_everyone(tab, "pea")
+  order(tab, "pear")
   tab.click("Monday, week 1")
-  tab.click(css("#night-monday"))
-  expect text_of(tab, "#fed") == "0 of 6"
+  tab.click("Restart this evening")
+  expect tab.is_visible("Restart Monday, week 1?")
+  tab.click("Keep this go")
+  expect text_of(tab, "header dd") == "1 of 6|4 · chef 28|0 of 3"
+  tab.click("Restart this evening")
+  tab.click("Start again")
+  expect text_of(tab, "header dd") == "0 of 6|0 · chef 28|0 of 3" and tab.is_focused(css("#order"))
+}
+
+test "a finished evening shows its bill when it's picked, until it's played again" {
+  tab = open_game()
+  feed_everyone(tab, "carrot")
+  tab.click("On to Tuesday")
+  pick(tab, :monday)
+  expect text_of(tab, "#totals") == "You took 30 coins, and the chef's plan takes 28."
+  tab.click("Play it again")
+  expect text_of(tab, "#fed") == "0 of 6" and weeks_stars(tab) == [3, 0, 0, 0, 0, 0, 0]
 }

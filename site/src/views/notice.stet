@@ -15,7 +15,9 @@ pub view Notice() {
     <div id="notice" class="alert warning" role="alert">
       <div>
         if about(progress.loss) is some(text) { <p>{text}</p> }
-        if progress.is_cut_short { <p>"Only part of your go at this evening could be restored."</p> }
+        if progress.is_cut_short {
+          <p>"Only part of your go at this evening could be restored."</p>
+        }
       </div>
       <button
         class="ghost icon small"
