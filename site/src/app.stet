@@ -18,6 +18,14 @@ import ./views/tickets { Tickets }
 // Whichever control asks for it, nobody is sent home until the player has said yes.
 claim before progress.take_step(step) { step is not :turn_away(_) or dialog.confirm returned true }
 
+// Opening an evening picks up its saved go, finished or not. Only the go on the screen can be
+// replaced, and it takes a yes while that's unfinished.
+claim before progress.begin(next) {
+  (next.service.evening.number == progress.play.service.evening.number
+      and (progress.play.service.is_over() or dialog.confirm returned true))
+    or next == progress.logbook.resume(next.service.evening.number)
+}
+
 fn handle_key(event: KeyEvent) {
   if order_pad.is_shortcut(event) { return }
   if event.target_is_self { order_pad.handle_key(event) }

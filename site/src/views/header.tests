@@ -1,8 +1,9 @@
-import test_tabs { css, open_tab }
+import test_tabs { BrowserTab, css, open_tab }
 import ../helpers {
   draft, feed_everyone, message, open_game, order, pick, text_of, turn_away, type_letters,
   weeks_stars,
 }
+import ../rules/calendar { Night }
 
 with test_tabs
 
@@ -97,4 +98,64 @@ test "a finished evening shows its bill when it's picked, until it's played agai
   expect text_of(tab, "#totals") == "You took 30 coins, and the chef's plan takes 28."
   tab.click("Play it again")
   expect text_of(tab, "#fed") == "0 of 6" and weeks_stars(tab) == [3, 0, 0, 0, 0, 0, 0]
+}
+
+type Ending = unfinished | closed_early | everyone_fed
+
+fn play_monday(tab: BrowserTab, ending: Ending) {
+  match ending {
+    :unfinished => order(tab, "pear")
+    :closed_early => for _ in 0..3 { turn_away(tab) }
+    :everyone_fed => feed_everyone(tab, "pea")
+  }
+}
+
+test "however a go stands, leaving it and coming back shows what its link does" {
+  set_time_limit(2m)
+  for ending in Ending.all {
+    tab = open_game(address: "/?evening=1", browser: ending.name)
+    play_monday(tab, ending)
+    tab.reload()
+    linked = tab.screen()
+    for away in [Night.monday, :tuesday] {
+      pick(tab, away)
+      pick(tab, :monday)
+      expect (ending, tab.screen()) == (ending, linked)
+    }
+  }
+}
+
+test "going on to a finished evening shows its bill, and an extra Enter doesn't skip it" {
+  tab = open_game(address: "/?evening=2")
+  for _ in 0..3 { turn_away(tab) }
+  bill = tab.screen()
+  pick(tab, :monday)
+  feed_everyone(tab, "pea")
+  tab.click("On to Tuesday")
+  tab.press("enter")
+  expect tab.screen() == bill and tab.is_focused(css("#headline"))
+}
+
+test "restarting asks just when the go is unfinished, and a no leaves even the order in hand" {
+  for ending in Ending.all {
+    tab = open_game(browser: ending.name)
+    play_monday(tab, ending)
+    type_letters(tab, "lemon")
+    tab.click("Monday, week 1")
+    before = (tab.screen(), tab.stored(:local, "nine-keys-logbook"))
+    tab.click("Restart this evening")
+    expect tab.is_visible("Start again") == (ending == :unfinished)
+    if ending == :unfinished {
+      tab.press("escape")
+      expect (tab.screen(), tab.stored(:local, "nine-keys-logbook")) == before
+
+      // The focus starts on declining, so a second Enter does no harm either.
+      tab.press_in("Restart this evening", "enter")
+      tab.press("enter")
+      tab.click("Back to work")
+      expect text_of(tab, "#fed") == "1 of 6" and draft(tab) == "LEMON"
+    } else {
+      expect text_of(tab, "header dd") == "0 of 6|0 · chef 28|0 of 3"
+    }
+  }
 }
