@@ -12,11 +12,6 @@ and you name a dish for each with the letters that are lit.
 It's written in Stet, and needs Node 22.15 or later. Stet's pages are experimental, and this one
 has been tried only in Chromium.
 
-## Open questions for the owner
-
-1. **Should the page ask before it drops a go?** "Restart this evening" doesn't, and picking a
-   finished evening starts it afresh, so its bill is gone. The best stars are kept.
-
 ## How to play
 
 - **Serve.** Type a dish for any of the three tables, and press Enter. If it suits several, it goes
@@ -30,8 +25,9 @@ has been tried only in Chromium.
 - **Earn stars.** A dish pays a coin a letter, and critics pay double. The stars are for lasting
   until closing, for feeding everyone, and for also taking as much as the chef's own plan.
 - **If you're stuck,** the chef has three hints a go, or you can turn a diner away.
-- **Play it again.** A replay earns stars like any other go, and has three fresh hints. Each evening
-  keeps its best stars.
+- **Play it again.** A finished evening opens on its bill, and "Play it again" starts it afresh.
+  "Restart this evening" does too, and asks first while the go is unfinished. A replay earns stars
+  like any other go, and has three fresh hints. Each evening keeps its best stars.
 
 There are 52 weeks of evenings, which get harder from Monday to Sunday. Progress is kept in the
 browser, and a link such as `?evening=12` gives a friend the same tickets.
@@ -108,8 +104,10 @@ These are **proved**, for the values that hold the game, in site/src/rules/:
   entries that are read from a damaged save, each evening keeps its best stars and one of its own
   goes, whatever the others hold. Reading those entries out of the text is only tested.
 
-One thing is proved of the page itself, with Stet's experimental model of pages: no handler turns a
-diner away without a yes in a dialog. Otherwise the proofs stop at the rules. They don't say that a
+Two things are proved of the page itself, with Stet's experimental model of pages. No handler turns a
+diner away without a yes in a dialog. And whenever the page begins a go, it's either that evening's
+saved one, or it replaces the go on the screen, which takes a yes while that's unfinished. Following
+another tab's play is only tested. Otherwise the proofs stop at the rules. They don't say that a
 control passes on the right word or table, or that a view draws the right value, and they say
 nothing of a call that panics.
 

@@ -14,6 +14,7 @@ import ./views/keyboard { Keyboard }
 import ./views/notice { Notice }
 import ./views/order_pad { OrderPad }
 import ./views/tickets { Tickets }
+import ./rules/logbook
 
 // Whichever control asks for it, nobody is sent home until the player has said yes.
 claim before progress.take_step(step) { step is not :turn_away(_) or dialog.confirm returned true }
@@ -55,7 +56,11 @@ view Page() {
     <Header/>
     <Notice/>
     <DiningRoom key={game.service.evening.number}/>
-    if game.service.is_over() { <Closing/> } else { <Kitchen key={game.service.evening.number}/> }
+    if game.service.is_over() {
+      <Closing key={game.service.evening.number}/>
+    } else {
+      <Kitchen key={game.service.evening.number}/>
+    }
     <dialog.ConfirmDialog/>
     <toasts.ToastList/>
   </main>

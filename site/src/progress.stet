@@ -1,11 +1,13 @@
 // The evening that's being played, and the logbook that keeps it and the others in the browser.
 import router
 import storage
+import widgets/dialog
 import ./game
 import ./rules/calendar { EveningNumber }
 import ./rules/logbook { Logbook }
 import ./rules/play { Play, Step }
 import ./rules/rescue { Loss, Rescue }
+import ./wording
 
 const save_key = "nine-keys-logbook"
 
@@ -49,16 +51,31 @@ pub fn take_step(step: Step) {
   save()
 }
 
-// Picks an evening up where it was left, or starts it again if it was finished.
+// Picks an evening up where it was left, which for a finished one is its bill.
 pub fn open(number: EveningNumber) {
   resumed = @logbook.resume(number)
   was_cut_short = @logbook.is_cut_short(resumed)
-  begin(if resumed.service.is_over() { Play(number, []) } else { resumed })
+  begin(resumed)
   @is_cut_short = was_cut_short
   router.replace("?evening={number}")
 }
 
-pub fn start_over() { begin(Play(@play.service.evening.number, [])) }
+// Asks first if the go is unfinished, and returns false if the player would rather keep it.
+pub fn start_over() -> Bool {
+  if not @play.service.is_over() {
+    is_agreed = await dialog.confirm(
+      "Restart {wording.evening_name(@play.service.evening.number)}?",
+      detail: "This go will be lost. Your best stars are kept.",
+      accept: "Start again",
+      decline: "Keep this go",
+      is_destructive: true,
+    )
+    if not is_agreed { return false }
+  }
+
+  begin(Play(@play.service.evening.number, []))
+  true
+}
 
 fn begin(take next: Play) {
   @play = next

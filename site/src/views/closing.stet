@@ -72,7 +72,7 @@ pub view Closing() {
         } else {
           <p>"That was the year's last evening. The lights come back on tomorrow."</p>
         }
-        <button class.primary={@stars == 0} on.click={progress.start_over()}>
+        <button class.primary={@stars == 0} on.click={_ = await progress.start_over()}>
           <Icon name={icons.rotate_ccw}/>
           "Play it again"
         </button>

@@ -41,6 +41,7 @@ test "another evening can be opened, and the first is picked up where it was lef
   expect text_of(tab, "#fed") == "1 of 6"
   tab.click("Monday, week 1")
   tab.click("Restart this evening")
+  tab.click("Start again")
   expect text_of(tab, "#fed") == "0 of 6"
 }
 

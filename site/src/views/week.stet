@@ -50,10 +50,7 @@ pub view WeekDialog(on.close) {
     <footer>
       <button
         disabled={progress.play.steps.is_empty()}
-        on.click={
-          progress.start_over()
-          on.close()
-        }
+        on.click={if await progress.start_over() { await on.close() }}
       >
         <Icon name={icons.rotate_ccw}/>
         "Restart this evening"
