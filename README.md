@@ -55,7 +55,8 @@ its stars or its go.
   Unreadable stars count as none, and an entry that names no real evening is skipped. A field that's
   missing counts as unreadable, since the page always writes them all.
 - If two entries name one evening, it keeps the better stars. It keeps the go that its rules accept
-  to the end, or else the one that they accept more of, as nothing else tells which is the true one.
+  to the end, or else the one that feeds more diners, or else the longer. That's a best guess, as
+  nothing in the save tells which entry is the true one.
 - If the last evening played is unreadable, the page opens the linked evening, or else the first.
 - The next save writes what was rescued, and keeps the damaged text in the browser's storage, as
   "nine-keys-logbook.unread". A tab that had read the save before it was damaged writes its own copy.

@@ -118,6 +118,19 @@ test "a damaged step costs no stars and no earlier step, and the damaged text is
   expect tab.stored(:local, "nine-keys-logbook.unread") == damaged_logbook
 }
 
+// The rules' own tests of damage run as native code, and the page has its own reader of JSON.
+test "on the page too, a step that's odd JSON costs nothing else" {
+  deep = "[".repeat(200) + "]".repeat(200)
+  for odd in ["null", "1e999", `"\ud800"`, `{"turn_away":0,"turn_away":1}`, deep] {
+    tab = open_with_save(
+      damaged_logbook.replace(`{"serve":[7,"mint"]}`, odd),
+      address: "/?evening=2",
+    )
+    expect text_of(tab, "#fed") == "1 of 8" and weeks_stars(tab) == [3, 2, 1, 0, 0, 0, 0]
+    tab.close()
+  }
+}
+
 test "if the last evening played is unreadable, the linked one opens, or else the first" {
   save = `{"latest":999,"evenings":[[2,{"best_stars":2,"steps":[]}]]}`
   for (address, name) in [("/?evening=3", "Wednesday, week 1"), ("/", "Monday, week 1")] {

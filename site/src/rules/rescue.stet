@@ -99,7 +99,8 @@ fn gather(pages: [Page]) -> Map<Int, Entry> {
 }
 
 // Damage to an entry's number can give it another evening's. The true go is then likely to be the
-// one that this evening's rules accept to its end, or else the one that gets further.
+// one that this evening's rules accept to its end. If both are, or neither, dishes count for more
+// than other steps, since any evening allows a hint or a turning away.
 fn reconcile(number: EveningNumber, first: Entry, second: Entry) -> Entry {
   is_second_better = fit(number, second.steps) > fit(number, first.steps)
   Entry {
@@ -108,7 +109,7 @@ fn reconcile(number: EveningNumber, first: Entry, second: Entry) -> Entry {
   }
 }
 
-fn fit(number: EveningNumber, steps: [Step]) -> (Bool, Int) {
-  taken = Play(number, steps).steps.size
-  (taken == steps.size, taken)
+fn fit(number: EveningNumber, steps: [Step]) -> (Bool, Int, Int) {
+  play = Play(number, steps)
+  (play.steps.size == steps.size, play.service.fed(), play.steps.size)
 }

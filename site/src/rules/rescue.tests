@@ -61,7 +61,7 @@ test "damage costs just the part that it's in, and never another evening's stars
 test "an entry whose number was damaged into another evening's doesn't take that one's place" {
   monday = Entry { steps: [:serve(0, "pear")], best_stars: 3 }
   stray = Entry { steps: [:put_plugs_back, :ask_chef(0), :serve(0, "pita")], best_stars: 1 }
-  for other in [stray, Entry {}] {
+  for other in [stray, Entry {}, Entry { steps: [:ask_chef(0), :turn_away(0)] }] {
     for items in [[(1, monday), (1, other)], [(1, other), (1, monday)]] {
       text = "\{\"latest\":1,\"evenings\":{json.encode(items[..].list())}}"
       expect read(text).logbook.evenings.get(1) == monday and read(text).loss == :part
