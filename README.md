@@ -59,7 +59,7 @@ its stars or its go.
   nothing in the save tells which entry is the true one.
 - If the last evening played is unreadable, the page opens the linked evening, or else the first.
 - The next save writes what was rescued, and keeps the damaged text in the browser's storage, as
-  "nine-keys-logbook.unread". A tab that had read the save before it was damaged writes its own copy.
+  "nine-keys-logbook.unread". A tab that had read the save before it was damaged writes its copy.
 
 A notice above the dining room says when some of the save couldn't be read, or none could. It also
 says when the evening that's opened had its go cut short by a step that the rules now refuse. It
@@ -101,16 +101,17 @@ These are **proved**, for the values that hold the game, in site/src/rules/:
 - **Saving.** Recording a go keeps its steps, never lowers the best stars, and leaves the other
   evenings alone. Restoring takes the saved steps up to the first that the rules refuse, and a go
   is called cut short just when there was such a step.
-- **Reading a save.** What the page writes is read back whole, and is never called damaged. Of the
-  entries that are read from a damaged save, each evening keeps its best stars and one of its own
-  goes, whatever the others hold. Reading those entries out of the text is only tested.
+- **Reading a save.** A logbook of real evenings that's written out is read back whole, and isn't
+  called damaged. Of the entries that are read from a damaged save, each evening keeps its best
+  stars and a go that was saved under its number, whatever the others hold. Reading those entries
+  out of the text is only tested.
 
-Two things are proved of the page itself, with Stet's experimental model of pages. No handler turns a
-diner away without a yes in a dialog. And whenever the page begins a go, it's either that evening's
-saved one, or it replaces the go on the screen, which takes a yes while that's unfinished. Following
-another tab's play is only tested. Otherwise the proofs stop at the rules. They don't say that a
-control passes on the right word or table, or that a view draws the right value, and they say
-nothing of a call that panics.
+Two things are proved of the page itself, with Stet's experimental model of pages. No handler turns
+a diner away without a yes in a dialog. And opening or restarting an evening either picks up its
+saved go, or replaces the go on the screen, which takes a yes while that's unfinished. What the page
+loads with, and what it takes from another tab, are only tested. Otherwise the proofs stop at the
+rules. They don't say that a control passes on the right word or table, or that a view draws the
+right value, and they say nothing of a call that panics.
 
 These are **checked as the page is built**: each name on the menu is at most 16 plain letters, which
 is what the order pad holds, and no name belongs to two dishes.

@@ -14,7 +14,6 @@ import ./views/keyboard { Keyboard }
 import ./views/notice { Notice }
 import ./views/order_pad { OrderPad }
 import ./views/tickets { Tickets }
-import ./rules/logbook
 
 // Whichever control asks for it, nobody is sent home until the player has said yes.
 claim before progress.take_step(step) { step is not :turn_away(_) or dialog.confirm returned true }
