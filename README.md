@@ -30,7 +30,28 @@ has been tried only in Chromium.
   like any other go, and has three fresh hints. Each evening keeps its best stars.
 
 There are 52 weeks of evenings, which get harder from Monday to Sunday. Progress is kept in the
-browser, and a link such as `?evening=12` gives a friend the same tickets.
+browser, and a link such as `?evening=12` gives a friend the same tickets. Every bill shows the
+chef's plan, with the plugs that were moved before each dish.
+
+## The supper club
+
+Each week also has a supper club, which takes planning. It's after Sunday in the week's list, and on
+Sunday's bill, and its own bill leads on to the next week's. Its links are `?club=1` to `?club=52`,
+though a valid `evening` in the same address wins. It's played and saved like any other evening.
+
+- **Regulars.** Of its twelve diners, the 4th, 8th and 12th want one dish, their usual, under any of
+  its names. That has seven or eight different letters, so plugs have to be moved ahead for it.
+- **The bookings** show each usual until its regular has left, and where that regular is. They and
+  the regular's ticket draw one name of the dish, and count its dark letters as the plugs are now.
+- **A usual is kept** until its regular has left, even while they're outside. Nobody else can have
+  it, and it's in no other ticket's counts or hints. Enter sends it to its regular, even if another
+  table was picked before it was typed. Once it's typed, picking another table is refused. If its
+  regular leaves hungry, it becomes an ordinary dish.
+- **Asking the chef** about a regular costs no hint. The chef names the dark letters, and says
+  whether the usual is in reach for this order. If only another of its names is, the chef says which.
+- **The chef's plans** use familiar dishes, and no craving twice. Every name of a usual has at least
+  five different dark letters as the chef begins the four tickets that end with it. No dish is a
+  usual in more than five clubs.
 
 ## What counts as one dish
 
