@@ -5,7 +5,7 @@ import ./calendar { EveningNumber, Night }
 import ./craving { Craving }
 import ./kitchen { Kitchen }
 import ./menu { Answer }
-import ./wiring { Letter, Wiring }
+import ./wiring { Letter, Move, Wiring }
 
 // The letters, from the most to the least useful on this menu.
 const letters_by_use = "earoitsnlcpmhubgdkfywvzqjx"
@@ -57,6 +57,16 @@ pub fn Evening.chef_answer(self, ticket: Int) -> Answer {
   claim @plan.orders[ticket].answer == result
 
   @plan.orders[ticket].answer else panic("the chef answers every ticket")
+}
+
+// The plugs that the chef moved just before a dish. Those that it needs come first, in the order
+// that the pad asks for them, and then any that's for a later order.
+pub fn Evening.chef_moves(self, ticket: Int) -> List<Move> {
+  require 0 <= ticket < @tickets.size
+
+  before = if ticket == 0 { @plan.opening } else { @plan.orders[ticket - 1].wiring }
+  word = @chef_answer(ticket).word
+  before.moves_to(@plan.orders[ticket].wiring).sorted_by(move => word.find(move.to) else word.size)
 }
 
 pub fn Evening.chef_takings(self) -> Int {

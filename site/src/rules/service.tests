@@ -1,3 +1,4 @@
+import ./bill
 import ./calendar { EveningNumber }
 import ./craving { Craving }
 
@@ -20,17 +21,12 @@ fn serve_anything(edit service: Service, table: Table) {
   panic("nothing that they want is lit")
 }
 
-// Moves the plugs to where the chef had them, and serves what the chef served.
+// Makes the moves that the bill shows, and serves each of its dishes to its own ticket.
 fn follow_the_chef(edit service: Service) {
-  while service.seated.first() is some(first) {
-    diner = copy first
-    order = copy service.evening.plan.orders[diner.number]
-    for plug, to in order.wiring.plugs {
-      from = service.kitchen.wiring.plugs[plug]
-      if from != to { service.move_plug(from, to) }
-    }
-
-    service.serve(diner.table, order.answer else panic("the chef answers every ticket"))
+  for line in bill.lines(service) {
+    for move in line.chef_moves { service.move_plug(move.from, move.to) }
+    diner = service.seated.first_where(it => it.number == line.number) else panic("not seated")
+    service.serve(copy diner.table, line.chef_answer)
   }
 }
 

@@ -6,6 +6,8 @@ pub type Letter = u8 where 'a' <= it <= 'z'
 
 pub const alphabet: List<Letter> = "abcdefghijklmnopqrstuvwxyz".bytes.filter_map(c => Letter.of(c))
 
+pub data Move { from: Letter, to: Letter }
+
 // The key that each plug is in. A plug keeps its place in the list when it's moved.
 pub type Wiring { pub readonly plugs: List<Letter> }
   // Exactly nine keys are lit, since there are nine plugs and no two share a key.
@@ -70,6 +72,16 @@ pub fn Wiring.moves_since(self, earlier: Wiring) -> Int {
   claim result == @plugs.count(plug => not earlier.plugs.has(plug))
 
   @plugs.count(plug => not earlier.is_lit(plug))
+}
+
+// Each plug that's in another key in a later wiring.
+pub fn Wiring.moves_to(self, later: Wiring) -> List<Move> {
+  var moves = List<Move>()
+  for plug, from in @plugs {
+    if later.plugs[plug] != from { moves.push(Move { from, to: later.plugs[plug] }) }
+  }
+
+  moves
 }
 
 // Returns none unless `from` is lit and `to` is dark.

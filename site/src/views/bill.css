@@ -37,6 +37,14 @@
   color: #6b5033;
 }
 
+.chef-moves {
+  display: inline-block;
+  width: 15ch;
+  color: #12455c;
+  font: 0.75rem var(--font-type);
+  white-space: nowrap;
+}
+
 .is-unpaid:is(.is-dish, .is-coins) {
   color: #9c2a17;
   font-style: italic;
@@ -59,5 +67,11 @@
 
   .bill :global(thead th) {
     font: 0.65rem var(--font-sans);
+  }
+
+  .chef-moves {
+    display: block;
+    width: auto;
+    font: 0.7rem var(--font-sans);
   }
 }

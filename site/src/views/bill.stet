@@ -3,16 +3,16 @@ import fields { Fields }
 import extra/data_table
 import ../game
 import ../rules/bill { Line }
-import ../wording { sentence_case }
+import ../wording { capital, sentence_case }
 
-data Row { number: Int, ticket: Text, dish: Text, coins: Int, chef_dish: Text, chef_coins: Int }
+data Row { number: Int, ticket: Text, dish: Text, coins: Int, chef_moves: Text, chef_dish: Text, chef_coins: Int }
 Row is Fields
 
 const columns = [
   data_table.column("ticket", "Ticket", sortable: false),
   data_table.column("dish", "You served", sortable: false),
   data_table.column("coins", "Coins", sortable: false, numeric: true),
-  data_table.column("chef_dish", "The chef's plan", sortable: false),
+  data_table.column("chef_dish", "The chef's plugs and dish", sortable: false),
   data_table.column("chef_coins", "Coins", sortable: false, numeric: true),
 ]
 
@@ -23,12 +23,14 @@ fn row(line: Line) -> Row {
     :not_reached => (Text("—"), 0)
   }
 
+  moves = line.chef_moves.map(move => "{capital(move.from)} to {capital(move.to)}")
   Row {
     number: line.number,
     ticket: sentence_case(line.ticket.craving.wording)
       + (if line.ticket.is_critic { " ×2" } else { "" }),
     dish,
     coins,
+    chef_moves: if moves.is_empty() { "no moves" } else { moves.join(", ") },
     chef_dish: sentence_case(line.chef_answer.label),
     chef_coins: line.ticket.price(line.chef_answer),
   }
@@ -41,6 +43,8 @@ pub view Bill() {
   <div class="bill">
     <data_table.Table table={@table} label="The evening's bill" cards={false}>
       view cell(line, field) {
+        // The moves share their dish's cell, since a phone has no room for a sixth column.
+        if field == "chef_dish" { <small class="chef-moves">{line.chef_moves}</small> " " }
         <span
           class="is-{field}"
           class.is-unpaid={line.coins == 0}

@@ -16,6 +16,7 @@ test "the bill sets each of the player's dishes beside the chef's" {
   expect text_of(tab, ".is-dish") == "Pear|Pea|Tart|Tea|Carp|Capon"
   expect text_of(tab, ".is-coins") == "4|3|4|3|8|5"
   expect text_of(tab, ".is-chef_dish") == "Date|Corn|Tart|Stew|Bass|Lamb"
+  expect text_of(tab, ".chef-moves") == "P to D|no moves|no moves|D to W|W to B|C to L, N to M"
   expect text_of(tab, ".is-chef_coins") == "4|4|4|4|8|4"
   expect text_of(tab, ".is-dish.is-ahead") == "Capon" and tab.count(css(".town-light")) == 0
 }
