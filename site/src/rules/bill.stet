@@ -7,7 +7,13 @@ import ./wiring { Move }
 // `not_reached` is for those who were still waiting when the restaurant closed early.
 pub type Outcome = fed(Answer) | walked_out | not_reached
 
-pub data Line { number: Int, ticket: Ticket, outcome: Outcome, chef_moves: List<Move>, chef_answer: Answer }
+pub data Line {
+  number: Int,
+  ticket: Ticket,
+  outcome: Outcome,
+  chef_moves: List<Move>,
+  chef_answer: Answer,
+}
 
 pub fn lines(service: Service) -> List<Line> {
   var found = List<Line>()

@@ -2,6 +2,8 @@
 
 pub const weeks = 52
 
+pub type Week = Int where 1 <= it <= weeks
+
 pub type EveningNumber = Int where 1 <= it <= weeks * 7
 
 // `chef_letters` is the length of name that the chef aims for, which sets the takings to match.

@@ -35,6 +35,15 @@ pub fn find(word: Str) -> Answer? {
   try answers.get(word)
 }
 
+pub fn names_of(dish: Int) -> List<Answer> {
+  var found = List<Answer>()
+  for _, answer in answers {
+    if answer.dish == dish { found.push(answer) }
+  }
+
+  found
+}
+
 pub fn classics_for(craving: Craving) -> List<Answer> {
   var found = List<Answer>()
   for _, answer in answers {

@@ -5,7 +5,16 @@ import ../game
 import ../rules/bill { Line }
 import ../wording { capital, sentence_case }
 
-data Row { number: Int, ticket: Text, dish: Text, coins: Int, chef_moves: Text, chef_dish: Text, chef_coins: Int }
+data Row {
+  number: Int,
+  ticket: Text,
+  dish: Text,
+  coins: Int,
+  chef_moves: Text,
+  chef_dish: Text,
+  chef_coins: Int,
+}
+
 Row is Fields
 
 const columns = [
