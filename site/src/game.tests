@@ -10,6 +10,10 @@ with test_tabs
 
 data Guest { table: Int, ticket: Ticket, candle: Int }
 
+fn Guest.wants(self, answer: Answer) -> Bool {
+  @ticket.want is :craving(craving) and answer.cravings.has(craving)
+}
+
 data Model {
   keys: List<u8>,
   keys_at_last_order: List<u8>,
@@ -41,7 +45,7 @@ fn Model.is_new(self, answer: Answer) -> Bool { @served.all(it => it.dish != ans
 fn Model.choices(self, guest: Guest, keys: [u8], moves: Int) -> List<Answer> {
   var found = List<Answer>()
   for word, answer in menu.answers {
-    if not answer.cravings.has(guest.ticket.craving) or not @is_new(answer) { continue }
+    if not guest.wants(answer) or not @is_new(answer) { continue }
     if count_missing(word.bytes, keys) <= moves and count_missing(word.bytes, []) <= 9 {
       found.push(answer)
     }
@@ -60,7 +64,7 @@ fn Model.move_plug(edit self, from: u8, to: u8) -> Bool {
 // Serves a dish if the rules allow it: to the picked table, or else to the longest wait.
 fn Model.offer(edit self, picked: Int, answer: Answer) {
   if not @is_new(answer) or count_missing(answer.word.bytes, @keys) > 0 { return }
-  takers = @guests.filter(guest => answer.cravings.has(guest.ticket.craving))
+  takers = @guests.filter(guest => guest.wants(answer))
   guest = takers.first_where(taker => taker.table == picked) else takers.first() else return
   @served.push(answer)
   @coins += answer.word.size * (if guest.ticket.is_critic { 2 } else { 1 })
@@ -97,8 +101,8 @@ fn expect_same_room(tab: BrowserTab, model: Model) {
   expect tab.count(css(".ticket")) == model.guests.size
   for guest in model.guests {
     ticket = "#ticket-{guest.table + 1}"
-    wording = guest.ticket.craving.wording
-    expect text_of(tab, "{ticket} .craving").lower_ascii() == wording.lower_ascii()
+    :craving(craving) = guest.ticket.want else panic("only a club has regulars")
+    expect text_of(tab, "{ticket} .craving").lower_ascii() == craving.wording.lower_ascii()
     expect (text_of(tab, "{ticket} .patience") == "Last chance") == (guest.candle == 1)
     expect guest.candle == 1 or tab.count(css("{ticket} .is-burning")) == guest.candle
     lit = count_dishes(model.choices(guest, model.keys, 0))

@@ -2,6 +2,7 @@
 import ./hand { Hand }
 import ./rules/advice { Verdict }
 import ./rules/calendar { EveningNumber }
+import ./rules/evening { Ticket }
 import ./rules/hints { Hint, NoHint }
 import ./rules/menu { Answer }
 import ./rules/service { Departure, Diner, Service }
@@ -32,6 +33,10 @@ pub fn sentence_case(text: Str) -> Text {
 }
 
 pub fn table_name(diner: Diner) -> Text { "table {diner.table + 1}" }
+
+pub fn ticket_name(ticket: Ticket) -> Text {
+  if ticket.want is :craving(craving) { sentence_case(craving.wording) } else { "A regular" }
+}
 
 pub fn evening_name(number: EveningNumber) -> Text {
   "{calendar.night_of(number).title}, week {calendar.week_of(number)}"

@@ -62,7 +62,8 @@ test "an answer is said to be in reach just when it can be served, whatever has 
 
   diner = service.diner_at(0) else panic("the table is empty")
   reachable = answers_in_reach(service, diner)
-  for answer in menu.classics_for(diner.ticket.craving) {
+  :craving(craving) = diner.ticket.want else panic("the first diner is never a regular")
+  for answer in menu.classics_for(craving) {
     expect reachable.has(answer) == can_be_served(service, diner, answer)
   }
 }

@@ -10,7 +10,16 @@ import ./wiring { Letter, Move, Wiring }
 // The letters, from the most to the least useful on this menu.
 const letters_by_use = "earoitsnlcpmhubgdkfywvzqjx"
 
-pub data Ticket { craving: Craving, is_critic: Bool }
+// Most diners have a craving. A regular wants their usual, which the page shows under this name.
+pub type Want = craving(Craving) | usual(Answer)
+
+pub data Ticket { want: Want, is_critic: Bool }
+
+pub fn Ticket.usual(self) -> Answer? {
+  if @want is :usual(usual) { usual } else { none }
+}
+
+pub fn Ticket.is_regular(self) -> Bool { @want is :usual(_) }
 
 // A diner pays a coin for each letter, and a critic pays two.
 pub fn Ticket.price(self, answer: Answer) -> Int {
@@ -20,9 +29,17 @@ pub fn Ticket.price(self, answer: Answer) -> Int {
 }
 
 pub fn Ticket.accepts(self, answer: Answer) -> Bool {
-  claim result == any listed in answer.cravings { listed == @craving }
+  claim if @want is :craving(craving) {
+    result == any listed in answer.cravings { listed == craving }
+  }
 
-  answer.cravings.has(@craving)
+  // A regular takes their usual under any of its names, and nothing else.
+  claim if @want is :usual(usual) { result == (answer.dish == usual.dish) }
+
+  match @want {
+    :craving(craving) => answer.cravings.has(craving)
+    :usual(usual) => answer.dish == usual.dish
+  }
 }
 
 pub type Evening {
@@ -34,7 +51,7 @@ pub type Evening {
   // The chef has served something for every ticket, and it's what that ticket asks for.
   claim @tickets.size == @plan.orders.size
   claim every i in 0..@tickets.size {
-    @plan.orders[i].answer is some(answer) and answer.cravings.has(@tickets[i].craving)
+    @plan.orders[i].answer is some(answer) and @tickets[i].accepts(answer)
   }
 
 // The same number always gives the same evening.
@@ -46,7 +63,7 @@ pub fn Evening.new(number: EveningNumber) -> Evening {
   var evening = Evening { number, tickets: [], plan: Kitchen(opening_wiring(edit rng)) }
   for _ in 0..night.tickets {
     (craving, answer) = choose_course(evening, night, edit rng) else break
-    if not evening.add_course(craving, answer) { break }
+    if not evening.add_course(:craving(craving), answer) { break }
   }
 
   evening
@@ -78,12 +95,13 @@ pub fn Evening.chef_takings(self) -> Int {
 }
 
 // Returns false, and changes nothing, if the chef can't cook this next.
-fn Evening.add_course(edit self, craving: Craving, answer: Answer) -> Bool {
-  if not answer.cravings.has(craving) { return false }
+fn Evening.add_course(edit self, want: Want, answer: Answer) -> Bool {
+  ticket = Ticket { want, is_critic: @tickets.size % 5 == 4 }
+  if not ticket.accepts(answer) { return false }
   var plan = @plan
   cook(edit plan, answer) catch _ { return false }
   @plan = plan
-  @tickets.push(Ticket { craving, is_critic: @tickets.size % 5 == 4 })
+  @tickets.push(ticket)
   true
 }
 
@@ -109,7 +127,9 @@ fn choose_course(evening: Evening, night: Night, edit rng: Rng) -> (Craving, Ans
   letters = night.chef_letters + (evening.tickets.size % 3 - 1) * night.spread
   var cravings = Craving.all.filter(craving => craving.first_night <= Int(night) + 1)
   rng.shuffle(edit cravings)
-  cravings.sort_by(craving => evening.tickets.find_last_where(t => t.craving == craving) else -1)
+  cravings.sort_by(
+    craving => evening.tickets.find_last_where(t => t.want == :craving(craving)) else -1
+  )
   for craving in cravings {
     var choices = menu.classics_for(craving).filter(answer => evening.plan.can_reach(answer))
     rng.shuffle(edit choices)

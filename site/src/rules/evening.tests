@@ -2,12 +2,16 @@
 // replayed against it, so a change that alters a line here breaks links and saves that people have.
 const published: Str = embed "year.txt"
 
+fn written(ticket: Ticket) -> Text {
+  name = if ticket.want is :craving(craving) { craving.name } else { "regular" }
+  "{name}{if ticket.is_critic { "*" } else { "" }}"
+}
+
 // An evening's number, its opening keys, its tickets with "*" for a critic, and the chef's takings
 // and dishes.
 fn summary(evening: Evening) -> Text {
   keys = evening.plan.opening.plugs.map(plug => "{Char(plug)}").join("")
-  tickets =
-    evening.tickets.map(ticket => "{ticket.craving.name}{if ticket.is_critic { "*" } else { "" }}")
+  tickets = evening.tickets.map(written)
   dishes = List.filled_by(tickets.size, ticket => Text(evening.chef_answer(ticket).word)).join(" ")
   "{evening.number} | {keys} | {tickets.join(" ")} | {evening.chef_takings()} | {dishes}"
 }
@@ -35,12 +39,20 @@ test "no craving comes up twice in an evening" {
   set_time_limit(120s)
   for number in 1..=364 {
     tickets = Evening(number).tickets
-    expect Set.of(tickets.map(ticket => ticket.craving)).size == tickets.size
+    expect Set.of(tickets.map(ticket => ticket.want)).size == tickets.size
   }
 }
 
 test "a diner pays a coin a letter, and a critic pays double" {
   ice_cream = menu.find("icecream") else panic("not on the menu")
-  expect Ticket { craving: :cold, is_critic: false }.price(ice_cream) == 8
-  expect Ticket { craving: :cold, is_critic: true }.price(ice_cream) == 16
+  expect Ticket { want: :craving(:cold), is_critic: false }.price(ice_cream) == 8
+  expect Ticket { want: :craving(:cold), is_critic: true }.price(ice_cream) == 16
+}
+
+test "a regular takes their usual under any of its names and nothing else, for a coin a letter" {
+  doughnut = menu.find("doughnut") else panic("not on the menu")
+  ticket = Ticket { want: :usual(doughnut), is_critic: false }
+  taken = menu.answers.values().filter(answer => ticket.accepts(answer))
+  expect taken.map(answer => "{answer.word} {ticket.price(answer)}")
+    == ["doughnut 8", "doughnuts 9", "donut 5", "donuts 6"]
 }

@@ -88,9 +88,11 @@ pub fn suggestion(service: Service, diner: Diner) -> Answer? {
 
   wanted = calendar.night_of(service.evening.number).chef_letters + 1
   choices = advice.answers_in_reach(service, diner)
-  try choices.min_by(
-    answer => (not answer.classic_for.has(diner.ticket.craving), (answer.word.size - wanted).abs())
-  )
+  try choices.min_by(answer => (not is_classic(answer, diner), (answer.word.size - wanted).abs()))
+}
+
+fn is_classic(answer: Answer, diner: Diner) -> Bool {
+  diner.ticket.want is :craving(craving) and answer.classic_for.has(craving)
 }
 
 // The dish's name in capitals, with "_" for each letter that's held back.

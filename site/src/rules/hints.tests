@@ -35,7 +35,7 @@ test "a ticket that has nothing in reach costs no hint" {
     monday.turn_away(0)
   }
 
-  stuck = Diner { ..at(monday, 2), ticket: Ticket { craving: :nut, is_critic: false } }
+  stuck = Diner { ..at(monday, 2), ticket: Ticket { want: :craving(:nut), is_critic: false } }
   expect hints.ask(monday, stuck) fails NoHint.nothing_in_reach
   expect hints.left() == 3
 }

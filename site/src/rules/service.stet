@@ -36,7 +36,7 @@ pub type Service {
     == @kitchen.orders.filter_map(order => order.answer)
   // Nobody is given something that they didn't ask for.
   claim every left in @departures {
-    if left.meal is some(meal) { meal.cravings.has(left.diner.ticket.craving) }
+    if left.meal is some(meal) { left.diner.ticket.accepts(meal) }
   }
   // The diners are the evening's own, and the player starts with the keys that the chef did.
   claim every diner in @seated { @evening.tickets.get(diner.number) == diner.ticket }

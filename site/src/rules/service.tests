@@ -1,6 +1,5 @@
 import ./bill
 import ./calendar { EveningNumber }
-import ./craving { Craving }
 
 // The first evening opens with A, C, E, N, O, P, R, S and T lit. Its tickets are for a fruit, a
 // vegetable, something sweet, something hot, a fish for a critic, and some meat.
@@ -45,8 +44,8 @@ test "serving a table burns the other candles, and seats the next diner with a n
   expect candles(service) == [3, 4, 5]
   service.serve(1, answer("carrot"))
   expect candles(service) == [2, 5, 4] and service.takings() == 6
-  expect service.diner_at(1)?.ticket.craving == Craving.hot
-  expect service.at_the_door().map(ticket => ticket.craving) == [Craving.fish, :meat]
+  expect service.diner_at(1)?.ticket.want == some(:craving(:hot))
+  expect service.at_the_door().map(ticket => ticket.want) == [:craving(:fish), :craving(:meat)]
 }
 
 test "a diner whose candle goes out leaves hungry" {

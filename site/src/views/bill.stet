@@ -35,8 +35,7 @@ fn row(line: Line) -> Row {
   moves = line.chef_moves.map(move => "{capital(move.from)} to {capital(move.to)}")
   Row {
     number: line.number,
-    ticket: sentence_case(line.ticket.craving.wording)
-      + (if line.ticket.is_critic { " ×2" } else { "" }),
+    ticket: wording.ticket_name(line.ticket) + (if line.ticket.is_critic { " ×2" } else { "" }),
     dish,
     coins,
     chef_moves: if moves.is_empty() { "no moves" } else { moves.join(", ") },

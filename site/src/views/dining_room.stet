@@ -1,10 +1,10 @@
 // The candlelit room. It only pictures what the tickets say, so screen readers skip it.
 import ../game
 import ../rules/service { Departure, Diner, Table, table_count }
-import ./craving_icon { CravingIcon }
 import ./order_pad
 import ./person { Mood, Person }
 import ./scenery
+import ./ticket_icon { TicketIcon }
 
 const shown_in_the_doorway = 4
 
@@ -88,7 +88,7 @@ view Candle(notches: Int) {
 view Meal(left: Departure) {
   <g class="meal">
     <circle cx="102" cy="157" r="20" fill="#fff8e8" stroke="#b98d4a" stroke-width="2"/>
-    <CravingIcon craving={left.diner.ticket.craving} x="89" y="144" width="26" height="26"/>
+    <TicketIcon ticket={left.diner.ticket} x="89" y="144" width="26" height="26"/>
   </g>
   <text class="payment" x="172" y="84">"+{left.coins()}"</text>
 }

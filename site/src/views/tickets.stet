@@ -3,8 +3,8 @@ import ../game
 import ../rules/advice
 import ../rules/service { Diner, full_candle, table_count }
 import ../wording
-import ./craving_icon { CravingIcon }
 import ./order_pad
+import ./ticket_icon { TicketIcon }
 
 const shown_at_the_door = 3
 
@@ -39,8 +39,8 @@ view Ticket(diner: Diner) {
       if diner.ticket.is_critic { <span class="critic">"Critic ×2"</span> }
     </span>
     <strong class="craving">
-      <CravingIcon craving={diner.ticket.craving}/>
-      {wording.sentence_case(diner.ticket.craving.wording)}
+      <TicketIcon ticket={diner.ticket}/>
+      {wording.ticket_name(diner.ticket)}
     </strong>
     <span class="bottom">
       if game.hints.for_diner(game.service, diner) is some(hint) {
@@ -73,8 +73,8 @@ view Door() {
     <ol>
       for place, ticket in @queue.first_items(shown_at_the_door) key place {
         <li>
-          <CravingIcon craving={ticket.craving}/>
-          {wording.sentence_case(ticket.craving.wording)}
+          <TicketIcon ticket={ticket}/>
+          {wording.ticket_name(ticket)}
           if ticket.is_critic { <span class="critic">" ×2"</span> }
         </li>
       }

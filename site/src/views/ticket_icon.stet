@@ -1,5 +1,6 @@
 import icons { Drawing, Icon }
 import ../rules/craving { Craving }
+import ../rules/evening { Ticket }
 
 table drawing(craving: Craving) -> Drawing {
   :fruit     => icons.apple
@@ -29,4 +30,6 @@ table drawing(craving: Craving) -> Drawing {
   :soup      => icons.soup
 }
 
-pub view CravingIcon(craving: Craving, ...svg) {<Icon name={drawing(craving)} .../>}
+pub view TicketIcon(ticket: Ticket, ...svg) {
+  <Icon name={if ticket.want is :craving(craving) { drawing(craving) } else { icons.heart }} .../>
+}
