@@ -45,7 +45,7 @@ pub fn turn_away(tab: BrowserTab) {
   tab.click("Send them home")
 }
 
-// The stars that the week's list shows, from Monday on.
+// The stars that the week's list shows, from Monday to the club.
 pub fn weeks_stars(tab: BrowserTab) -> List<Int> {
   tab.click(css("#evening"))
   stars = Night.all.map(night => tab.count(css("#night-{night.name} .is-earned")))
@@ -67,4 +67,15 @@ pub fn follow_the_chef(tab: BrowserTab, evening: Evening, ticket: Int) {
   }
 
   order(tab, evening.chef_answer(ticket).word)
+}
+
+// The chef's plan for week 1's club, which opens with the first evening's keys.
+pub const first_club: List<(Text, Text)> = [
+  (" si nl", "apricot"), (" oh ru", "chili"), (" cb", "tilapia"), ("", "halibut"),
+  (" us ho", "basil"), (" pc en", "bacon"), (" lr", "risotto"), ("", "croissant"),
+  (" ce ih", "sorbet"), (" sd", "beetroot"), (" bw", "water"), (" ry", "honeydew"),
+]
+
+pub fn serve_courses(tab: BrowserTab, courses: [(Text, Text)]) {
+  for (moves, word) in courses { order(tab, moves + word) }
 }

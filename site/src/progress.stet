@@ -3,7 +3,7 @@ import router
 import storage
 import widgets/dialog
 import ./game
-import ./rules/calendar { EveningNumber }
+import ./rules/calendar { EveningNumber, Week }
 import ./rules/logbook { Logbook }
 import ./rules/play { Play, Step }
 import ./rules/rescue { Loss, Rescue }
@@ -26,7 +26,7 @@ live other_tabs = storage.watch(save_key, on.outside_change: follow_other_tab())
 
 pub live logbook = @saved.value
 
-pub var play = @logbook.resume(evening_in_address() else @logbook.latest)
+pub var play = @logbook.resume(evening_in_address() else club_in_address() else @logbook.latest)
 
 // What couldn't be restored. The page says so until that's dismissed, or another go takes this
 // one's place.
@@ -43,7 +43,16 @@ fn read_save() -> Rescue {
 }
 
 fn evening_in_address() -> EveningNumber? {
-  EveningNumber.of(try (try router.query("evening")).to_int())
+  number = try EveningNumber.of(try (try router.query("evening")).to_int())
+  if calendar.is_club(number) { none } else { number }
+}
+
+fn club_in_address() -> EveningNumber? {
+  calendar.number_of(try Week.of(try (try router.query("club")).to_int()), :club)
+}
+
+pub fn link_to(number: EveningNumber) -> Href {
+  if calendar.is_club(number) { "?club={calendar.week_of(number)}" } else { "?evening={number}" }
 }
 
 pub fn take_step(step: Step) {
@@ -57,7 +66,7 @@ pub fn open(number: EveningNumber) {
   was_cut_short = @logbook.is_cut_short(resumed)
   begin(resumed)
   @is_cut_short = was_cut_short
-  router.replace("?evening={number}")
+  router.replace(link_to(number))
 }
 
 // Asks first if the go is unfinished, and returns false if the player would rather keep it.

@@ -109,10 +109,11 @@ fn open_with_save(save: Str, address: Str = "/") -> BrowserTab {
 
 test "a damaged step costs no stars and no earlier step, and the damaged text is kept aside" {
   tab = open_with_save(damaged_logbook)
-  expect text_of(tab, "#evening") == "Monday, week 1" and weeks_stars(tab) == [3, 2, 1, 0, 0, 0, 0]
+  expect text_of(tab, "#evening") == "Monday, week 1"
+    and weeks_stars(tab) == [3, 2, 1, 0, 0, 0, 0, 0]
   order(tab, "pear")
   tab.reload()
-  expect text_of(tab, "#fed") == "1 of 6" and weeks_stars(tab) == [3, 2, 1, 0, 0, 0, 0]
+  expect text_of(tab, "#fed") == "1 of 6" and weeks_stars(tab) == [3, 2, 1, 0, 0, 0, 0, 0]
   pick(tab, :tuesday)
   expect text_of(tab, "header dd") == "1 of 8|4 · chef 44|0 of 3"
   expect tab.stored(:local, "nine-keys-logbook.unread") == damaged_logbook
@@ -126,7 +127,7 @@ test "on the page too, a step that's odd JSON costs nothing else" {
       damaged_logbook.replace(`{"serve":[7,"mint"]}`, odd),
       address: "/?evening=2",
     )
-    expect text_of(tab, "#fed") == "1 of 8" and weeks_stars(tab) == [3, 2, 1, 0, 0, 0, 0]
+    expect text_of(tab, "#fed") == "1 of 8" and weeks_stars(tab) == [3, 2, 1, 0, 0, 0, 0, 0]
     tab.close()
   }
 }
@@ -135,7 +136,7 @@ test "if the last evening played is unreadable, the linked one opens, or else th
   save = `{"latest":999,"evenings":[[2,{"best_stars":2,"steps":[]}]]}`
   for (address, name) in [("/?evening=3", "Wednesday, week 1"), ("/", "Monday, week 1")] {
     tab = open_with_save(save, address: address)
-    expect text_of(tab, "#evening") == name and weeks_stars(tab) == [0, 2, 0, 0, 0, 0, 0]
+    expect text_of(tab, "#evening") == name and weeks_stars(tab) == [0, 2, 0, 0, 0, 0, 0, 0]
   }
 }
 
@@ -157,7 +158,7 @@ test "tabs that are open when the save is damaged all keep what was rescued, and
   order(monday, "pear")
   tuesday.click("Hint (3)")
   later = open_tab("/?evening=1")
-  expect text_of(later, "#fed") == "1 of 6" and weeks_stars(later) == [3, 2, 1, 0, 0, 0, 0]
+  expect text_of(later, "#fed") == "1 of 6" and weeks_stars(later) == [3, 2, 1, 0, 0, 0, 0, 0]
   pick(later, :tuesday)
   expect text_of(later, "#fed") == "1 of 8" and later.is_visible("Hint (2)")
 }
@@ -171,7 +172,7 @@ test "what was rescued, and the play since, outlast a spell of full storage" {
   tab.set_storage_full(false)
   pick(tab, :monday)
   tab.reload()
-  expect text_of(tab, "#fed") == "1 of 6" and weeks_stars(tab) == [3, 2, 1, 0, 0, 0, 0]
+  expect text_of(tab, "#fed") == "1 of 6" and weeks_stars(tab) == [3, 2, 1, 0, 0, 0, 0, 0]
   expect tab.stored(:local, "nine-keys-logbook.unread") == damaged_logbook
 }
 
@@ -210,7 +211,7 @@ test "the page says that a go was cut short by a dish that's now refused" {
   tab = open_with_save(goat_logbook)
   expect text_of(tab, "#fed") == "0 of 14" and lit_keys(tab) == "ACEGMORST"
   expect text_of(tab, "#moves") == "0 moves left" and notice(tab) == go_was_cut
-  expect weeks_stars(tab) == [0, 0, 0, 0, 0, 2, 0]
+  expect weeks_stars(tab) == [0, 0, 0, 0, 0, 2, 0, 0]
 }
 
 test "a notice goes when it's dismissed, which leaves the order in hand, or with its go" {
@@ -235,7 +236,7 @@ test "a tab that has the whole logbook when the text is damaged loses nothing, a
   expect notice(tab) == ""
   order(tab, "pita")
   tab.reload()
-  expect text_of(tab, "#fed") == "1 of 8" and weeks_stars(tab) == [2, 0, 0, 0, 0, 0, 0]
+  expect text_of(tab, "#fed") == "1 of 8" and weeks_stars(tab) == [2, 0, 0, 0, 0, 0, 0, 0]
 }
 
 type Arrival = link | last_played | weeks_list | on_to | other_tab

@@ -2,6 +2,7 @@
 // written from one of them, so there's always a way to feed everyone.
 import random { Rng }
 import ./calendar { EveningNumber, Night }
+import ./club
 import ./craving { Craving }
 import ./kitchen { Kitchen }
 import ./menu { Answer }
@@ -58,12 +59,35 @@ pub type Evening {
 pub fn Evening.new(number: EveningNumber) -> Evening {
   claim result.number == number
 
+  if calendar.is_club(number) { return supper_club(number) }
+
   night = calendar.night_of(number)
   var rng = random.new(number)
   var evening = Evening { number, tickets: [], plan: Kitchen(opening_wiring(edit rng)) }
   for _ in 0..night.tickets {
     (craving, answer) = choose_course(evening, night, edit rng) else break
-    if not evening.add_course(:craving(craving), answer) { break }
+    if not evening.add_course(:craving(craving), [], answer) { break }
+  }
+
+  evening
+}
+
+// A club's plan is written down, and is cooked here so that it keeps the same rules.
+fn supper_club(number: EveningNumber) -> Evening {
+  claim result.number == number
+
+  plan = club.plan_for(calendar.week_of(number))
+  var evening = Evening { number, tickets: [], plan: Kitchen(plan.opening) }
+  for course in plan.courses {
+    want: Want = if course.craving is some(craving) {
+      :craving(craving)
+    } else {
+      :usual(course.answer)
+    }
+
+    if not evening.add_course(want, course.moves, course.answer) {
+      panic("clubs.txt breaks a rule")
+    }
   }
 
   evening
@@ -94,11 +118,15 @@ pub fn Evening.chef_takings(self) -> Int {
   total
 }
 
-// Returns false, and changes nothing, if the chef can't cook this next.
-fn Evening.add_course(edit self, want: Want, answer: Answer) -> Bool {
+// Returns false, and changes nothing, if the chef can't make these moves and then cook this.
+fn Evening.add_course(edit self, want: Want, moves: [Move], answer: Answer) -> Bool {
   ticket = Ticket { want, is_critic: @tickets.size % 5 == 4 }
   if not ticket.accepts(answer) { return false }
   var plan = @plan
+  for move in moves {
+    plan.move_plug(move.from, move.to) catch _ { return false }
+  }
+
   cook(edit plan, answer) catch _ { return false }
   @plan = plan
   @tickets.push(ticket)

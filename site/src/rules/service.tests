@@ -29,9 +29,9 @@ fn follow_the_chef(edit service: Service) {
   }
 }
 
-test "on every evening of the year, the chef's dishes feed everyone and earn three stars" {
+test "on every evening and every club, the bill's plan feeds everyone and earns three stars" {
   set_time_limit(120s)
-  for number in 1..=364 {
+  for number in List.filled_by(364, i => 1 + i) + List.filled_by(52, i => 1001 + i) {
     var service = Service(Evening(number))
     follow_the_chef(edit service)
     expect service.fed() == service.evening.tickets.size and service.stars() == 3

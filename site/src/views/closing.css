@@ -44,7 +44,8 @@ p {
   margin-top: 1.2rem;
 }
 
-.choices > :first-child {
+.choices > :first-child,
+.club {
   grid-column: 1 / -1;
   min-height: 2.8rem;
 }

@@ -35,7 +35,7 @@ fn boast(service: Service, page: Str) -> Text {
   """
     Nine Keys Still Lit: {wording.evening_name(number)}
     {stars} {service.fed()} of {service.evening.tickets.size} fed, {service.takings().with_noun("coin")}
-    {page}?evening={number}
+    {page}{progress.link_to(number)}
     """
 }
 
@@ -51,6 +51,8 @@ action share() {
 
 pub view Closing() {
   live stars = game.service.stars()
+  live night = calendar.night_of(game.service.evening.number)
+  live week = calendar.week_of(game.service.evening.number)
   live next = EveningNumber.of(game.service.evening.number + 1)
 
   <section class="closing" aria-labelledby="headline">
@@ -66,11 +68,23 @@ pub view Closing() {
       <div class="choices">
         if @next is some(number) {
           <button class.primary={@stars > 0} on.click={progress.open(number)}>
-            "On to {calendar.night_of(number).title}"
+            if @night == :club {
+              "On to week {calendar.week_of(number)}'s supper club"
+            } else {
+              "On to {calendar.night_of(number).title}"
+            }
             <Icon name={icons.arrow_right}/>
           </button>
+        } else if @night == :club {
+          <p>"That was the year's last supper club."</p>
         } else {
           <p>"That was the year's last evening. The lights come back on tomorrow."</p>
+        }
+        if @night == :sunday {
+          <button class="club" on.click={progress.open(calendar.number_of(@week, :club))}>
+            <Icon name={icons.heart}/>
+            "This week's supper club"
+          </button>
         }
         <button class.primary={@stars == 0} on.click={_ = await progress.start_over()}>
           <Icon name={icons.rotate_ccw}/>

@@ -98,7 +98,7 @@ test "a finished evening shows its bill when it's picked, until it's played agai
   pick(tab, :monday)
   expect text_of(tab, "#totals") == "You took 30 coins, and the chef's plan takes 28."
   tab.click("Play it again")
-  expect text_of(tab, "#fed") == "0 of 6" and weeks_stars(tab) == [3, 0, 0, 0, 0, 0, 0]
+  expect text_of(tab, "#fed") == "0 of 6" and weeks_stars(tab) == [3, 0, 0, 0, 0, 0, 0, 0]
 }
 
 type Ending = unfinished | closed_early | everyone_fed

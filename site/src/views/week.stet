@@ -3,7 +3,7 @@ import icons { Icon }
 import widgets/dialog
 import ../game
 import ../progress
-import ../rules/calendar { EveningNumber, Night }
+import ../rules/calendar { Night }
 import ./stars { Stars }
 
 pub view WeekDialog(on.close) {
@@ -31,7 +31,7 @@ pub view WeekDialog(on.close) {
     </div>
     <div class="nights">
       for night in Night.all {
-        number = EveningNumber.of((@week - 1) * 7 + Int(night) + 1) else continue
+        number = calendar.number_of(@week, night)
         <button
           id="night-{night.name}"
           class="plain"
