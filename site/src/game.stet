@@ -117,6 +117,10 @@ pub fn cancel() {
 pub fn choose_table(table: Table) {
   @news = none
   diner = @service.diner_at(table) else return
+  if menu.find(@draft) is some(answer) and @service.is_kept_from(diner, answer) {
+    return refuse(wording.kept_for_a_regular(answer))
+  }
+
   if @dish_in_hand is some(answer) and not diner.ticket.accepts(answer) {
     return refuse(wording.not_for_them(answer, diner))
   }

@@ -78,6 +78,7 @@ fn explain(service: Service, draft: Str, verdict: Verdict) -> Text {
       other_name = if answer.word == earlier.word { "" } else { ", as {earlier.label}" }
       "{name(answer)} has been served tonight already{other_name}."
     }
+    :kept(answer) => kept_for_a_regular(answer).text
     :unwanted(answer) => {
       kinds = answer.cravings.first_items(3).map(craving => Text(craving.wording))
       "No table wants {answer.label}. It counts as {listed(kinds)}."
@@ -94,6 +95,10 @@ fn explain(service: Service, draft: Str, verdict: Verdict) -> Text {
 
 pub fn not_for_them(answer: Answer, diner: Diner) -> Message {
   Message { text: "{name(answer)} won't do for {table_name(diner)}.", tone: :bad }
+}
+
+pub fn kept_for_a_regular(answer: Answer) -> Message {
+  Message { text: "{name(answer)} is kept for a regular.", tone: :bad }
 }
 
 fn out_of_reach(service: Service, answer: Answer) -> Text {

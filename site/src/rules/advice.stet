@@ -7,6 +7,8 @@ import ./wiring { Letter }
 pub type Verdict =
   | unknown
   | already_served(answer: Answer, earlier: Answer)
+  // It's the usual of a regular who's still outside.
+  | kept(answer: Answer)
   | unwanted(answer: Answer)
   | out_of_reach(answer: Answer)
   | needs_plugs(answer: Answer, diner: Diner, dark: List<Letter>)
@@ -18,12 +20,14 @@ pub fn judge(service: Service, word: Str, chosen: Table?) -> Verdict {
   claim (result is :unknown) == (menu.find(word) is none)
   claim if menu.find(word) is some(answer) {
     is_new = not kitchen.has_served(answer.dish)
-    is_wanted = service.seated.any(diner => diner.ticket.accepts(answer))
+    is_wanted = service.seated.any(diner => service.suits(diner, answer))
+    is_kept = service.is_kept(answer.dish)
 
     // A dish is ready whenever it's new, wanted and lit, and is otherwise given the true reason.
     (result is :ready(_, _)) == (is_new and is_wanted and kitchen.wiring.can_type(word))
       and (result is :already_served(_, _)) == not is_new
-      and (result is :unwanted(_)) == (is_new and not is_wanted)
+      and (result is :kept(_)) == (is_new and not is_wanted and is_kept)
+      and (result is :unwanted(_)) == (is_new and not is_wanted and not is_kept)
       and (result is :out_of_reach(_)) == (is_new and is_wanted and not kitchen.can_reach(answer))
   }
 
@@ -41,7 +45,8 @@ pub fn judge(service: Service, word: Str, chosen: Table?) -> Verdict {
     return :already_served(answer, earlier)
   }
 
-  takers = service.seated.filter(diner => diner.ticket.accepts(answer))
+  takers = service.seated.filter(diner => service.suits(diner, answer))
+  if takers.is_empty() and service.is_kept(answer.dish) { return :kept(answer) }
   longest_waiting = takers.first() else return :unwanted(answer)
   diner = takers.first_where(taker => taker.table == chosen) else longest_waiting
   if service.kitchen.wiring.can_type(word) { return :ready(answer, diner) }
@@ -51,22 +56,22 @@ pub fn judge(service: Service, word: Str, chosen: Table?) -> Verdict {
 
 spec fn is_first_in_line(service: Service, answer: Answer, chosen: Table?, diner: Diner) -> Bool {
   service.diner_at(diner.table) == diner
-    and diner.ticket.accepts(answer)
+    and service.suits(diner, answer)
     and every other in service.seated {
-      if other.ticket.accepts(answer) and diner.table != chosen {
+      if service.suits(other, answer) and diner.table != chosen {
         other.table != chosen and diner.number <= other.number
       }
     }
 }
 
-// The answers that a diner would take, and that could be the next order.
+// The answers that a diner could have, and that could be the next order.
 pub fn answers_in_reach(service: Service, diner: Diner) -> List<Answer> {
   claim result == menu.answers.values()
-    .filter(answer => diner.ticket.accepts(answer) and service.kitchen.can_reach(answer))
+    .filter(answer => service.suits(diner, answer) and service.kitchen.can_reach(answer))
 
   var found = List<Answer>()
   for _, answer in menu.answers {
-    if diner.ticket.accepts(answer) and service.kitchen.can_reach(answer) { found.push(answer) }
+    if service.suits(diner, answer) and service.kitchen.can_reach(answer) { found.push(answer) }
   }
 
   found

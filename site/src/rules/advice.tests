@@ -67,3 +67,31 @@ test "an answer is said to be in reach just when it can be served, whatever has 
     expect reachable.has(answer) == can_be_served(service, diner, answer)
   }
 }
+
+// Serves a regular if it can, and otherwise the longest wait that has anything in reach.
+fn take_order_without_looking_ahead(edit service: Service) {
+  for diner in service.seated.sorted_by(it => not it.ticket.is_regular()) {
+    choices = answers_in_reach(service, diner)
+    answer = choices.min_by(it => (-it.word.size, Text(it.word))) else continue
+    for to in service.kitchen.wiring.dark_letters(answer.word) {
+      spare = service.kitchen.wiring.plugs.filter(key => not answer.word.has(key))
+      service.move_plug(spare.max() else panic("no key is spare"), to)
+    }
+
+    return service.serve(diner.table, answer)
+  }
+
+  service.turn_away(copy service.seated[0].table)
+}
+
+test "a player who doesn't look ahead feeds everyone in five clubs at most" {
+  set_time_limit(120s)
+  var all_fed = 0
+  for week in 1..=52 {
+    var service = Service(Evening(calendar.number_of(week, :club)))
+    while not service.is_over() { take_order_without_looking_ahead(edit service) }
+    if service.fed() == 12 { all_fed += 1 }
+  }
+
+  expect all_fed <= 5
+}

@@ -20,6 +20,10 @@ pub fn Ticket.usual(self) -> Answer? {
   if @want is :usual(usual) { usual } else { none }
 }
 
+pub fn Ticket.is_for_usual(self, dish: Int) -> Bool {
+  @want is :usual(usual) and usual.dish == dish
+}
+
 pub fn Ticket.is_regular(self) -> Bool { @want is :usual(_) }
 
 // A diner pays a coin for each letter, and a critic pays two.

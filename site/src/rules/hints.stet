@@ -1,13 +1,15 @@
 // The chef's help. A first hint shows half of a dish's letters, and a second shows the rest.
 import ./advice
 import ./calendar
-import ./evening { Evening }
 import ./menu { Answer }
 import ./service { Diner, Service }
 
 pub const hints_an_evening = 3
 
 pub type NoHint = none_left | nothing_in_reach | already_told
+
+// A regular's usual is on their ticket, so no hint is ever spent on one.
+pub type NothingToGuess {}
 
 pub data Hint { diner: Int, answer: Answer, is_whole: Bool }
 
@@ -53,10 +55,11 @@ pub fn Hints.ask(edit self, service: Service, diner: Diner) {
     @for_diner(service, diner) == Hint { ..half, is_whole: true }
   }
 
-  claim if succeeds and (old self).all_suit(service.evening) and service.seated.has(diner) {
-    @all_suit(service.evening)
+  claim if succeeds and (old self).all_suit(service) and service.seated.has(diner) {
+    @all_suit(service)
   }
 
+  if diner.ticket.is_regular() { fail NothingToGuess {} }
   if @left() == 0 { fail NoHint.none_left }
   earlier = @for_diner(service, diner)
   if earlier?.is_whole == true { fail NoHint.already_told }
@@ -64,18 +67,21 @@ pub fn Hints.ask(edit self, service: Service, diner: Diner) {
   @given.push(Hint { diner: diner.number, answer, is_whole: earlier is not none })
 }
 
-// A hint is refused only if none is left, it's spelled out already, or nothing is in reach.
+// A hint is refused only for a regular, or if none is left, it's spelled out already, or nothing is
+// in reach.
 pub spec fn Hints.can_give(self, service: Service, diner: Diner) -> Bool {
-  @left() > 0 and match @for_diner(service, diner) {
+  not diner.ticket.is_regular() and @left() > 0 and match @for_diner(service, diner) {
     some(earlier) => not earlier.is_whole
     none => suggestion(service, diner) is not none
   }
 }
 
-// Each hint is of a dish that its diner would accept.
-pub spec fn Hints.all_suit(self, evening: Evening) -> Bool {
+// Each hint is of a dish that its diner would accept, and that isn't kept for a regular.
+pub spec fn Hints.all_suit(self, service: Service) -> Bool {
   every hint in @given {
-    evening.tickets.get(hint.diner) is some(ticket) and ticket.accepts(hint.answer)
+    service.evening.tickets.get(hint.diner) is some(ticket)
+      and ticket.accepts(hint.answer)
+      and not service.is_kept(hint.answer.dish)
   }
 }
 
@@ -83,7 +89,7 @@ pub spec fn Hints.all_suit(self, evening: Evening) -> Bool {
 pub fn suggestion(service: Service, diner: Diner) -> Answer? {
   claim (result is none) == advice.answers_in_reach(service, diner).is_empty()
   claim if result is some(answer) {
-    diner.ticket.accepts(answer) and service.kitchen.can_reach(answer)
+    service.suits(diner, answer) and service.kitchen.can_reach(answer)
   }
 
   wanted = calendar.night_of(service.evening.number).chef_letters + 1

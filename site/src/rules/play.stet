@@ -27,8 +27,8 @@ pub type Play {
 }
   // Each hint that has been asked for has been counted.
   claim @hints.left() == 3 - @steps.count(step => step is :ask_chef(_))
-  // The chef never whispers a dish that the diner would refuse.
-  claim @hints.all_suit(@service.evening)
+  // The chef never whispers a dish that the diner would refuse, or that's kept for a regular.
+  claim @hints.all_suit(@service)
 
 // This stops at the first step that's refused, which happens if the menu has changed since.
 pub fn Play.new(number: EveningNumber, steps: [Step]) -> Play {
@@ -72,7 +72,7 @@ pub spec fn Play.allows(self, step: Step) -> Bool {
     :serve(table, word) => is_open
       and menu.find(word) is some(answer)
       and @service.diner_at(table) is some(diner)
-      and diner.ticket.accepts(answer)
+      and @service.suits(diner, answer)
       and kitchen.wiring.can_type(word)
       and not kitchen.has_served(answer.dish)
     :turn_away(table) => is_open and @service.diner_at(table) is not none
@@ -92,7 +92,7 @@ spec fn Play.follows(self, before: Play, step: Step) -> Bool {
     :ask_chef(table) => @service == was
       and was.diner_at(table) is some(diner)
       and @hints.for_diner(was, diner) is some(hint)
-      and diner.ticket.accepts(hint.answer)
+      and was.suits(diner, hint.answer)
   }
 
   is_done and (step is :ask_chef(_) or @hints == before.hints)

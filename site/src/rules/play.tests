@@ -59,3 +59,8 @@ test "a logbook that's saved and read back resumes the same go" (
 
   expect json.decode<Logbook>(json.encode(book)).resume(number) == play
 }
+
+test "a saved step can't give a usual away, or spend a hint on a regular" {
+  expect Play(1001, [:move_plug('e', 'i'), :serve(1, "croissant")]).steps.size == 1
+  expect Play(1001, [:serve(0, "pear"), :ask_chef(0)]).steps.size == 1
+}

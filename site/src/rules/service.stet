@@ -20,7 +20,7 @@ pub fn Departure.coins(self) -> Int {
   if @meal is some(meal) { @diner.ticket.price(meal) } else { 0 }
 }
 
-pub type Mistake = closed | empty_table | not_what_they_asked
+pub type Mistake = closed | empty_table | not_what_they_asked | kept_for_a_regular
 
 pub type Service {
   pub readonly evening: Evening,
@@ -37,6 +37,12 @@ pub type Service {
   // Nobody is given something that they didn't ask for.
   claim every left in @departures {
     if left.meal is some(meal) { left.diner.ticket.accepts(meal) }
+  }
+  // A regular who's waiting or still to come never finds that their usual has gone out.
+  claim every number, ticket in @evening.tickets {
+    if ticket.want is :usual(usual) and is_expected(number, @seated, @arrivals) {
+      not @kitchen.has_served(usual.dish)
+    }
   }
   // The diners are the evening's own, and the player starts with the keys that the chef did.
   claim every diner in @seated { @evening.tickets.get(diner.number) == diner.ticket }
@@ -81,6 +87,35 @@ pub fn Service.diner_at(self, table: Table) -> Diner? {
 }
 
 pub fn Service.at_the_door(self) -> List<Ticket> { @evening.tickets[@arrivals..].list() }
+
+// Whether a ticket's diner is waiting at a table or still to come.
+fn is_expected(number: Int, seated: [Diner], arrivals: Int) -> Bool {
+  number >= arrivals or seated.any(diner => diner.number == number)
+}
+
+// A usual is kept for its regular until they've left.
+pub fn Service.is_kept(self, dish: Int) -> Bool {
+  claim result
+    == (@seated.any(diner => diner.ticket.usual()?.dish == dish)
+      or any number in @arrivals..@evening.tickets.size {
+        @evening.tickets[number].usual()?.dish == dish
+      })
+
+  @seated.any(diner => diner.ticket.is_for_usual(dish))
+    or @evening.tickets[@arrivals..].any(ticket => ticket.is_for_usual(dish))
+}
+
+pub fn Service.is_kept_from(self, diner: Diner, answer: Answer) -> Bool {
+  @is_kept(answer.dish) and not diner.ticket.is_for_usual(answer.dish)
+}
+
+// A dish suits a diner if they asked for it, and it isn't kept for someone else.
+pub fn Service.suits(self, diner: Diner, answer: Answer) -> Bool {
+  claim result
+    == (diner.ticket.accepts(answer) and (diner.ticket.is_regular() or not @is_kept(answer.dish)))
+
+  diner.ticket.accepts(answer) and not @is_kept_from(diner, answer)
+}
 
 // Those who left as the latest order ended.
 pub fn Service.last_leavers(self) -> List<Departure> {
@@ -155,13 +190,14 @@ pub fn Service.put_plugs_back(edit self) {
 
 pub fn Service.serve(edit self, table: Table, answer: Answer) {
   // A dish is refused only for one of the reasons that the rules give.
-  spec is_wanted = old @diner_at(table) is some(guest) and guest.ticket.accepts(answer)
+  spec is_wanted = old @diner_at(table) is some(guest) and (old self).suits(guest, answer)
   spec is_allowed =
     old @kitchen.wiring.can_type(answer.word) and not old @kitchen.has_served(answer.dish)
   claim succeeds == (not old @is_over() and is_wanted and is_allowed)
   claim if fails { identical(self, old self) } else { @follows_order(old self, table, answer) }
 
   place = @place_of(table)
+  if @is_kept_from(@seated[place], answer) { fail Mistake.kept_for_a_regular }
   if not @seated[place].ticket.accepts(answer) { fail Mistake.not_what_they_asked }
   @finish_order(place, answer)
 }
@@ -282,7 +318,7 @@ fn Service.place_of(self, table: Table) -> Int {
 // leave too, and the tables fill again.
 fn Service.finish_order(edit self, place: Int, take meal: Answer?) {
   proved require 0 <= place < @seated.size and @walkouts() < 3
-  proved require if meal is some(answer) { @seated[place].ticket.accepts(answer) }
+  proved require if meal is some(answer) { @suits(@seated[place], answer) }
   spec table = (old @seated)[place].table
   claim fails
     == (meal is some(answer)

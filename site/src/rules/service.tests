@@ -114,3 +114,21 @@ test "however tables are turned away, each ticket comes in once and has a table 
     expect Set.of(service.seated.map(diner => diner.table)).size == service.seated.size
   }
 }
+
+test "a usual is kept under each name while its regular is outside or seated, and not after" {
+  var club = Service(Evening(1001))
+  club.move_plug('e', 'i')
+  for word in ["croissant", "croissants"] {
+    expect club.serve(1, answer(word)) fails Mistake.kept_for_a_regular
+  }
+
+  halibut = answer("halibut")
+  club.serve(0, answer("apricot"))
+  expect club.serve(2, halibut) fails Mistake.kept_for_a_regular
+  for table in [1, 2, 1, 2, 1] {
+    expect club.is_kept(halibut.dish)
+    serve_anything(edit club, table)
+  }
+
+  expect club.walkouts() == 1 and not club.is_kept(halibut.dish)
+}
