@@ -12,6 +12,8 @@
   --amber: #ffc566;
   --ember: #ff9478;
   --spark: #8fe3ff;
+  --rose: #ff9db8;
+  --claret: #a31545;
   --leaf: #b9dc93;
   --paper: #f0e2c4;
   --ink: #2b1706;

@@ -3,7 +3,9 @@ import widgets/dialog
 import widgets/toasts
 import ./game
 import ./progress
+import ./rules/calendar
 import ./rules/wiring { Letter }
+import ./views/bookings { Bookings }
 import ./views/chalkboard { Chalkboard }
 import ./views/chef { Chef }
 import ./views/closing { Closing }
@@ -67,6 +69,7 @@ view Page() {
 
 view Kitchen() {
   <Tickets/>
+  if calendar.is_club(game.service.evening.number) { <Bookings/> }
   <div class="kitchen">
     <Chalkboard/>
     <div class="console">

@@ -6,7 +6,7 @@ import ./rules/evening { Ticket }
 import ./rules/hints { Hint, NoHint }
 import ./rules/menu { Answer }
 import ./rules/service { Departure, Diner, Service }
-import ./rules/wiring { Letter }
+import ./rules/wiring { Letter, Wiring }
 
 pub type Tone = plain | asking | good | bad
 
@@ -135,6 +135,11 @@ pub fn letter_is_needed(letter: Letter, to: Letter) -> Message {
 pub const no_moves_left = Message {
   text: "Two plugs have moved already. Move one of those again, or put them back.",
   tone: :bad,
+}
+
+pub fn about_letters(usual: Answer, lit: Wiring) -> Text {
+  dark = lit.dark_letters(usual.word)
+  if dark.is_empty() { "{name(usual)} is all lit" } else { "{name(usual)} has {keys(dark)} dark" }
 }
 
 pub fn about_hint(hint: Hint, diner: Diner) -> Message {

@@ -13,6 +13,11 @@
     repeating-linear-gradient(90deg, #261713 0 22px, #2b1a15 22px 44px);
 }
 
+/* A club's room gives up some height to the bookings. */
+.room.is-club {
+  min-height: 5rem;
+}
+
 .bay,
 .doorway {
   width: 100%;
@@ -123,6 +128,10 @@
     height: clamp(5rem, 100dvh - 40rem, 32vw);
     min-height: 0;
     padding-inline: 0.35rem;
+  }
+
+  .room.is-club {
+    height: clamp(5rem, 100dvh - 45rem, 32vw);
   }
 
   .doorway {

@@ -1,5 +1,6 @@
 // The candlelit room. It only pictures what the tickets say, so screen readers skip it.
 import ../game
+import ../rules/calendar
 import ../rules/service { Departure, Diner, Table, table_count }
 import ./order_pad
 import ./person { Mood, Person }
@@ -9,7 +10,11 @@ import ./ticket_icon { TicketIcon }
 const shown_in_the_doorway = 4
 
 pub view DiningRoom() {
-  <div class="room" aria-hidden="true">
+  <div
+    class="room"
+    class.is-club={calendar.is_club(game.service.evening.number)}
+    aria-hidden="true"
+  >
     <scenery.Paints/>
     for table in 0..table_count { <Bay table={table}/> }
     <Queue/>

@@ -65,7 +65,16 @@
   flex: none;
 }
 
+.their-usual {
+  --lit-tile: var(--ink);
+  --lit-letter: var(--amber);
+  --dark-line: #8e2417;
+  container-type: inline-size;
+  line-height: 1.1;
+}
+
 .ticket .critic,
+.regular,
 .is-urgent .patience {
   padding: 0 0.3rem;
   border-radius: 3px;
@@ -76,6 +85,13 @@
 
 .ticket .critic {
   background: #3d2a63;
+}
+
+.regular {
+  display: flex;
+  align-items: center;
+  gap: 0.2rem;
+  background: var(--claret);
 }
 
 .clue {
@@ -132,6 +148,11 @@ li + li {
   color: var(--dim);
 }
 
+li.is-regular {
+  color: var(--rose);
+  font-weight: 700;
+}
+
 li .critic {
   color: #cbb2ff;
   font-weight: 700;
@@ -174,7 +195,7 @@ li .critic {
   }
 
   .craving :global(svg),
-  li :global(svg) {
+  li:not(.is-regular) :global(svg) {
     display: none;
   }
 

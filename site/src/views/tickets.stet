@@ -5,6 +5,7 @@ import ../rules/service { Diner, full_candle, table_count }
 import ../wording
 import ./order_pad
 import ./ticket_icon { TicketIcon }
+import ./usual { Usual }
 
 const shown_at_the_door = 3
 
@@ -37,13 +38,28 @@ view Ticket(diner: Diner) {
     <span class="top">
       <span>"Table {diner.table + 1}"</span>
       if diner.ticket.is_critic { <span class="critic">"Critic ×2"</span> }
+      if diner.ticket.is_regular() {
+        <span class="regular"><TicketIcon ticket={diner.ticket}/>"Regular"</span>
+      }
     </span>
-    <strong class="craving">
-      <TicketIcon ticket={diner.ticket}/>
-      {wording.ticket_name(diner.ticket)}
-    </strong>
+    if diner.ticket.usual() is some(usual) {
+      <strong class="their-usual">
+        // A long name is drawn smaller, to fit on one line of a phone's ticket.
+        <span style.font-size="min(1.3rem, {125 / usual.label.size}cqw)">
+          <Usual usual={usual}/>
+        </span>
+      </strong>
+    } else {
+      <strong class="craving">
+        <TicketIcon ticket={diner.ticket}/>
+        {wording.ticket_name(diner.ticket)}
+      </strong>
+    }
     <span class="bottom">
-      if game.hints.for_diner(game.service, diner) is some(hint) {
+      if diner.ticket.usual() is some(usual) {
+        dark = game.service.kitchen.wiring.dark_letters(usual.word)
+        <span class="prospects">{dark.size.with_noun("dark letter")}</span>
+      } else if game.hints.for_diner(game.service, diner) is some(hint) {
         <span class="clue">{hint.clue()}</span>
       } else {
         <span class="prospects">"{@prospects.lit} lit · {@prospects.in_reach} in reach"</span>
@@ -72,7 +88,7 @@ view Door() {
     </h2>
     <ol>
       for place, ticket in @queue.first_items(shown_at_the_door) key place {
-        <li>
+        <li class.is-regular={ticket.is_regular()}>
           <TicketIcon ticket={ticket}/>
           {wording.ticket_name(ticket)}
           if ticket.is_critic { <span class="critic">" ×2"</span> }

@@ -1,0 +1,24 @@
+/* A lit letter is a filled tile, and a dark one is bare over a broken line, as on the order pad. */
+.usual {
+  font-family: var(--font-type);
+  white-space: nowrap;
+  word-spacing: -0.3em;
+}
+
+.usual span {
+  margin-right: 1px;
+  padding-inline: 0.06em;
+  transition: background 0.3s, color 0.3s;
+}
+
+.is-lit {
+  border-radius: 0.15em;
+  background: var(--lit-tile, var(--amber));
+  color: var(--lit-letter, var(--ink));
+  font-weight: 700;
+}
+
+.is-dark {
+  border-bottom: 2px dotted var(--dark-line, var(--ember));
+  font-weight: 400;
+}
