@@ -159,6 +159,13 @@ pub fn submit() {
 }
 
 pub fn ask_chef(diner: Diner) {
+  // Asking about a regular changes nothing in the go, so it isn't a step.
+  if diner.ticket.usual() is some(usual) {
+    @hand = :typing
+    @news = wording.about_usual(@service, usual)
+    return
+  }
+
   progress.take_step(:ask_chef(diner.table)) catch refusal {
     if refusal is NoHint(reason) { refuse(wording.no_hint(reason, diner)) }
     return

@@ -142,6 +142,19 @@ pub fn about_letters(usual: Answer, lit: Wiring) -> Text {
   if dark.is_empty() { "{name(usual)} is all lit" } else { "{name(usual)} has {keys(dark)} dark" }
 }
 
+pub fn about_usual(service: Service, usual: Answer) -> Message {
+  reach: Text = match advice.usual_in_reach(service, usual) {
+    none => "out of reach for this order"
+    some(other) if other.word != usual.word => "in reach for this order, as {other.label}"
+    some(_) => "in reach for this order"
+  }
+
+  Message {
+    text: "{about_letters(usual, service.kitchen.wiring)}. The chef says it's {reach}.",
+    tone: :asking,
+  }
+}
+
 pub fn about_hint(hint: Hint, diner: Diner) -> Message {
   more = if hint.is_whole { "" } else { ", in {hint.answer.word.size} letters" }
   Message { text: "The chef whispers {hint.clue()} for {table_name(diner)}{more}.", tone: :asking }

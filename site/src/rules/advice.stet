@@ -77,6 +77,20 @@ pub fn answers_in_reach(service: Service, diner: Diner) -> List<Answer> {
   found
 }
 
+// A name of a regular's usual that could be the next order. It's the one on their ticket, if that
+// will do.
+pub fn usual_in_reach(service: Service, usual: Answer) -> Answer? {
+  claim if result is some(name) { name.dish == usual.dish and service.kitchen.can_reach(name) }
+  claim if result is none {
+    every name in menu.answers.values() {
+      name.dish != usual.dish or not service.kitchen.can_reach(name)
+    }
+  }
+
+  if service.kitchen.can_reach(usual) { return usual }
+  try menu.names_of(usual.dish).first_where(name => service.kitchen.can_reach(name))
+}
+
 // How many dishes for a diner can be typed now, and how many could be with the plugs moved.
 pub data Prospects { lit: Int, in_reach: Int }
 

@@ -36,6 +36,8 @@ pub fn find(word: Str) -> Answer? {
 }
 
 pub fn names_of(dish: Int) -> List<Answer> {
+  claim result == answers.values().filter(answer => answer.dish == dish)
+
   var found = List<Answer>()
   for _, answer in answers {
     if answer.dish == dish { found.push(answer) }

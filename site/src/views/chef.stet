@@ -42,9 +42,13 @@ pub view Chef() {
   <aside aria-label="Help from the chef">
     <Portrait/>
     if game.diner_in_hand is some(diner) {
-      <p>"Stuck on {wording.table_name(diner)}?"</p>
+      if diner.ticket.is_regular() {
+        <p>"Hints on {wording.table_name(diner)} are free."</p>
+      } else {
+        <p>"Stuck on {wording.table_name(diner)}?"</p>
+      }
       <button
-        disabled={game.hints.left() == 0}
+        disabled={game.hints.left() == 0 and not diner.ticket.is_regular()}
         on.click={
           game.ask_chef(diner)
           order_pad.focus()

@@ -1,5 +1,7 @@
 import test_tabs { css }
-import ../helpers { draft, message, open_game, order, text_of, type_letters }
+import ../helpers {
+  draft, first_club, message, open_game, order, serve_courses, text_of, type_letters,
+}
 
 with test_tabs
 
@@ -52,4 +54,36 @@ test "the question warns when another candle going out would close the restauran
   expect tab.is_visible(warning)
   tab.click("Send them home")
   expect text_of(tab, "#headline") == "Closed early" and text_of(tab, "#walkouts") == "3"
+}
+
+test "asking about a regular names the dark letters, and spends no hint" {
+  tab = open_game(address: "/?club=1")
+  serve_courses(tab, first_club[..1])
+  tab.click(css("#ticket-1"))
+  expect tab.is_visible("Hints on table 1 are free.")
+  tab.click("Hint (3)")
+  expect message(tab)
+    == "Halibut has H, B and U dark. The chef says it's out of reach for this order."
+
+  // Both moves are then spent, so even one dark letter is too many.
+  type_letters(tab, " oh ru")
+  tab.click("Hint (3)")
+  expect message(tab) == "Halibut has B dark. The chef says it's out of reach for this order."
+}
+
+test "a regular can be asked about with no hints left" {
+  tab = open_game(address: "/?club=1")
+  for left in [3, 2, 1] {
+    tab.click("Hint ({left})")
+    tab.press("right")
+  }
+
+  serve_courses(tab, first_club[..2])
+  expect tab.is_disabled("Hint (0)")
+  tab.click(css("#ticket-1"))
+  tab.click("Hint (0)")
+  expect message(tab) == "Halibut has B dark. The chef says it's in reach for this order."
+  type_letters(tab, " cb")
+  tab.click("Hint (0)")
+  expect message(tab) == "Halibut is all lit. The chef says it's in reach for this order."
 }
