@@ -26,6 +26,7 @@ test "week 1's plan feeds all twelve, and its bill has the moves, the link and t
     "L to R", "no moves", "C to E, I to H", "S to D", "B to W", "R to Y",
   ]
   expect text_of(tab, ".is-chef_dish") == text_of(tab, ".is-dish")
+  expect text_of(tab, ".is-regular.is-chef_dish") == "Halibut|Croissant|Honeydew"
   expect text_of(tab, ".is-chef_coins") == "7|5|7|7|10|5|7|9|6|16|5|8"
   tab.click("Copy result")
   [title, score, link] = (tab.copied() else "").lines() else panic("not three lines")
@@ -117,4 +118,11 @@ test "a club's damaged go keeps its stars and its earlier steps, with a notice" 
   tab.reload()
   expect text_of(tab, "#notice p").starts_with("Some of your saved progress couldn't be read.")
   expect text_of(tab, "#fed") == "1 of 12" and weeks_stars(tab) == [0, 0, 0, 0, 0, 0, 0, 2]
+}
+
+test "a club opens by saying to move plugs ahead, and the help explains regulars" {
+  tab = open_game(address: "/?club=9")
+  expect text_of(tab, ".message").ends_with("move plugs ahead for them.")
+  tab.click("How to play")
+  expect tab.is_visible("At the supper club, regulars want their usual.")
 }

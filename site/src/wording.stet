@@ -20,6 +20,11 @@ const welcome = Message {
   tone: :asking,
 }
 
+const club_welcome = Message {
+  text: "Three regulars want their usual tonight. Read the bookings, and move plugs ahead for them.",
+  tone: :asking,
+}
+
 const tips: List<Text> = [
   "Need a dark letter? Type the dish anyway, then move a plug.",
   "Each order burns the other tables' candles down.",
@@ -55,8 +60,9 @@ fn keys(letters: [Letter]) -> Text { listed(letters.map(letter => capital(letter
 // What to say while a word is being typed. It isn't called wrong yet, as there may be more to come.
 pub fn about_draft(service: Service, draft: Str, verdict: Verdict) -> Message {
   if draft.is_empty() {
-    is_first_order = service.evening.number == 1 and service.departures.is_empty()
-    return if is_first_order { welcome } else { invitation }
+    if not service.departures.is_empty() { return invitation }
+    if calendar.is_club(service.evening.number) { return club_welcome }
+    return if service.evening.number == 1 { welcome } else { invitation }
   }
 
   if verdict is :unknown { return Message { text: "" } }

@@ -37,6 +37,14 @@
   color: #6b5033;
 }
 
+.is-regular.is-ticket {
+  padding: 0 0.25em;
+  border-radius: 3px;
+  background: var(--claret);
+  color: #fff4da;
+  white-space: nowrap;
+}
+
 .chef-moves {
   display: inline-block;
   width: 15ch;

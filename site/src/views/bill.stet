@@ -8,6 +8,7 @@ import ../wording { capital, sentence_case }
 data Row {
   number: Int,
   ticket: Text,
+  is_regular: Bool,
   dish: Text,
   coins: Int,
   chef_moves: Text,
@@ -36,6 +37,7 @@ fn row(line: Line) -> Row {
   Row {
     number: line.number,
     ticket: wording.ticket_name(line.ticket) + (if line.ticket.is_critic { " ×2" } else { "" }),
+    is_regular: line.ticket.is_regular(),
     dish,
     coins,
     chef_moves: if moves.is_empty() { "no moves" } else { moves.join(", ") },
@@ -55,6 +57,7 @@ pub view Bill() {
         if field == "chef_dish" { <small class="chef-moves">{line.chef_moves}</small> " " }
         <span
           class="is-{field}"
+          class.is-regular={line.is_regular}
           class.is-unpaid={line.coins == 0}
           class.is-ahead={line.coins > line.chef_coins}
         >

@@ -64,6 +64,7 @@ view Seated(diner: Diner, mood: Mood) {
       looks={person.looks_of(game.service.evening.number, diner.number)}
       mood={mood}
       is_critic={diner.ticket.is_critic}
+      is_regular={diner.ticket.is_regular()}
     />
   </g>
 }
@@ -104,16 +105,23 @@ view Queue() {
   <svg class="doorway" viewBox="0 0 240 220" preserveAspectRatio="xMidYMax meet">
     <scenery.Doorway/>
     for place, ticket in reverse @waiting key game.service.arrivals + place {
+      // A regular stands out from the gloom, however far back they are.
+      (light, color) = if ticket.is_regular() {
+        (1.0, 1.0)
+      } else {
+        (0.75 - F64(place) * 0.14, 0.6)
+      }
       <g
         class="waiting"
         style.translate="{[98, 148, 88, 138][place]}px {146 - place * 21}px"
         style.scale={0.92 - F64(place) * 0.11}
-        style.filter="brightness({0.75 - F64(place) * 0.14}) saturate(0.6)"
+        style.filter="brightness({light}) saturate({color})"
       >
         <Person
           looks={person.looks_of(game.service.evening.number, game.service.arrivals + place)}
           mood={:calm}
           is_critic={ticket.is_critic}
+          is_regular={ticket.is_regular()}
           is_standing={true}
         />
       </g>

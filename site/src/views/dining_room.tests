@@ -30,3 +30,10 @@ test "a table is chosen by clicking it" {
   tab.click(css("#table-3"))
   expect message(tab) == "Pear for table 3 pays 4 coins."
 }
+
+test "a regular wears a boater, at the door and then at a table" {
+  tab = open_game(address: "/?club=1")
+  expect tab.count(css(".waiting .boater")) == 1 and tab.count(css(".seated .boater")) == 0
+  order(tab, "pear")
+  expect tab.count(css("#table-1 .boater")) == 1 and tab.count(css(".seated .boater")) == 1
+}

@@ -2,7 +2,7 @@ import icons { Drawing, Icon }
 import widgets/dialog
 
 pub view HelpDialog(on.close) {
-  <dialog.Dialog aria-labelledby="help-title" on.close={on.close()}>
+  <dialog.Dialog aria-labelledby="help-title" style.width="42rem" on.close={on.close()}>
     <h2 id="help-title" tabindex="-1" autofocus>"The power's out, and dinner is on"</h2>
     <ul>
       <Rule icon={icons.keyboard} title="Name a dish with the nine lit keys.">
@@ -18,6 +18,10 @@ pub view HelpDialog(on.close) {
       </Rule>
       <Rule icon={icons.coins} title="A dish pays a coin a letter.">
         "Critics pay double, so look at who's at the door and plan for a long name."
+      </Rule>
+      <Rule icon={icons.heart} title="At the supper club, regulars want their usual.">
+        "It's kept for them until they leave, and takes more than two moves to light. Watch the "
+        "bookings, and move plugs ahead. Asking the chef about a regular costs no hint."
       </Rule>
       <Rule icon={icons.star} title="Earn three stars.">
         "Last until closing, feed everyone, and take as much as the chef. It can always be done."

@@ -53,13 +53,19 @@ table hair_in_front(style: Hairstyle) -> Str {
   :bald         => "M -22 3 q -4 -12 3 -18 q 2 9 -3 18 M 22 3 q 4 -12 -3 -18 q -2 9 3 18"
 }
 
-pub view Person(looks: Looks, mood: Mood, is_critic: Bool, is_standing: Bool = false) {
+pub view Person(
+  looks: Looks,
+  mood: Mood,
+  is_critic: Bool,
+  is_regular: Bool = false,
+  is_standing: Bool = false,
+) {
   live hem = if is_standing { 260 } else { 84 }
 
   <g class="person is-{mood.name}">
     <path fill={looks.hair} d={hair_behind(looks.style)}/>
     <path
-      fill={if is_critic { "#55398c" } else { looks.coat }}
+      fill={if is_critic { "#55398c" } else if is_regular { "#ff9db8" } else { looks.coat }}
       d="M -42 {@hem} V 84 C -44 40 -28 31 0 30 C 28 31 44 40 42 84 V {@hem} Z"
     />
     <path
@@ -75,6 +81,7 @@ pub view Person(looks: Looks, mood: Mood, is_critic: Bool, is_standing: Bool = f
     <path fill={looks.hair} d={hair_in_front(looks.style)}/>
     <Face mood={mood}/>
     if is_critic { <HatAndMonocle/> } else { <Trimming finery={looks.finery}/> }
+    if is_regular { <BoaterAndHeart/> }
   </g>
 }
 
@@ -117,5 +124,13 @@ view HatAndMonocle() {
   <g fill="none" stroke="#ffd77a" stroke-width="1.5">
     <circle cx="9.5" r="7" fill="#ffffff30"/>
     <path stroke-width="0.9" d="M 16 3 Q 27 30 14 46"/>
+  </g>
+}
+
+view BoaterAndHeart() {
+  <g class="boater">
+    <path fill="#ffe9a8" d="M -36 -15 Q 0 -7 36 -15 V -20 H 21 V -40 H -21 V -20 H -36 Z"/>
+    <path fill="#a31545" d="M -21 -29 H 21 V -20 H -21 Z"/>
+    <path fill="#a31545" d="M -24 65 l -10 -11 a 6 6 0 1 1 10 -7 a 6 6 0 1 1 10 7 Z"/>
   </g>
 }
