@@ -10,10 +10,6 @@ with test_tabs
 
 data Guest { table: Int, ticket: Ticket, candle: Int }
 
-fn Guest.wants(self, answer: Answer) -> Bool {
-  @ticket.want is :craving(craving) and answer.cravings.has(craving)
-}
-
 data Model {
   keys: List<u8>,
   keys_at_last_order: List<u8>,
@@ -41,11 +37,29 @@ fn count_missing(letters: [u8], keys: [u8]) -> Int { Set.of(letters).count(it =>
 
 fn Model.is_new(self, answer: Answer) -> Bool { @served.all(it => it.dish != answer.dish) }
 
+// The usuals of the regulars who haven't left, in order.
+fn Model.usuals(self) -> List<Answer> {
+  var found = List<Answer>()
+  for ticket in @guests.map(guest => guest.ticket) + @door {
+    if ticket.want is :usual(usual) { found.push(usual) }
+  }
+
+  found
+}
+
+fn Model.can_have(self, guest: Guest, answer: Answer) -> Bool {
+  match guest.ticket.want {
+    :usual(usual) => answer.dish == usual.dish
+    :craving(craving) =>
+      answer.cravings.has(craving) and @usuals().all(usual => usual.dish != answer.dish)
+  }
+}
+
 // The new answers for a guest that need at most `moves` more letters than these keys have.
 fn Model.choices(self, guest: Guest, keys: [u8], moves: Int) -> List<Answer> {
   var found = List<Answer>()
   for word, answer in menu.answers {
-    if not guest.wants(answer) or not @is_new(answer) { continue }
+    if not @can_have(guest, answer) or not @is_new(answer) { continue }
     if count_missing(word.bytes, keys) <= moves and count_missing(word.bytes, []) <= 9 {
       found.push(answer)
     }
@@ -64,7 +78,7 @@ fn Model.move_plug(edit self, from: u8, to: u8) -> Bool {
 // Serves a dish if the rules allow it: to the picked table, or else to the longest wait.
 fn Model.offer(edit self, picked: Int, answer: Answer) {
   if not @is_new(answer) or count_missing(answer.word.bytes, @keys) > 0 { return }
-  takers = @guests.filter(guest => guest.wants(answer))
+  takers = @guests.filter(guest => @can_have(guest, answer))
   guest = takers.first_where(taker => taker.table == picked) else takers.first() else return
   @served.push(answer)
   @coins += answer.word.size * (if guest.ticket.is_critic { 2 } else { 1 })
@@ -93,21 +107,37 @@ fn Model.stars(self, chef_takings: Int) -> Int {
 
 fn count_dishes(answers: [Answer]) -> Int { Set.of(answers.map(answer => answer.dish)).size }
 
+fn letters_in(tab: BrowserTab, selector: Str) -> Text {
+  tab.texts(css(selector)).join("").lower_ascii()
+}
+
 fn expect_same_room(tab: BrowserTab, model: Model) {
   expect lit_keys(tab).lower_ascii().bytes == model.keys.sorted()
   moves_left = 2 - count_missing(model.keys, model.keys_at_last_order)
   expect text_of(tab, "#moves") == "{moves_left.with_noun("move")} left"
   expect text_of(tab, "aside li span").lower_ascii() == model.served.map(it => it.label).join("|")
   expect tab.count(css(".ticket")) == model.guests.size
+  booked = model.usuals().map(usual => usual.word).join("")
+  expect letters_in(tab, "#bookings .usual span") == booked
+  expect letters_in(tab, "#bookings .is-dark").bytes
+    == booked.bytes.filter(it => not model.keys.has(it))
   for guest in model.guests {
     ticket = "#ticket-{guest.table + 1}"
-    :craving(craving) = guest.ticket.want else panic("only a club has regulars")
-    expect text_of(tab, "{ticket} .craving").lower_ascii() == craving.wording.lower_ascii()
     expect (text_of(tab, "{ticket} .patience") == "Last chance") == (guest.candle == 1)
     expect guest.candle == 1 or tab.count(css("{ticket} .is-burning")) == guest.candle
-    lit = count_dishes(model.choices(guest, model.keys, 0))
-    in_reach = count_dishes(model.choices(guest, model.keys_at_last_order, 2))
-    expect text_of(tab, "{ticket} .prospects") == "{lit} lit · {in_reach} in reach"
+    match guest.ticket.want {
+      :craving(craving) => {
+        expect text_of(tab, "{ticket} .craving").lower_ascii() == craving.wording.lower_ascii()
+        lit = count_dishes(model.choices(guest, model.keys, 0))
+        in_reach = count_dishes(model.choices(guest, model.keys_at_last_order, 2))
+        expect text_of(tab, "{ticket} .prospects") == "{lit} lit · {in_reach} in reach"
+      }
+      :usual(usual) => {
+        expect letters_in(tab, "{ticket} .usual span") == usual.word
+        dark = count_missing(usual.word.bytes, model.keys)
+        expect text_of(tab, "{ticket} .prospects") == dark.with_noun("dark letter")
+      }
+    }
   }
 }
 
@@ -118,7 +148,7 @@ fn serve_in_reach(tab: BrowserTab, edit model: Model, table: Int, answer: Answer
   order(tab, answer.word)
   is_lit_already = count_missing(answer.word.bytes, model.keys) == 0
   while answer.word.bytes.first_where(letter => not model.keys.has(letter)) is some(to) {
-    offered = tab.texts(css(".is-offered")).join("").lower_ascii()
+    offered = letters_in(tab, ".is-offered")
     expect not offered.is_empty()
     from = pick(offered.bytes, edit rng)
     expect not answer.word.has(from) and model.move_plug(from, to)
@@ -155,6 +185,21 @@ fn take_a_turn(tab: BrowserTab, edit model: Model, is_careful: Bool, edit rng: R
       model.offer(guest.table, answer)
       tab.press("escape")
     }
+    // A usual under any of its names, wherever its regular is and whichever table is picked.
+    8 if not model.usuals().is_empty() => {
+      dish = pick(model.usuals(), edit rng).dish
+      answer = pick(menu.answers.values().filter(it => it.dish == dish), edit rng)
+      order(tab, answer.word)
+      model.offer(guest.table, answer)
+      for _ in 0..2 { tab.press("escape") }
+    }
+    // Moving plugs ahead, without which few regulars would be fed.
+    9 | 10 if model.usuals().first() is some(usual) => {
+      for to in usual.word.bytes {
+        from = pick(model.keys.filter(key => not usual.word.has(key)), edit rng)
+        if model.move_plug(from, to) { type_letters(tab, " {Char(from)}{Char(to)}") }
+      }
+    }
     roll if in_reach.is_empty() or (roll == 7 and not is_careful) => {
       helpers.turn_away(tab)
       model.walkouts += 1
@@ -167,7 +212,7 @@ fn take_a_turn(tab: BrowserTab, edit model: Model, is_careful: Bool, edit rng: R
 // Returns the stars that were earned. A careful player always attends to the longest wait.
 fn play_beside_the_model(number: EveningNumber, is_careful: Bool) -> Int {
   evening = Evening(number)
-  tab = open_game(address: "/?evening={number}")
+  tab = open_game(address: "/{progress.link_to(number)}")
   var model = Model(evening), rng = random.new(number)
   while not model.is_over() {
     expect_same_room(tab, model)
@@ -190,6 +235,15 @@ test "the page agrees with a plain model through whole evenings, to every ending
   // That's two of each night, of which one is played carefully.
   for number in 1..=364 by 27 { endings.add(play_beside_the_model(number, number % 2 == 1)) }
   expect endings == Set.of([0, 1, 2, 3])
+}
+
+test "the page agrees with the plain model through whole supper clubs" {
+  set_time_limit(20m)
+
+  // The last two have usuals with quite other names, aubergine and doughnut.
+  for week in [1, 2, 16, 38, 52] {
+    _ = play_beside_the_model(calendar.number_of(week, :club), week != 2)
+  }
 }
 
 test "the longest name on the menu fits on the order pad, and a further letter doesn't" {
