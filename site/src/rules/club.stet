@@ -13,9 +13,15 @@ pub data Course { craving: Craving?, moves: List<Move>, answer: Answer }
 
 pub data Plan { opening: Wiring, courses: List<Course> }
 
-pub fn plan_for(week: Week) -> Plan {
-  [_, keys, courses] =
-    source.lines()[week - 1].split_text(" | ").list() else panic("a club has three parts")
+// They're read as the page is built, so a line that makes no sense stops the build.
+type Year = List<Plan> where it.size == calendar.weeks
+
+const plans: Year = source.lines().map(line => parse_plan(line))
+
+pub fn plan_for(week: Week) -> Plan { plans[week - 1] }
+
+fn parse_plan(line: Str) -> Plan {
+  [_, keys, courses] = line.split_text(" | ").list() else panic("a club has three parts")
   Plan {
     opening: Wiring.of(keys) else panic("a club opens with nine different letters"),
     courses: courses.split(',').list().map(course => parse_course(course)),

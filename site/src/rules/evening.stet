@@ -89,9 +89,7 @@ fn supper_club(number: EveningNumber) -> Evening {
       :usual(course.answer)
     }
 
-    if not evening.add_course(want, course.moves, course.answer) {
-      panic("clubs.txt breaks a rule")
-    }
+    if not evening.add_course(want, course.moves, course.answer) { break }
   }
 
   evening

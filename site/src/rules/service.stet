@@ -39,11 +39,7 @@ pub type Service {
     if left.meal is some(meal) { left.diner.ticket.accepts(meal) }
   }
   // A regular who's waiting or still to come never finds that their usual has gone out.
-  claim every number, ticket in @evening.tickets {
-    if ticket.want is :usual(usual) and is_expected(number, @seated, @arrivals) {
-      not @kitchen.has_served(usual.dish)
-    }
-  }
+  claim are_usuals_unserved(@evening, @kitchen, @seated, @arrivals)
   // The diners are the evening's own, and the player starts with the keys that the chef did.
   claim every diner in @seated { @evening.tickets.get(diner.number) == diner.ticket }
   claim every left in @departures { @evening.tickets.get(left.diner.number) == left.diner.ticket }
@@ -87,11 +83,6 @@ pub fn Service.diner_at(self, table: Table) -> Diner? {
 }
 
 pub fn Service.at_the_door(self) -> List<Ticket> { @evening.tickets[@arrivals..].list() }
-
-// Whether a ticket's diner is waiting at a table or still to come.
-fn is_expected(number: Int, seated: [Diner], arrivals: Int) -> Bool {
-  number >= arrivals or seated.any(diner => diner.number == number)
-}
 
 // A usual is kept for its regular until they've left.
 pub fn Service.is_kept(self, dish: Int) -> Bool {
@@ -216,6 +207,57 @@ spec fn are_in_turn(diners: [Diner]) -> Bool {
   }
 }
 
+// Whether a ticket's diner is waiting at a table or still to come.
+spec fn is_expected(number: Int, seated: [Diner], arrivals: Int) -> Bool {
+  number >= arrivals or seated.any(diner => diner.number == number)
+}
+
+spec fn are_usuals_unserved(
+  evening: Evening,
+  kitchen: Kitchen,
+  seated: [Diner],
+  arrivals: Int,
+) -> Bool {
+  opaque
+
+  every number, ticket in evening.tickets {
+    if ticket.want is :usual(usual) and is_expected(number, seated, arrivals) {
+      not kitchen.has_served(usual.dish)
+    }
+  }
+}
+
+// A meal that suits its diner is no other regular's usual, since the chef served no dish twice.
+proof fn an_order_spares_the_usuals(
+  before: Service,
+  guest: Diner,
+  meal: Answer?,
+  kitchen: Kitchen,
+  seated: [Diner],
+  arrivals: Int,
+) {
+  require before.seated.has(guest) and arrivals >= before.arrivals
+  require if meal is some(answer) { before.suits(guest, answer) }
+  require kitchen.orders
+    == before.kitchen.orders + [Order { wiring: before.kitchen.wiring, answer: meal }]
+  require every diner in seated {
+    diner.number != guest.number and is_expected(diner.number, before.seated, before.arrivals)
+  }
+
+  claim are_usuals_unserved(before.evening, kitchen, seated, arrivals)
+}
+
+// Nobody who has left comes back, so a dish that's ordinary stays so.
+pub proof fn an_order_keeps_nothing_new(
+  before: Service,
+  after: Service,
+  table: Table,
+  meal: Answer?,
+) {
+  require after.follows_order(before, table, meal)
+  claim every dish: Int { before.is_kept(dish) or not after.is_kept(dish) }
+}
+
 spec fn burned(diner: Diner) -> Diner { Diner { ..diner, candle: max(diner.candle, 1) - 1 } }
 
 spec fn walkout(diner: Diner, order: Int) -> Departure {
@@ -270,7 +312,12 @@ pub spec fn Service.follows_order(self, before: Service, table: Table, meal: Ans
     and @seated.all(diner => diner.number < before.arrivals or diner.candle == 5)
     and (@walkouts() < 3 or @arrivals == before.arrivals)
 
+  // Nobody who has left comes back.
+  were_all_expected = @arrivals >= before.arrivals
+    and @seated.all(diner => is_expected(diner.number, before.seated, before.arrivals))
+
   @evening == before.evening
+    and were_all_expected
     and is_cooked
     and has_guest_left
     and have_candles_burned
@@ -344,6 +391,15 @@ fn Service.finish_order(edit self, place: Int, take meal: Answer?) {
   if count_walkouts(@departures) < walkouts_to_close {
     seat_newcomers(edit @seated, edit @arrivals, @evening.tickets)
   }
+
+  proof an_order_spares_the_usuals(
+    old self,
+    (old @seated)[place],
+    old meal,
+    @kitchen,
+    @seated,
+    @arrivals,
+  )
 }
 
 // Returns those who leave because their candles have gone out.
