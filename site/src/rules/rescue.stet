@@ -37,6 +37,8 @@ pub proof fn an_intact_save_loses_nothing(logbook: Logbook) {
   claim identical(read(json.encode(logbook)), Rescue { logbook, loss: :nothing })
 
   proof maps_go_by_entries()
+
+  // So `read` takes its quick way, and never reads in pieces.
   prove json.try_decode<Logbook>(json.encode(logbook)) is some(back) and identical(back, logbook)
 }
 
