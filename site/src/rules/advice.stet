@@ -71,7 +71,8 @@ pub fn answers_in_reach(service: Service, diner: Diner) -> List<Answer> {
 
   var found = List<Answer>()
   for _, answer in menu.answers {
-    if service.suits(diner, answer) and service.kitchen.can_reach(answer) { found.push(answer) }
+    if not diner.ticket.accepts(answer) or not service.kitchen.can_reach(answer) { continue }
+    if not service.is_kept_from(diner, answer) { found.push(answer) }
   }
 
   found
