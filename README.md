@@ -94,15 +94,19 @@ These are **proved**, for the values that hold the game, in site/src/rules/:
   first order, and between one order and the next. Turning a diner away counts as an order. Until
   the evening is over, any move within that limit is allowed.
 - **Dishes.** Every dish that's served is spelled with keys that were lit then, and is one that the
-  menu lists for that diner's ticket. A letter can be repeated freely. No two of an evening's meals
-  have the same dish number. Which names share a number is only tested.
+  menu lists for that diner's craving, or for a regular their usual. A letter can be repeated freely.
+  No two of an evening's meals have the same dish number. Which names share a number is only tested.
+- **Regulars.** While a regular is waiting or still to come, their usual hasn't been served to anyone
+  or given as a hint, and it suits nobody else. A dish is kept for just that long, and is in the
+  bookings just while it's kept. The chef calls a usual in reach just when one of its names is. The
+  bookings' order, and how far off they say a regular is, are only tested.
 - **Serving.** Until the evening is over, a typed word is called ready just when it's on the menu,
-  lit, not yet served and wanted by someone seated, and the step that serves it is then accepted.
+  lit, not yet served and suits someone seated, and the step that serves it is then accepted.
   It goes to the picked table if it suits them, and otherwise to the longest wait that it suits.
 - **Reach.** A dish is in reach just when it hasn't been served, and some nine keys within two moves
   of the last order spell it. Each of its dark letters then has a plug to offer, wherever the plugs
-  have been moved. A ticket's counts are of the dishes in reach that it accepts, and of those that
-  are lit.
+  have been moved. A ticket's counts are of the dishes in reach that suit its diner, and of those
+  that are lit.
 - **Steps.** Moving a plug, putting them back, serving, turning away and asking the chef each do
   what they name and nothing else. A step that's refused changes nothing.
 - **Candles.** The first three last for three, four and five orders, and later ones for five. An
@@ -116,9 +120,10 @@ These are **proved**, for the values that hold the game, in site/src/rules/:
   the takings also match or beat the chef's.
 - **Hints.** There are at most three in a go. Each is of a dish that's in reach and that its diner
   accepts. It lasts while that dish is in reach, and asking again spells it out. One is refused only
-  if none is left, it's spelled out already or nothing is in reach.
-- **Evenings.** Each evening's tickets have a sequence of answers, the chef's, that starts from the
-  player's keys and keeps the rules for keys and dishes. How many tickets there are is only tested.
+  for a regular, or if none is left, it's spelled out already or nothing is in reach.
+- **Evenings.** The tickets of each evening and club have a sequence of answers, the chef's, that
+  starts from the player's keys and keeps the rules for keys and dishes. No two evenings or clubs are
+  saved under one number. How many tickets there are is only tested.
 - **Saving.** Recording a go keeps its steps, never lowers the best stars, and leaves the other
   evenings alone. Restoring takes the saved steps up to the first that the rules refuse, and a go
   is called cut short just when there was such a step.
@@ -135,21 +140,24 @@ rules. They don't say that a control passes on the right word or table, or that 
 right value, and they say nothing of a call that panics.
 
 These are **checked as the page is built**: each name on the menu is at most 16 plain letters, which
-is what the order pad holds, and no name belongs to two dishes.
+is what the order pad holds, and no name belongs to two dishes. There are 52 clubs, whose dishes are
+all on the menu.
 
 These are **only tested**:
 
 - All 364 evenings have their full number of tickets, and the keys, tickets, chef's dishes and
   takings that are written in rules/year.txt. The tests check every one in the rules, and open 34 on
   the page.
-- Serving the chef's dishes earns three stars. The tests play every evening. That's from the start:
-  your own choices can still leave a ticket with nothing in reach.
+- Making the bill's moves and serving its dishes earns three stars. The tests play every evening and
+  club. That's from the start: your own choices can still leave a ticket with nothing in reach.
+- All 52 clubs keep the rules above for their regulars and the chef's plans. A player who serves the
+  longest name in reach, and never looks ahead, feeds everyone in five of them at most.
 - The menu. Each name answers the cravings of its dish's sections, and no word's plural is another
   dish. The names that share a dish, and each plural that isn't a plain "s", match rules/names.txt.
   A dish suits the cravings that its name spells out, as a pork pie is baked. Every name with one
   of the six endings keeps the rule for short names.
-- The page keeps the rules. Fourteen whole evenings are played at random beside a plain model, which
-  checks the keys, tickets, candles, counts, takings and stars.
+- The page keeps the rules. Fourteen whole evenings and five clubs are played at random beside a
+  plain model, which checks the keys, tickets, bookings, candles, counts, takings and stars.
 - A saved go comes back as the same go, including one from the first release. Play in two tabs.
 - A damaged save. Each part of a generated save is replaced with 13 kinds of wrong JSON, and just
   that part may be lost. What was rescued outlasts play, reloads, other tabs and full storage.
@@ -169,6 +177,7 @@ and a few that it has need more than nine different letters, so they can never b
 | rules/reach.stet | The proof that counting letters tells what's within two moves |
 | rules/rescue.stet | Reads the save, and keeps what it can of a damaged one |
 | rules/menu.txt | The dishes. Changing a familiar one can change the evenings, and cut a saved go short |
+| rules/clubs.txt | The chef's plan for each club, which the search in rules/planner.tests wrote from week 2 on. Changing a line changes what that club's links and saves mean. Clubs are saved as evenings 1001 to 1052 |
 | rules/year.txt, rules/names.txt | What the tests hold the evenings and the menu's names to. If a line of year.txt has to change, so does what that evening's links and saves mean |
 | game.stet, progress.stet | The order in hand, and the saved evenings |
 | views/ | The HTML and SVG, each with its styles beside it |
