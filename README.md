@@ -33,6 +33,26 @@ There are 52 weeks of evenings, which get harder from Monday to Sunday. Progress
 browser, and a link such as `?evening=12` gives a friend the same tickets. Every bill shows the
 chef's plan, with the plugs that were moved before each dish.
 
+## Short names
+
+A table that wants a soup takes any soup on the menu without its last word, so TOMATO does for tomato
+soup. So it goes for "sauce", "cheese" and "bean" at the tickets that name them: HOT or APPLE for a
+sauce, GOAT for a cheese, and NAVY for a bean.
+
+- **Only those four words drop,** and a short name gains no plural. PEAS isn't a soup, and BAKED
+  isn't baked beans, whose last word is "beans".
+- **Only the letters typed** need be lit, and only they are paid for. The order pad's message,
+  "Served tonight" and the bill give the full name. A name that the menu itself lists for that
+  craving, such as MISO or LIMA, is an ordinary name, and is shown as it's typed.
+- **At any other table** the word means what the menu says, if anything. Tomato is a vegetable, and a
+  different dish from tomato soup. A word that suits several tables goes to the picked one, or else
+  the longest wait, passing over any whose dish has been served or is kept.
+- **A regular takes no short name,** so KIDNEY isn't their kidney bean, and a short name can't take a
+  usual that's kept. In week 49's club, CRANBERRY is a usual and also does for cranberry sauce. While
+  both tables can have it, it goes to the picked one or the longest wait, like any such word.
+- **Tickets count** the dishes that a short name lights or brings in reach. The chef picks a short
+  name for a hint only when nothing else is in reach for that table, and it then lasts like any hint.
+
 ## The supper club
 
 Each week also has a supper club, which takes planning. It's after Sunday in the week's list, and on
@@ -45,8 +65,9 @@ though a valid `evening` in the same address wins. It's played and saved like an
   the regular's ticket draw one name of the dish, and count its dark letters as the plugs are now.
 - **A usual is kept** until its regular has left, even while they're outside. Nobody else can have
   it, and it's in no other ticket's counts or hints. Enter sends it to its regular, even if another
-  table was picked before it was typed. Once it's typed, picking another table is refused. If its
-  regular leaves hungry, it becomes an ordinary dish.
+  table was picked before it was typed. Once it's typed, picking another table is refused, unless the
+  word is that table's short name for another dish. If its regular leaves hungry, it becomes an
+  ordinary dish.
 - **Asking the chef** about a regular costs no hint. The chef names the dark letters, and says
   whether the usual is in reach for this order. If only another of its names is, the chef says which.
 - **The chef's plans** use familiar dishes, and no craving twice. Every name of a usual has at least
@@ -59,8 +80,9 @@ No dish goes out twice in an evening, under any of its names.
 
 - **A short name and a long one.** Take a name that ends in cheese, sauce, soup, salad, bean or
   seed, or their plurals, and leave off that word. If what's left is on the menu, it's either the
-  same dish, or it doesn't answer the craving which that word names (for salad, something cold). So
-  MISO and MISO SOUP are one dish, while GOAT is meat and isn't a cheese.
+  same dish, or the menu doesn't list it for the craving which that word names (for salad, something
+  cold). So MISO and MISO SOUP are one dish, while tomato and tomato soup are two. At a table that
+  wants a soup, TOMATO is the soup, as "Short names" says.
 - **That rule has a limit.** It covers just those six endings, and just the craving that each names.
   ORANGE and ORANGE JUICE are two dishes, and either does for breakfast. So are SOY and SOY SAUCE,
   and either is something Asian.
