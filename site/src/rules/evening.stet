@@ -38,13 +38,22 @@ pub fn Ticket.accepts(self, answer: Answer) -> Bool {
     result == any listed in answer.cravings { listed == craving }
   }
 
-  // A regular takes their usual under any of its names, and nothing else.
-  claim if @want is :usual(usual) { result == (answer.dish == usual.dish) }
+  // A regular takes their usual under any of its names but a short one, and nothing else.
+  claim if @want is :usual(usual) {
+    result == (answer.dish == usual.dish and answer.left_off is none)
+  }
 
   match @want {
     :craving(craving) => answer.cravings.has(craving)
-    :usual(usual) => answer.dish == usual.dish
+    :usual(usual) => answer.dish == usual.dish and answer.left_off is none
   }
+}
+
+// What a typed word means at this ticket's table, whether or not they want it.
+pub fn Ticket.meaning_of(self, word: Str) -> Answer? {
+  listed = menu.find(word)
+  if listed is some(answer) and @accepts(answer) { return answer }
+  try (menu.short_names.first_where(name => name.word == word and @accepts(name)) else listed)
 }
 
 pub type Evening {

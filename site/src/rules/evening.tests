@@ -56,3 +56,51 @@ test "a regular takes their usual under any of its names and nothing else, for a
   expect taken.map(answer => "{answer.word} {ticket.price(answer)}")
     == ["doughnut 8", "doughnuts 9", "donut 5", "donuts 6"]
 }
+
+// The words that a ticket takes though the menu doesn't list them for it, each with its full name.
+fn short_names_at(want: Want) -> List<Text> {
+  ticket = Ticket { want, is_critic: false }
+  var found = List<Text>()
+  for word in Set.of(menu.answers.keys() + menu.short_names.map(name => name.word)) {
+    meant = ticket.meaning_of(word)
+    if meant == menu.find(word) { continue }
+    answer = meant else panic("a word has lost its meaning")
+    expect ticket.accepts(answer) and answer.word == word
+    expect answer.dish == menu.find(answer.label.replace(" ", ""))?.dish
+    found.push("{word}: {answer.label}")
+  }
+
+  found.sorted()
+}
+
+test "just these short names are taken, and only at the ticket that names the missing word" {
+  for craving in Craving.all {
+    names: List<Text> = match craving {
+      :soup => [
+        "chicken: chicken soup", "fish: fish soup", "leek: leek soup", "lentil: lentil soup",
+        "mushroom: mushroom soup", "noodle: noodle soup", "onion: onion soup", "pea: pea soup",
+        "potato: potato soup", "tomato: tomato soup",
+      ]
+      :sauce => [
+        "apple: applesauce", "brown: brown sauce", "cheese: cheese sauce", "chili: chili sauce",
+        "cranberry: cranberry sauce", "fish: fish sauce", "hot: hot sauce", "mint: mint sauce",
+        "oyster: oyster sauce", "soy: soy sauce", "tomato: tomato sauce", "white: white sauce",
+      ]
+      :cheese => ["cream: cream cheese", "goat: goat cheese", "string: string cheese"]
+      :grain => [
+        "black: black bean", "broad: broad bean", "butter: butter bean", "green: green bean",
+        "kidney: kidney bean", "navy: navy bean", "runner: runner bean", "string: string bean",
+      ]
+      else => []
+    }
+
+    expect short_names_at(:craving(craving)) == names
+  }
+}
+
+test "a regular takes no short name, even of their usual" {
+  for word in ["kidneybean", "blackbean", "cranberry"] {
+    usual = menu.find(word) else panic("not on the menu")
+    expect short_names_at(:usual(usual)) == []
+  }
+}

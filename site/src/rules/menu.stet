@@ -7,6 +7,14 @@ pub const longest_word = 16
 // The menu is read as the page is built, so a name that couldn't be typed stops the build.
 pub type Word = Text where it.size <= longest_word and it.bytes.all(byte => 'a' <= byte <= 'z')
 
+// The words that can be left off the end of a name, each at the ticket that has already said it.
+pub table Ending | craving: Craving {
+  soup           | :soup
+  sauce          | :sauce
+  cheese         | :cheese
+  bean           | :grain
+}
+
 // One name for a dish. Only this file can make one, so every Answer is on the menu.
 pub type Answer {
   // The letters to type, such as "icecream".
@@ -19,6 +27,8 @@ pub type Answer {
   pub readonly cravings: List<Craving>,
   // The cravings that it's an obvious answer to. Only a dish's first name has any.
   pub readonly classic_for: List<Craving>,
+  // For a short name, the word that its label has and its letters leave off.
+  pub readonly left_off: Ending? = none,
 }
 
 const source: Str = embed "menu.txt"
@@ -27,6 +37,29 @@ const source: Str = embed "menu.txt"
 pub type Answers = Map<Text, Answer> where it.all((word, answer) => answer.word == word)
 
 pub const answers: Answers = parse(source)
+
+// Names such as TOMATO for tomato soup. They're apart from `answers`, since the same letters can be
+// another dish at another table, and since the evenings are drawn from those.
+pub const short_names: List<Answer> = Ending.all.flat_map(ending => names_without(ending))
+
+// It leaves out a name such as MISO, which the menu lists for that craving already.
+fn names_without(ending: Ending) -> List<Answer> {
+  var found = List<Answer>()
+  for _, long in answers {
+    word = long.word.strip_suffix(ending.name) else continue
+    if word.is_empty() or not long.cravings.has(ending.craving) { continue }
+    if find(word) is some(listed) and listed.cravings.has(ending.craving) { continue }
+    found.push(Answer {
+      ..long,
+      word,
+      cravings: [ending.craving],
+      classic_for: [],
+      left_off: ending,
+    })
+  }
+
+  found
+}
 
 pub fn find(word: Str) -> Answer? {
   claim if result is some(answer) { answer.word == word }

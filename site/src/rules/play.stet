@@ -5,7 +5,6 @@ import ./advice
 import ./calendar { EveningNumber }
 import ./evening { Evening }
 import ./hints { Hints }
-import ./menu
 import ./service { Mistake, Service, Table }
 import ./wiring { Letter }
 
@@ -54,7 +53,10 @@ pub fn Play.apply(edit self, step: Step) {
   match step {
     :move_plug(from, to) => @service.move_plug(from, to)
     :put_plugs_back => @service.put_plugs_back()
-    :serve(table, word) => @service.serve(table, menu.find(word) else fail NotOnTheMenu {})
+    :serve(table, word) => {
+      diner = @service.diner_at(table) else fail Mistake.empty_table
+      @service.serve(table, diner.ticket.meaning_of(word) else fail NotOnTheMenu {})
+    }
     :turn_away(table) => @service.turn_away(table)
     :ask_chef(table) => @hints.ask(@service, @service.diner_at(table) else fail Mistake.empty_table)
   }
@@ -70,8 +72,8 @@ pub spec fn Play.allows(self, step: Step) -> Bool {
     :move_plug(from, to) => is_open and kitchen.can_move(from, to)
     :put_plugs_back => true
     :serve(table, word) => is_open
-      and menu.find(word) is some(answer)
       and @service.diner_at(table) is some(diner)
+      and diner.ticket.meaning_of(word) is some(answer)
       and @service.suits(diner, answer)
       and kitchen.wiring.can_type(word)
       and not kitchen.has_served(answer.dish)
@@ -86,8 +88,9 @@ spec fn Play.follows(self, before: Play, step: Step) -> Bool {
   is_done = match step {
     :move_plug(from, to) => @service.is_rewired(was, was.kitchen.wiring.with_move(from, to))
     :put_plugs_back => @service.is_rewired(was, was.kitchen.settled())
-    :serve(table, word) =>
-      menu.find(word) is some(answer) and @service.follows_order(was, table, answer)
+    :serve(table, word) => was.diner_at(table) is some(diner)
+      and diner.ticket.meaning_of(word) is some(answer)
+      and @service.follows_order(was, table, answer)
     :turn_away(table) => @service.follows_order(was, table, none)
     :ask_chef(table) => @service == was
       and was.diner_at(table) is some(diner)

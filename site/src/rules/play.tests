@@ -64,3 +64,16 @@ test "a saved step can't give a usual away, or spend a hint on a regular" {
   expect Play(1001, [:move_plug('e', 'i'), :serve(1, "croissant")]).steps.size == 1
   expect Play(1001, [:serve(0, "pear"), :ask_chef(0)]).steps.size == 1
 }
+
+fn meals(number: EveningNumber, steps: [Step]) -> List<Text> {
+  play = Play(number, steps)
+  play.service.departures.map(left => "{left.meal?.label else "nothing"} {left.coins()}")
+}
+
+test "a saved word means what it does at the table that it was served to" {
+  // Evening 112 opens with a soup, something sweet and something fried.
+  expect meals(112, [:serve(0, "potato"), :serve(2, "potato")]) == ["potato soup 6", "potato 6"]
+  expect meals(112, [:serve(2, "potato"), :serve(0, "potato")]) == ["potato 6", "potato soup 6"]
+  expect meals(112, [:serve(1, "potato")]) == []
+  expect meals(112, [:serve(0, "peas")]) == []
+}
