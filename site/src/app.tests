@@ -68,13 +68,14 @@ test "a dish can't go out again under another of its names" {
   expect text_of(tab, "#fed") == "4 of 6"
 }
 
-test "goat is meat and not a cheese, so only goat cheese does for one" {
+test "goat is meat at one table and goat cheese at another, and those are two dishes" {
   tab = open_game(address: "/?evening=6")
   expect lit_keys(tab) == "ACELMNORT"
   expect text_of(tab, ".craving") == "A cheese|Something baked|Some meat"
   type_letters(tab, " lggoat")
   tab.click(css("#ticket-1"))
-  expect message(tab) == "Goat won't do for table 1."
+  expect message(tab) == "Goat cheese for table 1 pays 4 coins."
+  tab.click(css("#ticket-3"))
   tab.press("enter")
   expect message(tab) == "Table 3 paid 4 for the goat."
   type_letters(tab, " mh ns")
@@ -83,12 +84,12 @@ test "goat is meat and not a cheese, so only goat cheese does for one" {
   expect text_of(tab, "#takings").starts_with("14 · ")
 }
 
-test "soy isn't a sauce, and soy sauce is" {
+test "soy does for a sauce, and soy sauce pays for all of its letters" {
   tab = open_game(address: "/?evening=46")
   expect lit_keys(tab) == "ACEMNOPST" and text_of(tab, "#ticket-3 .craving") == "A sauce or dip"
   type_letters(tab, " my pu")
-  order(tab, "soy")
-  expect message(tab).starts_with("No table wants soy.")
+  type_letters(tab, "soy")
+  expect message(tab) == "Soy sauce for table 3 pays 3 coins."
   order(tab, " sauce")
   expect message(tab) == "Table 3 paid 8 for the soy sauce."
 }

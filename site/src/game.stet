@@ -117,15 +117,18 @@ pub fn cancel() {
 pub fn choose_table(table: Table) {
   @news = none
   diner = @service.diner_at(table) else return
-  if menu.find(@draft) is some(answer) and @service.is_kept_from(diner, answer) {
+  if diner.ticket.meaning_of(@draft) is some(answer) and @service.is_kept_from(diner, answer) {
     return refuse(wording.kept_for_a_regular(answer))
   }
 
-  if @dish_in_hand is some(answer) and not diner.ticket.accepts(answer) {
-    return refuse(wording.not_for_them(answer, diner))
-  }
-
+  if turns_down_the_draft(diner) { return refuse(wording.not_for_them(@service, @draft, diner)) }
   @chosen_table = table
+}
+
+// They didn't ask for the dish in hand, and its letters aren't another dish that they could have.
+fn turns_down_the_draft(diner: Diner) -> Bool {
+  answer = @dish_in_hand else return false
+  not diner.ticket.accepts(answer) and not advice.would_take(@service, diner, @draft)
 }
 
 // Picks the next diner to the right, or with a step of -1 to the left. It passes over anyone who
@@ -135,7 +138,7 @@ pub fn choose_neighbor(step: Int) {
   for distance in 1..table_count {
     table = (from + step * distance).floor_mod(table_count)
     diner = @service.diner_at(table) else continue
-    if @dish_in_hand is some(answer) and not diner.ticket.accepts(answer) { continue }
+    if turns_down_the_draft(diner) { continue }
     return choose_table(table)
   }
 }

@@ -4,7 +4,7 @@ import random { Rng }
 import test_tabs { BrowserTab, css }
 import ./helpers { draft, lit_keys, open_game, order, text_of, type_letters }
 import ./rules/calendar { EveningNumber }
-import ./rules/evening { Evening, Ticket }
+import ./rules/evening { Evening, Ticket, Want }
 
 with test_tabs
 
@@ -55,6 +55,21 @@ fn Model.can_have(self, guest: Guest, answer: Answer) -> Bool {
   }
 }
 
+// The last word of a name that a ticket has said already.
+table said_by(want: Want) -> Str? {
+  :craving(:soup)   => "soup"
+  :craving(:sauce)  => "sauce"
+  :craving(:cheese) => "cheese"
+  :craving(:grain)  => "bean"
+  else              => none
+}
+
+// The new dish that a guest would take for these letters, under the name that's shown.
+fn Model.dish_for(self, guest: Guest, word: Str) -> Answer? {
+  names = [menu.find(word), menu.find("{word}{said_by(guest.ticket.want) else ""}")]
+  try names.filter_map(it => it).first_where(it => @can_have(guest, it) and @is_new(it))
+}
+
 // The new answers for a guest that need at most `moves` more letters than these keys have.
 fn Model.choices(self, guest: Guest, keys: [u8], moves: Int) -> List<Answer> {
   var found = List<Answer>()
@@ -76,12 +91,12 @@ fn Model.move_plug(edit self, from: u8, to: u8) -> Bool {
 }
 
 // Serves a dish if the rules allow it: to the picked table, or else to the longest wait.
-fn Model.offer(edit self, picked: Int, answer: Answer) {
-  if not @is_new(answer) or count_missing(answer.word.bytes, @keys) > 0 { return }
-  takers = @guests.filter(guest => @can_have(guest, answer))
+fn Model.offer(edit self, picked: Int, word: Str) {
+  if count_missing(word.bytes, @keys) > 0 { return }
+  takers = @guests.filter(guest => @dish_for(guest, word) is not none)
   guest = takers.first_where(taker => taker.table == picked) else takers.first() else return
-  @served.push(answer)
-  @coins += answer.word.size * (if guest.ticket.is_critic { 2 } else { 1 })
+  @served.push(@dish_for(guest, word) else panic("they're a taker"))
+  @coins += word.size * (if guest.ticket.is_critic { 2 } else { 1 })
   @end_order(guest.table)
 }
 
@@ -156,7 +171,7 @@ fn serve_in_reach(tab: BrowserTab, edit model: Model, table: Int, answer: Answer
   }
 
   if not is_lit_already { tab.press("enter") }
-  model.offer(table, answer)
+  model.offer(table, answer.word)
 }
 
 fn take_a_turn(tab: BrowserTab, edit model: Model, is_careful: Bool, edit rng: Rng) {
@@ -182,7 +197,7 @@ fn take_a_turn(tab: BrowserTab, edit model: Model, is_careful: Bool, edit rng: R
       if tries.is_empty() { return }
       answer = pick(tries, edit rng)
       order(tab, answer.word)
-      model.offer(guest.table, answer)
+      model.offer(guest.table, answer.word)
       tab.press("escape")
     }
     // A usual under any of its names, wherever its regular is and whichever table is picked.
@@ -190,7 +205,7 @@ fn take_a_turn(tab: BrowserTab, edit model: Model, is_careful: Bool, edit rng: R
       dish = pick(model.usuals(), edit rng).dish
       answer = pick(menu.answers.values().filter(it => it.dish == dish), edit rng)
       order(tab, answer.word)
-      model.offer(guest.table, answer)
+      model.offer(guest.table, answer.word)
       for _ in 0..2 { tab.press("escape") }
     }
     // Moving plugs ahead, without which few regulars would be fed.

@@ -81,7 +81,7 @@ fn explain(service: Service, draft: Str, verdict: Verdict) -> Text {
   match verdict {
     :unknown => "“{sentence_case(draft)}” isn't on the menu."
     :already_served(answer, earlier) => {
-      other_name = if answer.word == earlier.word { "" } else { ", as {earlier.label}" }
+      other_name = if answer.label == earlier.label { "" } else { ", as {earlier.label}" }
       "{name(answer)} has been served tonight already{other_name}."
     }
     :kept(answer) => kept_for_a_regular(answer).text
@@ -99,8 +99,16 @@ fn explain(service: Service, draft: Str, verdict: Verdict) -> Text {
   }
 }
 
-pub fn not_for_them(answer: Answer, diner: Diner) -> Message {
-  Message { text: "{name(answer)} won't do for {table_name(diner)}.", tone: :bad }
+// It speaks of what the word means at their table, since HOT isn't hot sauce there.
+pub fn not_for_them(service: Service, draft: Str, diner: Diner) -> Message {
+  text: Text = match diner.ticket.meaning_of(draft) {
+    none => "“{sentence_case(draft)}” won't do for {table_name(diner)}."
+    some(answer) if service.kitchen.has_served(answer.dish) =>
+      "{name(answer)} has been served tonight already."
+    some(answer) => "{name(answer)} won't do for {table_name(diner)}."
+  }
+
+  Message { text, tone: :bad }
 }
 
 pub fn kept_for_a_regular(answer: Answer) -> Message {

@@ -14,11 +14,33 @@ pub type Verdict =
   | needs_plugs(answer: Answer, diner: Diner, dark: List<Letter>)
   | ready(answer: Answer, diner: Diner)
 
+// Whether a word means something at a diner's table that suits them and hasn't been served.
+pub fn would_take(service: Service, diner: Diner, word: Str) -> Bool {
+  answer = diner.ticket.meaning_of(word) else return false
+  service.suits(diner, answer) and not service.kitchen.has_served(answer.dish)
+}
+
+// A word can be a different dish at each table, so it's read at the one that it would go to. If
+// nobody would take it, it's read at one that asked for it, so that the reason given is theirs.
+fn dish_meant(service: Service, word: Str, chosen: Table?) -> Answer? {
+  takers = service.seated.filter(diner => would_take(service, diner, word))
+  askers = service.seated.filter(diner => diner.ticket.asks_for(word))
+  diner =
+    first_in_line(takers, chosen) else first_in_line(askers, chosen) else return menu.find(word)
+
+  diner.ticket.meaning_of(word)
+}
+
+fn first_in_line(diners: [Diner], chosen: Table?) -> Diner? {
+  try (diners.first_where(diner => diner.table == chosen) else diners.first())
+}
+
 // A dish goes to the chosen table if it suits them, and otherwise to whoever has waited longest.
 pub fn judge(service: Service, word: Str, chosen: Table?) -> Verdict {
   spec kitchen = service.kitchen
-  claim (result is :unknown) == (menu.find(word) is none)
-  claim if menu.find(word) is some(answer) {
+  spec meant = dish_meant(service, word, chosen)
+  claim (result is :unknown) == (meant is none)
+  claim if meant is some(answer) {
     is_new = not kitchen.has_served(answer.dish)
     is_wanted = service.seated.any(diner => service.suits(diner, answer))
     is_kept = service.is_kept(answer.dish)
@@ -32,14 +54,14 @@ pub fn judge(service: Service, word: Str, chosen: Table?) -> Verdict {
   }
 
   claim if result is :ready(answer, diner) | :needs_plugs(answer, diner, _) {
-    menu.find(word) == answer and is_first_in_line(service, answer, chosen, diner)
+    meant == answer and is_first_in_line(service, answer, chosen, diner)
   }
 
   claim if result is :needs_plugs(_, _, dark) {
     dark.size > 0 and dark == kitchen.wiring.dark_letters(word)
   }
 
-  answer = menu.find(word) else return :unknown
+  answer = dish_meant(service, word, chosen) else return :unknown
   meals = service.departures.filter_map(left => left.meal)
   if meals.first_where(meal => meal.dish == answer.dish) is some(earlier) {
     return :already_served(answer, earlier)
@@ -47,8 +69,7 @@ pub fn judge(service: Service, word: Str, chosen: Table?) -> Verdict {
 
   takers = service.seated.filter(diner => service.suits(diner, answer))
   if takers.is_empty() and service.is_kept(answer.dish) { return :kept(answer) }
-  longest_waiting = takers.first() else return :unwanted(answer)
-  diner = takers.first_where(taker => taker.table == chosen) else longest_waiting
+  diner = first_in_line(takers, chosen) else return :unwanted(answer)
   if service.kitchen.wiring.can_type(word) { return :ready(answer, diner) }
   if not service.kitchen.can_reach(answer) { return :out_of_reach(answer) }
   :needs_plugs(answer, diner, service.kitchen.wiring.dark_letters(word))

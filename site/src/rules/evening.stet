@@ -56,6 +56,10 @@ pub fn Ticket.meaning_of(self, word: Str) -> Answer? {
   try (menu.short_names.first_where(name => name.word == word and @accepts(name)) else listed)
 }
 
+pub fn Ticket.asks_for(self, word: Str) -> Bool {
+  @meaning_of(word) is some(answer) and @accepts(answer)
+}
+
 pub type Evening {
   pub readonly number: EveningNumber,
   pub readonly tickets: List<Ticket>,

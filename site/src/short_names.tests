@@ -1,0 +1,188 @@
+// Words such as TOMATO, which are a soup, a sauce, a cheese or a bean at the ticket that says so.
+import test_tabs { BrowserTab, css }
+import ./helpers { follow_the_chef, message, open_game, order, text_of, turn_away, type_letters }
+import ./rules/evening { Evening }
+
+with test_tabs
+
+fn pick_table(tab: BrowserTab, number: Int) { tab.click(css("#ticket-{number}")) }
+
+fn served(tab: BrowserTab) -> Text { text_of(tab, "aside li") }
+
+// Opens a club, and follows the chef's plan for its first tickets.
+fn club_after(week: Int, tickets: Int) -> BrowserTab {
+  tab = open_game(address: "/?club={week}")
+  club = Evening(1000 + week)
+  for ticket in 0..tickets { follow_the_chef(tab, club, ticket) }
+  tab
+}
+
+test "POTATO is potato soup for a soup, on the pad, the chalkboard and the bill" {
+  tab = open_game(address: "/?evening=112")
+  expect text_of(tab, ".craving") == "A soup or stew|Something sweet|Something fried"
+  type_letters(tab, "potato")
+  expect message(tab) == "Potato soup for table 1 pays 6 coins."
+  tab.press("enter")
+  expect message(tab) == "Table 1 paid 6 for the potato soup." and served(tab) == "Potato soup 6"
+  tab.reload()
+  expect served(tab) == "Potato soup 6" and text_of(tab, "#fed") == "1 of 16"
+  expect tab.count(css("#notice")) == 0
+  for _ in 0..3 { turn_away(tab) }
+  expect tab.texts(css(".is-dish"))[0] == "Potato soup" and tab.texts(css(".is-coins"))[0] == "6"
+}
+
+test "at another table POTATO is potato, and the soup can still be had" {
+  tab = open_game(address: "/?evening=112")
+  type_letters(tab, "potato")
+  pick_table(tab, 2)
+  expect message(tab) == "Potato won't do for table 2."
+  pick_table(tab, 3)
+  tab.press("enter")
+  expect served(tab) == "Potato 6"
+  order(tab, "potato")
+  expect served(tab) == "Potato 6|Potato soup 6"
+}
+
+test "a word that suits two tables goes to the longest wait, and the long name still pays more" {
+  tab = open_game(address: "/?evening=357")
+  expect text_of(tab, ".craving") == "A vegetable|A soup or stew|Something red"
+  order(tab, "pea")
+  expect message(tab) == "Table 1 paid 3 for the pea."
+  order(tab, " cu" + "peasoup")
+  expect message(tab) == "Table 2 paid 7 for the pea soup."
+  expect text_of(tab, "#fed") == "2 of 16" and text_of(tab, "#takings").starts_with("10 · ")
+}
+
+test "PEA is pea soup if the soup's table is picked, by a click or an arrow" {
+  tab = open_game(address: "/?evening=357")
+  type_letters(tab, "pea")
+  tab.press("left")
+  expect message(tab) == "Pea soup for table 2 pays 3 coins."
+  tab.press("right")
+  expect message(tab) == "Pea for table 1 pays 3 coins."
+  pick_table(tab, 2)
+  tab.press("enter")
+  expect served(tab) == "Pea soup 3"
+}
+
+test "a short name has no plural" {
+  tab = open_game(address: "/?evening=357")
+  type_letters(tab, "peas")
+  pick_table(tab, 2)
+  expect message(tab) == "Peas won't do for table 2."
+}
+
+test "HOT asks for a plug, and is hot sauce only for the table that wants a sauce" {
+  tab = open_game(address: "/?club=24")
+  expect text_of(tab, ".craving") == "Something hot|A sauce or dip|A drink"
+  type_letters(tab, "hot")
+  expect message(tab) == "Hot sauce would suit table 2, but needs H lit."
+  tab.press("enter")
+  expect message(tab).starts_with("H needs a plug.")
+  tab.press("c")
+  pick_table(tab, 1)
+  expect message(tab) == "“Hot” won't do for table 1."
+  tab.press("enter")
+  expect message(tab) == "Table 2 paid 3 for the hot sauce."
+}
+
+test "APPLE does for applesauce" {
+  tab = open_game(address: "/?club=24")
+  order(tab, " cl" + "apple")
+  expect message(tab) == "Table 2 paid 5 for the applesauce."
+}
+
+test "GOAT is goat cheese for a cheese, and goat for some meat" {
+  tab = open_game(address: "/?evening=6")
+  expect text_of(tab, ".craving") == "A cheese|Something baked|Some meat"
+  order(tab, " ng" + "goat")
+  expect message(tab) == "Table 1 paid 4 for the goat cheese."
+  other = open_game(address: "/?evening=6", browser: "other")
+  pick_table(other, 3)
+  order(other, " ng" + "goat")
+  expect message(other) == "Table 3 paid 4 for the goat."
+}
+
+test "NAVY does for a bean" {
+  tab = open_game(address: "/?club=51")
+  expect text_of(tab, ".craving") == "A soup or stew|Something Italian|A bean or grain"
+  order(tab, " cv my" + "navy")
+  expect message(tab) == "Table 3 paid 4 for the navy bean."
+}
+
+test "HOT isn't on the menu while nobody wants a sauce" {
+  tab = open_game(address: "/?evening=1")
+  order(tab, " ch" + "hot")
+  expect message(tab) == "“Hot” isn't on the menu." and text_of(tab, "#fed") == "0 of 6"
+}
+
+test "a word passes over a table whose dish has gone out, and that table can't be picked" {
+  tab = open_game(address: "/?evening=357")
+  pick_table(tab, 3)
+  order(tab, " cm" + "tomato")
+  type_letters(tab, "tomato")
+  pick_table(tab, 1)
+  expect message(tab) == "Tomato has been served tonight already."
+  tab.press("right")
+  tab.press("enter")
+  expect served(tab) == "Tomato 6|Tomato soup 6"
+  order(tab, " lu" + "tomatosoup")
+  expect message(tab) == "Tomato soup has been served tonight already."
+}
+
+test "a dish that has gone out under its full name can't go out under its short one" {
+  tab = open_game(address: "/?evening=357")
+  pick_table(tab, 3)
+  order(tab, " cm lu" + "tomatosoup")
+  pick_table(tab, 2)
+  order(tab, "tomato")
+  expect served(tab) == "Tomato soup 10|Tomato 6"
+  order(tab, "tomato")
+  expect message(tab) == "Tomato soup has been served tonight already."
+  expect text_of(tab, "#fed") == "2 of 16"
+}
+
+test "a short name can't take a usual that's kept" {
+  // Week 37's 7th diner wants a bean or grain, and its 12th has black bean for their usual.
+  tab = club_after(37, 6)
+  order(tab, "black")
+  expect message(tab) == "Black bean is kept for a regular."
+  pick_table(tab, 1)
+  expect message(tab) == "Black bean is kept for a regular." and text_of(tab, "#fed") == "6 of 12"
+}
+
+test "KIDNEY doesn't do for a regular whose usual is kidney bean" {
+  tab = club_after(48, 3)
+  expect text_of(tab, ".ticket .usual") == "KIDNEY BEAN"
+  order(tab, " my" + "kidney")
+  expect message(tab).starts_with("No table wants kidney.")
+  order(tab, "bean")
+  expect text_of(tab, "#fed") == "4 of 12"
+}
+
+test "CRANBERRY is both a usual and a sauce, and the sauce leaves the usual for its regular" {
+  tab = club_after(49, 8)
+  order(tab, " dc mn" + "toast")
+  order(tab, " ub se" + "crab")
+  type_letters(tab, " oy" + "cranberry")
+  expect message(tab) == "Cranberry sauce for table 3 pays 9 coins."
+  pick_table(tab, 2)
+  expect message(tab) == "Cranberry for table 2 pays 9 coins."
+  pick_table(tab, 3)
+  tab.press("enter")
+  order(tab, "cranberry")
+  dishes = tab.texts(css(".is-dish"))
+  expect dishes[8] == "Cranberry sauce" and dishes[11] == "Cranberry"
+}
+
+test "a potato that was saved before there were short names is still potato" {
+  tab = open_game()
+  tab.store(
+    :local,
+    "nine-keys-logbook",
+    `{"latest":112,"evenings":[[112,{"steps":[{"serve":[2,"potato"]}],"best_stars":0}]]}`,
+  )
+  tab.reload()
+  expect served(tab) == "Potato 6" and text_of(tab, "#takings").starts_with("6 · ")
+  expect tab.count(css("#notice")) == 0
+}
