@@ -10,6 +10,8 @@ with test_tabs
 
 data Guest { table: Int, ticket: Ticket, candle: Int }
 
+data Choice { word: Text, dish: Int }
+
 data Model {
   keys: List<u8>,
   keys_at_last_order: List<u8>,
@@ -70,13 +72,15 @@ fn Model.dish_for(self, guest: Guest, word: Str) -> Answer? {
   try names.filter_map(it => it).first_where(it => @can_have(guest, it) and @is_new(it))
 }
 
-// The new answers for a guest that need at most `moves` more letters than these keys have.
-fn Model.choices(self, guest: Guest, keys: [u8], moves: Int) -> List<Answer> {
-  var found = List<Answer>()
-  for word, answer in menu.answers {
+// The words for a guest's new dishes that need at most `moves` more letters than these keys have.
+fn Model.choices(self, guest: Guest, keys: [u8], moves: Int) -> List<Choice> {
+  var found = List<Choice>()
+  said = said_by(guest.ticket.want) else ""
+  for full, answer in menu.answers {
     if not @can_have(guest, answer) or not @is_new(answer) { continue }
-    if count_missing(word.bytes, keys) <= moves and count_missing(word.bytes, []) <= 9 {
-      found.push(answer)
+    for word in Set.of([full, Text(full.strip_suffix(said) else full)]) {
+      if word.is_empty() or count_missing(word.bytes, []) > 9 { continue }
+      if count_missing(word.bytes, keys) <= moves { found.push(Choice { word, dish: answer.dish }) }
     }
   }
 
@@ -120,7 +124,7 @@ fn Model.stars(self, chef_takings: Int) -> Int {
   }
 }
 
-fn count_dishes(answers: [Answer]) -> Int { Set.of(answers.map(answer => answer.dish)).size }
+fn count_dishes(choices: [Choice]) -> Int { Set.of(choices.map(choice => choice.dish)).size }
 
 fn letters_in(tab: BrowserTab, selector: Str) -> Text {
   tab.texts(css(selector)).join("").lower_ascii()
@@ -159,19 +163,19 @@ fn expect_same_room(tab: BrowserTab, model: Model) {
 fn pick<T: Copy>(items: [T], edit rng: Rng) -> T { items[rng.below(items.size)] }
 
 // Types a dish that's in reach, and gives up any key that the page offers until it's lit.
-fn serve_in_reach(tab: BrowserTab, edit model: Model, table: Int, answer: Answer, edit rng: Rng) {
-  order(tab, answer.word)
-  is_lit_already = count_missing(answer.word.bytes, model.keys) == 0
-  while answer.word.bytes.first_where(letter => not model.keys.has(letter)) is some(to) {
+fn serve_in_reach(tab: BrowserTab, edit model: Model, table: Int, word: Str, edit rng: Rng) {
+  order(tab, word)
+  is_lit_already = count_missing(word.bytes, model.keys) == 0
+  while word.bytes.first_where(letter => not model.keys.has(letter)) is some(to) {
     offered = letters_in(tab, ".is-offered")
     expect not offered.is_empty()
     from = pick(offered.bytes, edit rng)
-    expect not answer.word.has(from) and model.move_plug(from, to)
+    expect not word.has(from) and model.move_plug(from, to)
     tab.press("{Char(from)}")
   }
 
   if not is_lit_already { tab.press("enter") }
-  model.offer(table, answer.word)
+  model.offer(table, word)
 }
 
 fn take_a_turn(tab: BrowserTab, edit model: Model, is_careful: Bool, edit rng: Rng) {
@@ -215,12 +219,17 @@ fn take_a_turn(tab: BrowserTab, edit model: Model, is_careful: Bool, edit rng: R
         if model.move_plug(from, to) { type_letters(tab, " {Char(from)}{Char(to)}") }
       }
     }
+    // A word that's another dish at this table than on the menu, which would seldom be drawn.
+    11 if in_reach.any(it => menu.find(it.word)?.dish != it.dish) => {
+      short = pick(in_reach.filter(it => menu.find(it.word)?.dish != it.dish), edit rng)
+      serve_in_reach(tab, edit model, guest.table, short.word, edit rng)
+    }
     roll if in_reach.is_empty() or (roll == 7 and not is_careful) => {
       helpers.turn_away(tab)
       model.walkouts += 1
       model.end_order(guest.table)
     }
-    else => serve_in_reach(tab, edit model, guest.table, pick(in_reach, edit rng), edit rng)
+    else => serve_in_reach(tab, edit model, guest.table, pick(in_reach, edit rng).word, edit rng)
   }
 }
 
@@ -255,8 +264,9 @@ test "the page agrees with a plain model through whole evenings, to every ending
 test "the page agrees with the plain model through whole supper clubs" {
   set_time_limit(20m)
 
-  // The last two have usuals with quite other names, aubergine and doughnut.
-  for week in [1, 2, 16, 38, 52] {
+  // Weeks 38 and 52 have usuals with quite other names, aubergine and doughnut. Week 37 keeps black
+  // bean past a ticket for a bean, and week 49 cranberry past one for a sauce.
+  for week in [1, 2, 16, 37, 38, 49, 52] {
     _ = play_beside_the_model(calendar.number_of(week, :club), week != 2)
   }
 }

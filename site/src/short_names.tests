@@ -7,6 +7,8 @@ with test_tabs
 
 fn pick_table(tab: BrowserTab, number: Int) { tab.click(css("#ticket-{number}")) }
 
+fn counts(tab: BrowserTab, table: Int) -> Text { text_of(tab, "#ticket-{table} .prospects") }
+
 fn served(tab: BrowserTab) -> Text { text_of(tab, "aside li") }
 
 // Opens a club, and follows the chef's plan for its first tickets.
@@ -20,6 +22,7 @@ fn club_after(week: Int, tickets: Int) -> BrowserTab {
 test "POTATO is potato soup for a soup, on the pad, the chalkboard and the bill" {
   tab = open_game(address: "/?evening=112")
   expect text_of(tab, ".craving") == "A soup or stew|Something sweet|Something fried"
+  expect counts(tab, 1) == "2 lit · 36 in reach" and counts(tab, 3) == "2 lit · 45 in reach"
   type_letters(tab, "potato")
   expect message(tab) == "Potato soup for table 1 pays 6 coins."
   tab.press("enter")
@@ -38,7 +41,7 @@ test "at another table POTATO is potato, and the soup can still be had" {
   expect message(tab) == "Potato won't do for table 2."
   pick_table(tab, 3)
   tab.press("enter")
-  expect served(tab) == "Potato 6"
+  expect served(tab) == "Potato 6" and counts(tab, 1) == "2 lit · 36 in reach"
   order(tab, "potato")
   expect served(tab) == "Potato 6|Potato soup 6"
 }
@@ -75,6 +78,7 @@ test "a short name has no plural" {
 test "HOT asks for a plug, and is hot sauce only for the table that wants a sauce" {
   tab = open_game(address: "/?club=24")
   expect text_of(tab, ".craving") == "Something hot|A sauce or dip|A drink"
+  expect counts(tab, 2) == "3 lit · 40 in reach"
   type_letters(tab, "hot")
   expect message(tab) == "Hot sauce would suit table 2, but needs H lit."
   tab.press("enter")
@@ -185,4 +189,43 @@ test "a potato that was saved before there were short names is still potato" {
   tab.reload()
   expect served(tab) == "Potato 6" and text_of(tab, "#takings").starts_with("6 · ")
   expect tab.count(css("#notice")) == 0
+}
+
+test "the chef hints at a short name when nothing else is in reach" {
+  tab = open_game(address: "/?evening=70")
+  order(tab, " iq lv" + "carp")
+  order(tab, " ri ex" + "scampi")
+  for moves in [" ak ig", " pj sf"] {
+    type_letters(tab, moves)
+    turn_away(tab)
+  }
+
+  expect counts(tab, 3) == "0 lit · 1 in reach"
+  pick_table(tab, 3)
+  tab.click("Hint (3)")
+  expect message(tab) == "The chef whispers L_E_ for table 3, in 4 letters."
+  tab.click("Hint (2)")
+  tab.reload()
+  expect text_of(tab, "#ticket-3 .clue") == "LEEK"
+}
+
+// This was saved before there were short names. No well-known soup is in reach for table 1, and
+// POTATO is nearer than CURRY to the length that the chef likes.
+const hinted_logbook = """
+  \{"latest":182,"evenings":[[182,\{"best_stars":0,"steps":[
+    \{"move_plug":[114,122]},\{"move_plug":[110,113]},\{"serve":[0,"pea"]},
+    \{"move_plug":[101,109]},\{"move_plug":[108,120]},\{"serve":[1,"scampi"]},
+    \{"move_plug":[105,121]},\{"move_plug":[109,106]},\{"serve":[2,"papaya"]},
+    \{"move_plug":[120,117]},\{"move_plug":[115,118]},\{"serve":[0,"yuca"]},\{"ask_chef":0}
+  ]}]]}
+  """
+
+test "a saved hint is the same hint, though a short name is now in reach" {
+  tab = open_game()
+  tab.store(:local, "nine-keys-logbook", hinted_logbook)
+  tab.reload()
+  expect text_of(tab, "#ticket-1 .clue") == "C_R_Y" and tab.count(css("#notice")) == 0
+  pick_table(tab, 1)
+  type_letters(tab, "potato")
+  expect message(tab).starts_with("Potato soup would suit table 1")
 }

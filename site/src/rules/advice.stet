@@ -87,16 +87,22 @@ spec fn is_first_in_line(service: Service, answer: Answer, chosen: Table?, diner
 
 // The answers that a diner could have, and that could be the next order.
 pub fn answers_in_reach(service: Service, diner: Diner) -> List<Answer> {
-  claim result == menu.answers.values()
-    .filter(answer => service.suits(diner, answer) and service.kitchen.can_reach(answer))
+  claim result == (menu.answers.values() + menu.short_names).filter(
+    answer => service.suits(diner, answer) and service.kitchen.can_reach(answer)
+  )
 
   var found = List<Answer>()
   for _, answer in menu.answers {
-    if not diner.ticket.accepts(answer) or not service.kitchen.can_reach(answer) { continue }
-    if not service.is_kept_from(diner, answer) { found.push(answer) }
+    if is_in_reach(service, diner, answer) { found.push(answer) }
   }
 
-  found
+  found + menu.short_names.filter(name => is_in_reach(service, diner, name))
+}
+
+fn is_in_reach(service: Service, diner: Diner, answer: Answer) -> Bool {
+  diner.ticket.accepts(answer)
+    and service.kitchen.can_reach(answer)
+    and not service.is_kept_from(diner, answer)
 }
 
 // A name of a regular's usual that could be the next order. It's the one on their ticket, if that

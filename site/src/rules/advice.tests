@@ -95,3 +95,26 @@ test "a player who doesn't look ahead feeds everyone in five clubs at most" {
 
   expect all_fed <= 5
 }
+
+test "every short name that a ticket counts can be served to it, as the dish that was counted" {
+  set_time_limit(120s)
+  var short_names_seen = 0
+  for number in List.filled_by(52, i => 7 + 7 * i) + List.filled_by(52, i => 1001 + i) {
+    var service = Service(Evening(number))
+    while not service.is_over() {
+      for diner in service.seated {
+        for name in answers_in_reach(service, diner).filter(it => it.left_off is not none) {
+          short_names_seen += 1
+          expect can_be_served(service, diner, name)
+          verdict = judge(service, name.word, diner.table)
+          expect verdict is :ready(answer, taker) | :needs_plugs(answer, taker, _)
+            and (answer, taker) == (name, diner)
+        }
+      }
+
+      take_order_without_looking_ahead(edit service)
+    }
+  }
+
+  expect short_names_seen > 1000
+}

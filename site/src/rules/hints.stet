@@ -85,7 +85,8 @@ pub spec fn Hints.all_suit(self, service: Service) -> Bool {
   }
 }
 
-// The best-known dish in reach, with a name about as long as the chef's own that night.
+// The best-known dish in reach, with a name about as long as the chef's own that night. A short
+// name is the last resort, which also keeps the hints in a go that was saved before there were any.
 pub fn suggestion(service: Service, diner: Diner) -> Answer? {
   claim (result is none) == advice.answers_in_reach(service, diner).is_empty()
   claim if result is some(answer) {
@@ -94,7 +95,13 @@ pub fn suggestion(service: Service, diner: Diner) -> Answer? {
 
   wanted = calendar.night_of(service.evening.number).chef_letters + 1
   choices = advice.answers_in_reach(service, diner)
-  try choices.min_by(answer => (not is_classic(answer, diner), (answer.word.size - wanted).abs()))
+  try choices.min_by(
+    answer => (
+      answer.left_off is not none,
+      not is_classic(answer, diner),
+      (answer.word.size - wanted).abs(),
+    )
+  )
 }
 
 fn is_classic(answer: Answer, diner: Diner) -> Bool {
