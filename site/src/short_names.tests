@@ -229,3 +229,9 @@ test "a saved hint is the same hint, though a short name is now in reach" {
   type_letters(tab, "potato")
   expect message(tab).starts_with("Potato soup would suit table 1")
 }
+
+test "the help says which words can be left off" {
+  tab = open_game()
+  tab.click("How to play")
+  expect tab.has_text(css("dialog"), "You can leave off “soup”, “sauce”, “cheese” or “bean”")
+}

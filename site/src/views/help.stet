@@ -6,7 +6,8 @@ pub view HelpDialog(on.close) {
     <h2 id="help-title" tabindex="-1" autofocus>"The power's out, and dinner is on"</h2>
     <ul>
       <Rule icon={icons.keyboard} title="Name a dish with the nine lit keys.">
-        "Serve any of the tables. Letters can repeat, but no dish can."
+        "Serve any of the tables. Letters can repeat, but no dish can. You can leave off “soup”, "
+        "“sauce”, “cheese” or “bean” if the ticket says it, so TOMATO does for a soup."
       </Rule>
       <Rule icon={icons.plug} title="Move up to two plugs before each order.">
         "Drag one to a dark key, or type your dish and press Enter to pick which keys to give up. "
