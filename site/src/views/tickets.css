@@ -65,9 +65,9 @@
   flex: none;
 }
 
+/* Amber is close to the paper's own color, so a lit tile gets an edge. */
 .their-usual {
-  --lit-tile: var(--ink);
-  --lit-letter: var(--amber);
+  --lit-edge: #6b3a08;
   --dark-line: #8e2417;
   container-type: inline-size;
   line-height: 1.1;

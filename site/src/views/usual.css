@@ -13,8 +13,9 @@
 
 .is-lit {
   border-radius: 0.15em;
-  background: var(--lit-tile, var(--amber));
-  color: var(--lit-letter, var(--ink));
+  background: var(--amber);
+  box-shadow: 0 0 0 1px var(--lit-edge, transparent);
+  color: var(--ink);
   font-weight: 700;
 }
 
