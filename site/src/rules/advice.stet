@@ -20,66 +20,95 @@ pub fn would_take(service: Service, diner: Diner, word: Str) -> Bool {
   service.suits(diner, answer) and not service.kitchen.has_served(answer.dish)
 }
 
-// A word can be a different dish at each table, so it's read at the one that it would go to. If
-// nobody would take it, it's read at one that asked for it, so that the reason given is theirs.
-fn dish_meant(service: Service, word: Str, chosen: Table?) -> Answer? {
-  takers = service.seated.filter(diner => would_take(service, diner, word))
-  askers = service.seated.filter(diner => diner.ticket.asks_for(word))
-  diner =
-    first_in_line(takers, chosen) else first_in_line(askers, chosen) else return menu.find(word)
+// A word can be a different dish at each table. It goes to the chosen one if they'd take it, and
+// otherwise to whoever has waited longest.
+pub fn judge(service: Service, word: Str, chosen: Table?) -> Verdict {
+  spec kitchen = service.kitchen
+  spec is_wanted = service.seated.any(diner => would_take(service, diner, word))
+  claim (result is :unknown) == (menu.find(word) is none and not is_asked_for(service, word))
 
-  diner.ticket.meaning_of(word)
+  // A word is ready whenever it's wanted and lit, and is otherwise given the true reason.
+  claim (result is :ready(_, _)) == (is_wanted and kitchen.wiring.can_type(word))
+  claim (result is :ready(_, _) | :needs_plugs(_, _, _) | :out_of_reach(_)) == is_wanted
+  claim is_wanted or is_why_nobody_takes(service, word, result)
+  claim if result is :out_of_reach(answer) {
+    is_meant(service, word, answer)
+      and not kitchen.has_served(answer.dish)
+      and not kitchen.can_reach(answer)
+  }
+
+  claim if result is :ready(answer, diner) | :needs_plugs(answer, diner, _) {
+    diner.ticket.meaning_of(word) == answer and is_first_in_line(service, word, chosen, diner)
+  }
+
+  claim if result is :needs_plugs(answer, _, dark) {
+    kitchen.can_reach(answer) and dark.size > 0 and dark == kitchen.wiring.dark_letters(word)
+  }
+
+  takers = service.seated.filter(diner => would_take(service, diner, word))
+  diner = first_in_line(takers, chosen) else return why_nobody_takes(service, word, chosen)
+  answer = diner.ticket.meaning_of(word) else panic("a word that they'd take means something")
+  if service.kitchen.wiring.can_type(word) { return :ready(answer, diner) }
+  if not service.kitchen.can_reach(answer) { return :out_of_reach(answer) }
+  :needs_plugs(answer, diner, service.kitchen.wiring.dark_letters(word))
+}
+
+// The word is read at a table that asked for it, if any did, so that the reason given is theirs.
+fn why_nobody_takes(service: Service, word: Str, chosen: Table?) -> Verdict {
+  proved require not service.seated.any(diner => would_take(service, diner, word))
+  claim is_why_nobody_takes(service, word, result)
+
+  askers = service.seated.filter(diner => diner.ticket.asks_for(word))
+  asker = first_in_line(askers, chosen)
+  prove if asker is some(diner) { not would_take(service, diner, word) }
+  meant = asker?.ticket.meaning_of(word) else menu.find(word)
+  answer = meant else return :unknown
+  meals = service.departures.filter_map(left => left.meal)
+  if meals.first_where(meal => meal.dish == answer.dish) is some(earlier) {
+    return :already_served(answer, earlier)
+  }
+
+  if service.is_kept(answer.dish) { :kept(answer) } else { :unwanted(answer) }
 }
 
 fn first_in_line(diners: [Diner], chosen: Table?) -> Diner? {
   try (diners.first_where(diner => diner.table == chosen) else diners.first())
 }
 
-// A dish goes to the chosen table if it suits them, and otherwise to whoever has waited longest.
-pub fn judge(service: Service, word: Str, chosen: Table?) -> Verdict {
-  spec kitchen = service.kitchen
-  spec meant = dish_meant(service, word, chosen)
-  claim (result is :unknown) == (meant is none)
-  claim if meant is some(answer) {
-    is_new = not kitchen.has_served(answer.dish)
-    is_wanted = service.seated.any(diner => service.suits(diner, answer))
-    is_kept = service.is_kept(answer.dish)
-
-    // A dish is ready whenever it's new, wanted and lit, and is otherwise given the true reason.
-    (result is :ready(_, _)) == (is_new and is_wanted and kitchen.wiring.can_type(word))
-      and (result is :already_served(_, _)) == not is_new
-      and (result is :kept(_)) == (is_new and not is_wanted and is_kept)
-      and (result is :unwanted(_)) == (is_new and not is_wanted and not is_kept)
-      and (result is :out_of_reach(_)) == (is_new and is_wanted and not kitchen.can_reach(answer))
-  }
-
-  claim if result is :ready(answer, diner) | :needs_plugs(answer, diner, _) {
-    meant == answer and is_first_in_line(service, answer, chosen, diner)
-  }
-
-  claim if result is :needs_plugs(_, _, dark) {
-    dark.size > 0 and dark == kitchen.wiring.dark_letters(word)
-  }
-
-  answer = dish_meant(service, word, chosen) else return :unknown
-  meals = service.departures.filter_map(left => left.meal)
-  if meals.first_where(meal => meal.dish == answer.dish) is some(earlier) {
-    return :already_served(answer, earlier)
-  }
-
-  takers = service.seated.filter(diner => service.suits(diner, answer))
-  if takers.is_empty() and service.is_kept(answer.dish) { return :kept(answer) }
-  diner = first_in_line(takers, chosen) else return :unwanted(answer)
-  if service.kitchen.wiring.can_type(word) { return :ready(answer, diner) }
-  if not service.kitchen.can_reach(answer) { return :out_of_reach(answer) }
-  :needs_plugs(answer, diner, service.kitchen.wiring.dark_letters(word))
+spec fn is_asked_for(service: Service, word: Str) -> Bool {
+  service.seated.any(diner => diner.ticket.asks_for(word))
 }
 
-spec fn is_first_in_line(service: Service, answer: Answer, chosen: Table?, diner: Diner) -> Bool {
+// It's what the word means to someone who asked for it, or if nobody did, what the menu says.
+spec fn is_meant(service: Service, word: Str, answer: Answer) -> Bool {
+  if not is_asked_for(service, word) { return menu.find(word) == answer }
+  service.seated.any(
+    diner => diner.ticket.asks_for(word) and diner.ticket.meaning_of(word) == answer
+  )
+}
+
+spec fn is_why_nobody_takes(service: Service, word: Str, verdict: Verdict) -> Bool {
+  kitchen = service.kitchen
+  match verdict {
+    :unknown => menu.find(word) is none and not is_asked_for(service, word)
+    :already_served(answer, _) =>
+      is_meant(service, word, answer) and kitchen.has_served(answer.dish)
+    :kept(answer) => is_meant(service, word, answer)
+      and not kitchen.has_served(answer.dish)
+      and service.is_kept(answer.dish)
+    :unwanted(answer) => menu.find(word) == answer
+      and not is_asked_for(service, word)
+      and not kitchen.has_served(answer.dish)
+      and not service.is_kept(answer.dish)
+    else => false
+  }
+}
+
+spec fn is_first_in_line(service: Service, word: Str, chosen: Table?, diner: Diner) -> Bool {
   service.diner_at(diner.table) == diner
-    and service.suits(diner, answer)
+    and would_take(service, diner, word)
     and every other in service.seated {
-      if service.suits(other, answer) and diner.table != chosen {
+      if would_take(service, other, word) and diner.table != chosen {
         other.table != chosen and diner.number <= other.number
       }
     }
@@ -87,9 +116,9 @@ spec fn is_first_in_line(service: Service, answer: Answer, chosen: Table?, diner
 
 // The answers that a diner could have, and that could be the next order.
 pub fn answers_in_reach(service: Service, diner: Diner) -> List<Answer> {
-  claim result == (menu.answers.values() + menu.short_names).filter(
-    answer => service.suits(diner, answer) and service.kitchen.can_reach(answer)
-  )
+  claim result
+    == menu.answers.values().filter(answer => is_in_reach(service, diner, answer))
+      + menu.short_names.filter(name => is_in_reach(service, diner, name))
 
   var found = List<Answer>()
   for _, answer in menu.answers {
@@ -100,6 +129,8 @@ pub fn answers_in_reach(service: Service, diner: Diner) -> List<Answer> {
 }
 
 fn is_in_reach(service: Service, diner: Diner, answer: Answer) -> Bool {
+  claim result == (service.suits(diner, answer) and service.kitchen.can_reach(answer))
+
   diner.ticket.accepts(answer)
     and service.kitchen.can_reach(answer)
     and not service.is_kept_from(diner, answer)

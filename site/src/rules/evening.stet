@@ -43,6 +43,9 @@ pub fn Ticket.accepts(self, answer: Answer) -> Bool {
     result == (answer.dish == usual.dish and answer.left_off is none)
   }
 
+  // A short name is taken only by a table whose ticket names the missing word.
+  claim if answer.left_off is some(ending) { result == (@want == :craving(ending.craving)) }
+
   match @want {
     :craving(craving) => answer.cravings.has(craving)
     :usual(usual) => answer.dish == usual.dish and answer.left_off is none
@@ -51,6 +54,18 @@ pub fn Ticket.accepts(self, answer: Answer) -> Bool {
 
 // What a typed word means at this ticket's table, whether or not they want it.
 pub fn Ticket.meaning_of(self, word: Str) -> Answer? {
+  claim if result is some(answer) { answer.word == word }
+
+  // A word that they took before there were short names is the same dish, so a saved go is too.
+  claim if menu.find(word) is some(answer) and @accepts(answer) { result == answer }
+
+  // It differs from the menu's meaning only by being a short name that they take.
+  claim result == menu.find(word)
+    or (result is some(name) and menu.short_names.has(name) and @accepts(name))
+  claim every name in menu.short_names {
+    if name.word == word and @accepts(name) { result is some(answer) and @accepts(answer) }
+  }
+
   listed = menu.find(word)
   if listed is some(answer) and @accepts(answer) { return answer }
   try (menu.short_names.first_where(name => name.word == word and @accepts(name)) else listed)

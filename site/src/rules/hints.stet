@@ -93,6 +93,11 @@ pub fn suggestion(service: Service, diner: Diner) -> Answer? {
     service.suits(diner, answer) and service.kitchen.can_reach(answer)
   }
 
+  // It's a short name only when nothing else is in reach.
+  claim if result?.left_off is not none {
+    advice.answers_in_reach(service, diner).all(answer => answer.left_off is not none)
+  }
+
   wanted = calendar.night_of(service.evening.number).chef_letters + 1
   choices = advice.answers_in_reach(service, diner)
   try choices.min_by(

@@ -15,6 +15,8 @@ pub table Ending | craving: Craving {
   bean           | :grain
 }
 
+expect Ending.all.all(ending => ending.craving.wording.contains(ending.name))
+
 // One name for a dish. Only this file can make one, so every Answer is on the menu.
 pub type Answer {
   // The letters to type, such as "icecream".
@@ -30,17 +32,22 @@ pub type Answer {
   // For a short name, the word that its label has and its letters leave off.
   pub readonly left_off: Ending? = none,
 }
+  // A short name answers just the craving that its missing word belongs to.
+  claim if @left_off is some(ending) { @cravings == [ending.craving] }
 
 const source: Str = embed "menu.txt"
 
 // Every answer, by its word.
-pub type Answers = Map<Text, Answer> where it.all((word, answer) => answer.word == word)
+pub type Answers = Map<Text, Answer>
+  where it.all((word, answer) => answer.word == word and answer.left_off is none)
 
 pub const answers: Answers = parse(source)
 
+pub type ShortNames = List<Answer> where it.all(name => name.left_off is not none)
+
 // Names such as TOMATO for tomato soup. They're apart from `answers`, since the same letters can be
 // another dish at another table, and since the evenings are drawn from those.
-pub const short_names: List<Answer> = Ending.all.flat_map(ending => names_without(ending))
+pub const short_names: ShortNames = Ending.all.flat_map(ending => names_without(ending))
 
 // It leaves out a name such as MISO, which the menu lists for that craving already.
 fn names_without(ending: Ending) -> List<Answer> {
