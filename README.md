@@ -35,23 +35,24 @@ chef's plan, with the plugs that were moved before each dish.
 
 ## Short names
 
-A table that wants a soup takes any soup on the menu without its last word, so TOMATO does for tomato
-soup. So it goes for "sauce", "cheese" and "bean" at the tickets that name them: HOT or APPLE for a
-sauce, GOAT for a cheese, and NAVY for a bean.
+A table that wants a soup takes any soup on the menu without its last word, so TOMATO does for
+tomato soup. So it goes for "sauce", "cheese" and "bean" at the tickets that name them: HOT or APPLE
+for a sauce, GOAT for a cheese, and NAVY for a bean.
 
 - **Only those four words drop,** and a short name gains no plural. PEAS isn't a soup, and BAKED
   isn't baked beans, whose last word is "beans".
 - **Only the letters typed** need be lit, and only they are paid for. The order pad's message,
   "Served tonight" and the bill give the full name. A name that the menu itself lists for that
   craving, such as MISO or LIMA, is an ordinary name, and is shown as it's typed.
-- **At any other table** the word means what the menu says, if anything. Tomato is a vegetable, and a
-  different dish from tomato soup. A word that suits several tables goes to the picked one, or else
-  the longest wait, passing over any whose dish has been served or is kept.
-- **A regular takes no short name,** so KIDNEY isn't their kidney bean, and a short name can't take a
-  usual that's kept. In week 49's club, CRANBERRY is a usual and also does for cranberry sauce. While
-  both tables can have it, it goes to the picked one or the longest wait, like any such word.
+- **At any other table** the word means what the menu says, if anything. Tomato is a vegetable, and
+  a different dish from tomato soup. A word that suits several tables goes to the picked one, or
+  else the longest wait, passing over any whose dish has been served or is kept.
+- **A regular takes no short name,** so KIDNEY isn't their kidney bean, and a short name can't take
+  a usual that's kept. In week 49's club, CRANBERRY is a usual and also does for cranberry sauce.
+  While both tables can have it, it goes to the picked one or the longest wait, like any such word.
 - **Tickets count** the dishes that a short name lights or brings in reach. The chef picks a short
-  name for a hint only when nothing else is in reach for that table, and it then lasts like any hint.
+  name for a hint only when nothing else is in reach for that table, and it then lasts like any
+  hint.
 
 ## The supper club
 
@@ -65,11 +66,12 @@ though a valid `evening` in the same address wins. It's played and saved like an
   the regular's ticket draw one name of the dish, and count its dark letters as the plugs are now.
 - **A usual is kept** until its regular has left, even while they're outside. Nobody else can have
   it, and it's in no other ticket's counts or hints. Enter sends it to its regular, even if another
-  table was picked before it was typed. Once it's typed, picking another table is refused, unless the
-  word is that table's short name for another dish. If its regular leaves hungry, it becomes an
+  table was picked before it was typed. Once it's typed, picking another table is refused, unless
+  the word is that table's short name for another dish. If its regular leaves hungry, it becomes an
   ordinary dish.
 - **Asking the chef** about a regular costs no hint. The chef names the dark letters, and says
-  whether the usual is in reach for this order. If only another of its names is, the chef says which.
+  whether the usual is in reach for this order. If only another of its names is, the chef says
+  which.
 - **The chef's plans** use familiar dishes, and no craving twice. Every name of a usual has at least
   five different dark letters as the chef begins the four tickets that end with it. No dish is a
   usual in more than five clubs.
@@ -116,15 +118,20 @@ These are **proved**, for the values that hold the game, in site/src/rules/:
   first order, and between one order and the next. Turning a diner away counts as an order. Until
   the evening is over, any move within that limit is allowed.
 - **Dishes.** Every dish that's served is spelled with keys that were lit then, and is one that the
-  menu lists for that diner's craving, or for a regular their usual. A letter can be repeated freely.
-  No two of an evening's meals have the same dish number. Which names share a number is only tested.
-- **Regulars.** While a regular is waiting or still to come, their usual hasn't been served to anyone
-  or given as a hint, and it suits nobody else. A dish is kept for just that long, and is in the
-  bookings just while it's kept. The chef calls a usual in reach just when one of its names is. The
-  bookings' order, and how far off they say a regular is, are only tested.
-- **Serving.** Until the evening is over, a typed word is called ready just when it's on the menu,
-  lit, not yet served and suits someone seated, and the step that serves it is then accepted.
-  It goes to the picked table if it suits them, and otherwise to the longest wait that it suits.
+  menu lists for that diner's craving, or for a regular their usual. A letter can be repeated
+  freely. No two of an evening's meals have the same dish number. Which names share a number is only
+  tested.
+- **Short names.** One is taken just by a table with the craving that its missing word belongs to,
+  and never by a regular. Anywhere else a word means what the menu says, and so does any word that
+  the menu lists for that table, so a dish in an older save is the same dish. Which short names
+  there are, and the full name, dish and craving that each stands for, are only tested.
+- **Regulars.** While a regular is waiting or still to come, their usual hasn't been served to
+  anyone or given as a hint, and it suits nobody else. A dish is kept for just that long, and is in
+  the bookings just while it's kept. The chef calls a usual in reach just when one of its names on
+  the menu is. The bookings' order, and how far off they say a regular is, are only tested.
+- **Serving.** Until the evening is over, a typed word is called ready just when it's lit, and at
+  some table means a dish that suits them and hasn't been served. The step that serves it is then
+  accepted. It goes to the picked table if that's one of those, and otherwise to the longest wait.
 - **Reach.** A dish is in reach just when it hasn't been served, and some nine keys within two moves
   of the last order spell it. Each of its dark letters then has a plug to offer, wherever the plugs
   have been moved. A ticket's counts are of the dishes in reach that suit its diner, and of those
@@ -137,15 +144,16 @@ These are **proved**, for the values that hold the game, in site/src/rules/:
 - **Closing.** Diners come in once each, in turn, and don't wait at the door while a table is free.
   The evening ends when three have walked out or all have left, and not before. The warning that
   turning someone away will close early is worked out exactly.
-- **Stars.** A dish pays a coin a letter, and double from a critic. There's a star just when all
-  have left with fewer than three walkouts, a second just when all were fed, and a third just when
-  the takings also match or beat the chef's.
+- **Stars.** A dish pays a coin a typed letter, and double from a critic. There's a star just when
+  all have left with fewer than three walkouts, a second just when all were fed, and a third just
+  when the takings also match or beat the chef's.
 - **Hints.** There are at most three in a go. Each is of a dish that's in reach and that its diner
-  accepts. It lasts while that dish is in reach, and asking again spells it out. One is refused only
-  for a regular, or if none is left, it's spelled out already or nothing is in reach.
+  accepts. It lasts while that name is in reach, and asking again spells it out. One is refused only
+  for a regular, or if none is left, it's spelled out already or nothing is in reach. The dish that
+  the chef picks has a short name only if nothing else is in reach for that diner.
 - **Evenings.** The tickets of each evening and club have a sequence of answers, the chef's, that
-  starts from the player's keys and keeps the rules for keys and dishes. No two evenings or clubs are
-  saved under one number. How many tickets there are is only tested.
+  starts from the player's keys and keeps the rules for keys and dishes. No two evenings or clubs
+  are saved under one number. How many tickets there are is only tested.
 - **Saving.** Recording a go keeps its steps, never lowers the best stars, and leaves the other
   evenings alone. Restoring takes the saved steps up to the first that the rules refuse, and a go
   is called cut short just when there was such a step.
@@ -177,10 +185,13 @@ These are **only tested**:
 - The menu. Each name answers the cravings of its dish's sections, and no word's plural is another
   dish. The names that share a dish, and each plural that isn't a plain "s", match rules/names.txt.
   A dish suits the cravings that its name spells out, as a pork pie is baked. Every name with one
-  of the six endings keeps the rule for short names.
-- The page keeps the rules. Fourteen whole evenings and five clubs are played at random beside a
+  of the six endings keeps the rule for a short name and a long one.
+- The 33 short names are just those that the tests list, and each one that a ticket counts can be
+  served to it. That's tried through every Sunday and club.
+- The page keeps the rules. Fourteen whole evenings and seven clubs are played at random beside a
   plain model, which checks the keys, tickets, bookings, candles, counts, takings and stars.
-- A saved go comes back as the same go, including one from the first release. Play in two tabs.
+- A saved go comes back as the same go, including one from the first release, and a dish and a hint
+  from before there were short names. Play in two tabs.
 - A damaged save. Each part of a generated save is replaced with 13 kinds of wrong JSON, and just
   that part may be lost. What was rescued outlasts play, reloads, other tabs and full storage.
   The notice is checked for each way of reaching an evening.
@@ -198,7 +209,7 @@ and a few that it has need more than nine different letters, so they can never b
 | rules/ | The game, with no vars or views. `wiring` and `kitchen` have the brief's rules, `evening` writes the tickets, and `service` runs the dining room |
 | rules/reach.stet | The proof that counting letters tells what's within two moves |
 | rules/rescue.stet | Reads the save, and keeps what it can of a damaged one |
-| rules/menu.txt | The dishes. Changing a familiar one can change the evenings, and cut a saved go short |
+| rules/menu.txt | The dishes, from which `menu` also works out the short names. Changing a familiar one can change the evenings, and cut a saved go short |
 | rules/clubs.txt | The chef's plan for each club, which the search in rules/planner.tests wrote from week 2 on. Changing a line changes what that club's links and saves mean. Clubs are saved as evenings 1001 to 1052 |
 | rules/year.txt, rules/names.txt | What the tests hold the evenings and the menu's names to. If a line of year.txt has to change, so does what that evening's links and saves mean |
 | game.stet, progress.stet | The order in hand, and the saved evenings |
