@@ -200,15 +200,23 @@ test "the page says that none of a save could be read, and Monday can be played"
   expect text_of(tab, "#fed") == "1 of 6"
 }
 
-// This was saved while goat still did for a cheese.
+// This was saved while goat was listed as a cheese.
 const goat_logbook = """
   \{"latest":41,"evenings":[[41,\{"best_stars":2,"steps":[
     \{"move_plug":[112,103]},\{"move_plug":[108,116]},\{"serve":[0,"goat"]}
   ]}]]}
   """
 
-test "the page says that a go was cut short by a dish that's now refused" {
+test "a go that an early release saved with goat for a cheese opens whole again" {
   tab = open_with_save(goat_logbook)
+  expect text_of(tab, "aside li") == "Goat cheese 4" and notice(tab) == ""
+}
+
+// The same go with a meat that's lit, and that's no cheese's short name.
+const roast_logbook = goat_logbook.replace("goat", "roast")
+
+test "the page says that a go was cut short by a dish that's now refused" {
+  tab = open_with_save(roast_logbook)
   expect text_of(tab, "#fed") == "0 of 14" and lit_keys(tab) == "ACEGMORST"
   expect text_of(tab, "#moves") == "0 moves left" and notice(tab) == go_was_cut
   expect weeks_stars(tab) == [0, 0, 0, 0, 0, 2, 0, 0]
@@ -222,10 +230,10 @@ test "a notice goes when it's dismissed, which leaves the order in hand, or with
   tab.press("enter")
   expect text_of(tab, "#fed") == "1 of 6"
 
-  goat = open_with_save(goat_logbook)
-  expect notice(goat) == go_was_cut
-  pick(goat, :monday)
-  expect notice(goat) == ""
+  roast = open_with_save(roast_logbook)
+  expect notice(roast) == go_was_cut
+  pick(roast, :monday)
+  expect notice(roast) == ""
 }
 
 test "a tab that has the whole logbook when the text is damaged loses nothing, and says nothing" {
