@@ -86,7 +86,7 @@ No dish goes out twice in an evening, under any of its names.
   cold). So MISO and MISO SOUP are one dish, while tomato and tomato soup are two. At a table that
   wants a soup, TOMATO is the soup, as "Short names" says.
 - **That rule has a limit.** It covers just those six endings, and just the craving that each names.
-  ORANGE and ORANGE JUICE are two dishes, and either does for breakfast. So are SOY and SOY SAUCE,
+  APPLE and APPLE JUICE are two dishes, and either does for breakfast. So are SOY and SOY SAUCE,
   and either is something Asian.
 - **Near twins are separate dishes,** such as prawn and shrimp, or porridge and oatmeal. So are a
   general word and its kinds, such as pepper and black pepper.
@@ -94,7 +94,7 @@ No dish goes out twice in an evening, under any of its names.
 ## If the save is damaged
 
 While the save is still JSON with its list of evenings, damage to one evening never costs another
-its stars or its go.
+its stars. It can cost another its go only if both entries then have the same number.
 
 - Each evening keeps its best stars, and its steps up to the first that's unreadable or refused.
   Unreadable stars count as none, and an entry that names no real evening is skipped. A field that's
@@ -112,35 +112,34 @@ stays until it's dismissed or another go is opened, and play goes on meanwhile.
 
 ## The rules that it keeps
 
-These are **proved**, for the values that hold the game, in site/src/rules/:
+These are **proved** of the game's rules, in site/src/rules/. A *go* is one attempt at an evening,
+and it's saved as the steps that the player took.
 
 - **Keys.** Exactly nine different keys are lit at all times. At most two of them change before the
   first order, and between one order and the next. Turning a diner away counts as an order. Until
   the evening is over, any move within that limit is allowed.
-- **Dishes.** Every dish that's served is spelled with keys that were lit then, and is one that the
-  menu lists for that diner's craving, or for a regular their usual. A letter can be repeated
-  freely. No two of an evening's meals have the same dish number. Which names share a number is only
-  tested.
-- **Short names.** One is taken just by a table with the craving that its missing word belongs to,
-  and never by a regular. Anywhere else a word means what the menu says, and so does any word that
-  the menu lists for that table, so a dish in an older save is the same dish. Which short names
-  there are, and the full name, dish and craving that each stands for, are only tested.
-- **Regulars.** While a regular is waiting or still to come, their usual hasn't been served to
-  anyone or given as a hint, and it suits nobody else. A dish is kept for just that long, and is in
-  the bookings just while it's kept. The chef calls a usual in reach just when one of its names on
-  the menu is. The bookings' order, and how far off they say a regular is, are only tested.
-- **Serving.** Until the evening is over, a typed word is called ready just when it's lit, and at
-  some table means a dish that suits them and hasn't been served. The step that serves it is then
-  accepted. It goes to the picked table if that's one of those, and otherwise to the longest wait.
-- **Reach.** A dish is in reach just when it hasn't been served, and some nine keys within two moves
-  of the last order spell it. Each of its dark letters then has a plug to offer, wherever the plugs
-  have been moved. A ticket's counts are of the dishes in reach that suit its diner, and of those
-  that are lit.
+- **Dishes.** A dish is served only if the letters typed for it are lit, and it's listed for that
+  diner's craving, or is that regular's usual. A letter can be repeated freely. No dish is served
+  twice in a go.
+- **Short names.** A short name is taken just by a table that wants its soup, sauce, cheese or bean,
+  and never by a regular. At any other table, the word means what the menu says. A short name never
+  changes the meaning of a word that the menu already lists for that table.
+- **Regulars.** Until a regular has left, their usual is kept: it isn't served to anyone else, or
+  given as a hint. The bookings list just the dishes that are kept. The chef calls a usual in reach
+  just when one of its names on the menu is. The bookings' order, and how far off they say a regular
+  is, are only tested.
+- **Serving.** Until the evening is over, a word can be served just when it's lit, and at some table
+  means a dish that suits them and hasn't been served. It goes to the picked table if that's one of
+  those, and otherwise to the one that has waited longest.
+- **Reach.** A dish is in reach just when it hasn't been served, and two moves or fewer from the
+  last order's keys would light it. There's then a plug to spare for each of its dark letters,
+  wherever the plugs have been moved. A ticket counts the dishes in reach that suit its diner, and
+  how many of those are lit.
 - **Steps.** Moving a plug, putting them back, serving, turning away and asking the chef each do
   what they name and nothing else. A step that's refused changes nothing.
-- **Candles.** The first three last for three, four and five orders, and later ones for five. An
-  order sends off its own diner and burns each other candle by one. Just those whose candles go out
-  leave too. That never happens to a player who always attends to the longest wait.
+- **Candles.** The first three last for three, four and five orders, and later ones for five. After
+  an order, its diner leaves and each other candle burns down by one. Another diner leaves just when
+  their candle goes out. That never happens to a player who always attends to the longest wait.
 - **Closing.** Diners come in once each, in turn, and don't wait at the door while a table is free.
   The evening ends when three have walked out or all have left, and not before. The warning that
   turning someone away will close early is worked out exactly.
@@ -148,26 +147,32 @@ These are **proved**, for the values that hold the game, in site/src/rules/:
   all have left with fewer than three walkouts, a second just when all were fed, and a third just
   when the takings also match or beat the chef's.
 - **Hints.** There are at most three in a go. Each is of a dish that's in reach and that its diner
-  accepts. It lasts while that name is in reach, and asking again spells it out. One is refused only
-  for a regular, or if none is left, it's spelled out already or nothing is in reach. The dish that
-  the chef picks has a short name only if nothing else is in reach for that diner.
-- **Evenings.** The tickets of each evening and club have a sequence of answers, the chef's, that
-  starts from the player's keys and keeps the rules for keys and dishes. No two evenings or clubs
-  are saved under one number. How many tickets there are is only tested.
-- **Saving.** Recording a go keeps its steps, never lowers the best stars, and leaves the other
-  evenings alone. Restoring takes the saved steps up to the first that the rules refuse, and a go
-  is called cut short just when there was such a step.
-- **Reading a save.** A logbook of real evenings that's written out is read back whole, and isn't
-  called damaged. Of the entries that are read from a damaged save, each evening keeps its best
-  stars and a go that was saved under its number, whatever the others hold. Reading those entries
-  out of the text is only tested.
+  accepts. It lasts while that name is in reach, and asking again is about the same name. One is
+  refused only for a regular, or if none is left, it's spelled out already or nothing is in reach.
+  The chef's pick is a short name only if nothing else is in reach for that diner. That a new hint
+  gives the chef's pick, and which of its letters show, are only tested.
+- **Evenings.** The chef has an answer for every ticket of each evening and club. Those answers
+  start from the player's keys, and keep the rules for keys and dishes. No two evenings or clubs are
+  saved under one number. How many tickets there are is only tested.
+- **Saving.** Saving a go keeps its steps, never lowers the best stars, and leaves the other
+  evenings alone. A restored go has the saved steps, up to the first that the rules refuse. That it
+  has the same keys, dishes and hints as before is only tested.
+- **Reading a save.** A save that the page wrote is read back whole, and isn't called damaged. When
+  the entries of a damaged save are merged, each evening keeps its best stars and one of its goes.
+  The rest of the rescue, and so what a damaged save comes back with, is only tested.
 
-Two things are proved of the page itself, with Stet's experimental model of pages. No handler turns
-a diner away without a yes in a dialog. And opening or restarting an evening either picks up its
-saved go, or replaces the go on the screen, which takes a yes while that's unfinished. What the page
-loads with, and what it takes from another tab, are only tested. Otherwise the proofs stop at the
-rules. They don't say that a control passes on the right word or table, or that a view draws the
-right value, and they say nothing of a call that panics.
+**The proofs take the menu as given.** Which names are one dish, which cravings a dish answers, and
+what each short name stands for are only tested. So is whether an older save still means the same.
+
+Two things are proved of the page itself, with Stet's experimental model of pages:
+
+- Nobody is turned away without a yes in a dialog.
+- Opening an evening picks up its saved go. Only the go on the screen can be restarted, and that
+  takes a yes while it's unfinished.
+
+The rest of the page is only tested: that a control passes on the right word or table, what's drawn,
+what's loaded from the browser's storage or another tab, and when the notice about a save shows.
+Nor do the proofs rule out a panic, which is an error that stops a step partway.
 
 These are **checked as the page is built**: each name on the menu is at most 16 plain letters, which
 is what the order pad holds, and no name belongs to two dishes. There are 52 clubs, whose dishes are
@@ -200,7 +205,7 @@ These are **only tested**:
 
 The menu was written by hand. Beyond what its name says, only spot checks test whether a food suits
 a craving, and only a reader can tell that two names mean one food. It will lack some real dishes,
-and a few that it has need more than nine different letters, so they can never be served.
+and 24 that it has need more than nine different letters, so they can never be served.
 
 ## The code
 
