@@ -15,6 +15,16 @@ pub fn open_game(address: Str = "/", browser: Str = "tab") -> BrowserTab {
   tab
 }
 
+// The first evening, on a phone's touch screen.
+pub fn open_phone() -> BrowserTab {
+  tab = open_blank_tab()
+  tab.add_touch_screen()
+  tab.resize(390, 800)
+  tab.store(:local, "nine-keys-muted", "true")
+  tab.visit("/?evening=1")
+  tab
+}
+
 pub fn type_letters(tab: BrowserTab, letters: Str) {
   for letter in letters.chars {
     tab.press(if letter == ' ' { "space" } else { "{letter}" })
