@@ -1,3 +1,4 @@
+import random { Rng }
 import test_tabs { BrowserTab, css }
 import ../helpers { draft, lit_keys, open_phone, text_of }
 
@@ -54,4 +55,54 @@ test "a drag types nothing, and Erase counts before a letter that overlaps it" {
   tab.finger_up(finger: 1)
   tab.finger_up(finger: 2)
   expect draft(tab) == "PEA"
+}
+
+// What a finger does between landing and lifting. Only the last of these isn't a tap.
+type Touch = still | rolling | sliding_off
+
+// Has up to three fingers down at a time, which land and lift in a random order. It returns the
+// keys that were tapped, in the order that the fingers landed.
+fn drum(tab: BrowserTab, touches: Int, edit rng: Rng) -> List<Char> {
+  var tapped = List<Char>(), down = List<(Int, Char, Touch)>(), landed = 0
+  while landed < touches or not down.is_empty() {
+    if down.is_empty() or (landed < touches and down.size < 3 and rng.below(2) == 0) {
+      // P, E and A are lit, and Q and M are dark. With so few, fingers often share a key.
+      name = ['p', 'e', 'a', 'q', 'm', '<'][rng.below(6)]
+      touch = Touch.all[rng.below(3)]
+      landed += 1
+      land(tab, landed, name)
+      down.push((landed, name, touch))
+      if touch != :sliding_off { tapped.push(name) }
+      continue
+    }
+
+    (finger, name, touch) = down.remove(rng.below(down.size))
+    match touch {
+      :still => {}
+      :rolling => tab.finger_move(key(name), 30.0, 22.0, finger: finger)
+      :sliding_off => tab.finger_move(css("#order"), 150.0, 20.0, finger: finger)
+    }
+
+    tab.finger_up(finger: finger)
+  }
+
+  tapped
+}
+
+test "however fingers overlap, each tap counts once, in the order that they landed" {
+  set_time_limit(5m)
+  tab = open_phone()
+  var rng = random.new(1)
+  for round in 0..40 {
+    var typed = ""
+    for name in drum(tab, 1 + rng.below(6), edit rng) {
+      if name == '<' { typed.truncate(max(typed.size - 1, 0)) } else { typed.push_char(name) }
+    }
+
+    // A screen reader's click and the mouse's each count once afterward.
+    tab.fire_event(key('s'), "click")
+    tab.click(key('t'))
+    expect (round, draft(tab).lower_ascii()) == (round, "{typed}st")
+    tab.press("escape")
+  }
 }
