@@ -17,6 +17,9 @@ has been tried only in Chromium.
 - **Serve.** Type a dish for any of the three tables, and press Enter. If it suits several, it goes
   to the longest wait, unless you pick a ticket by clicking it or with the arrow keys. The menu has
   over 1,300 dishes, and spaces in their names aren't typed.
+- **On a touch screen,** each tap on a key counts once, in the order that the fingers landed. It
+  shows when its finger and the earlier ones have lifted, since any of them may yet drag a plug. A
+  finger that slides off its key types nothing, and a pinch that begins on a key doesn't zoom.
 - **Move plugs.** Two can move before each order, and can be put back until you serve. Drag one to
   a dark key, or press Space and then the two letters. You can also type a dish that has dark
   letters and press Enter, to be asked which keys to give up.
@@ -218,6 +221,7 @@ and 24 that it has need more than nine different letters, so they can never be s
 | rules/clubs.txt | The chef's plan for each club, which the search in rules/planner.tests wrote from week 2 on. Changing a line changes what that club's links and saves mean. Clubs are saved as evenings 1001 to 1052 |
 | rules/year.txt, rules/names.txt | What the tests hold the evenings and the menu's names to. If a line of year.txt has to change, so does what that evening's links and saves mean |
 | game.stet, progress.stet | The order in hand, and the saved evenings |
+| taps.stet | Puts overlapping taps on the keys in order |
 | views/ | The HTML and SVG, each with its styles beside it |
 
 The page uses Stet's look, icons, dialogs and toasts, and extra/data_table for the bill. It leaves

@@ -1,6 +1,6 @@
 import random { Rng }
 import test_tabs { BrowserTab, css }
-import ../helpers { draft, lit_keys, open_phone, text_of }
+import ../helpers { draft, lit_keys, open_phone, pick, text_of }
 
 with test_tabs
 
@@ -9,7 +9,7 @@ fn key(name: Char) -> Text {
 }
 
 // A letter names its key, and "<" is Erase.
-fn land(tab: BrowserTab, finger: Int, name: Char) {
+fn put_down(tab: BrowserTab, finger: Int, name: Char) {
   tab.finger_down(key(name), 18.0, 20.0, finger: finger)
 }
 
@@ -20,8 +20,8 @@ fn tap_each(tab: BrowserTab, names: Str) {
 test "two thumbs that overlap type both letters, whichever lifts first" {
   for lifts in [[1, 2], [2, 1]] {
     tab = open_phone()
-    land(tab, 1, 'p')
-    land(tab, 2, 'e')
+    put_down(tab, 1, 'p')
+    put_down(tab, 2, 'e')
     for finger in lifts { tab.finger_up(finger: finger) }
     tap_each(tab, "ar")
     expect draft(tab) == "PEAR"
@@ -32,7 +32,7 @@ test "two thumbs that overlap type both letters, whichever lifts first" {
 test "a dish is typed and served when every tap overlaps the next" {
   tab = open_phone()
   for place, name in ['p', 'e', 'a', 'r'] {
-    land(tab, place + 1, name)
+    put_down(tab, place + 1, name)
     if place > 0 { tab.finger_up(finger: place) }
   }
 
@@ -44,14 +44,14 @@ test "a dish is typed and served when every tap overlaps the next" {
 
 test "a drag types nothing, and Erase counts before a letter that overlaps it" {
   tab = open_phone()
-  land(tab, 1, 'c')
+  put_down(tab, 1, 'c')
   tab.finger_move(key('l'), 18.0, 20.0)
   tab.finger_up()
   expect lit_keys(tab) == "AELNOPRST" and text_of(tab, "#moves") == "1 move left"
   expect draft(tab) == ""
   tap_each(tab, "pes")
-  land(tab, 1, '<')
-  land(tab, 2, 'a')
+  put_down(tab, 1, '<')
+  put_down(tab, 2, 'a')
   tab.finger_up(finger: 1)
   tab.finger_up(finger: 2)
   expect draft(tab) == "PEA"
@@ -70,7 +70,7 @@ fn drum(tab: BrowserTab, touches: Int, edit rng: Rng) -> List<Char> {
       name = ['p', 'e', 'a', 'q', 'm', '<'][rng.below(6)]
       touch = Touch.all[rng.below(3)]
       landed += 1
-      land(tab, landed, name)
+      put_down(tab, landed, name)
       down.push((landed, name, touch))
       if touch != :sliding_off { tapped.push(name) }
       continue
@@ -105,4 +105,83 @@ test "however fingers overlap, each tap counts once, in the order that they land
     expect (round, draft(tab).lower_ascii()) == (round, "{typed}st")
     tab.press("escape")
   }
+}
+
+test "one thumb taps while the other drags a plug, whichever landed first" {
+  for (dragger, tapper) in [(1, 2), (2, 1)] {
+    tab = open_phone()
+    for finger in [1, 2] {
+      put_down(tab, finger, if finger == dragger { 'c' } else { 'p' })
+    }
+
+    tab.finger_up(finger: tapper)
+    tab.finger_move(key('l'), 18.0, 20.0, finger: dragger)
+    expect draft(tab) == "P"
+    put_down(tab, tapper, 'e')
+    tab.finger_up(finger: tapper)
+    tab.finger_up(finger: dragger)
+    expect draft(tab) == "PE" and lit_keys(tab) == "AELNOPRST"
+    tab.click("Put back")
+    tab.close()
+  }
+}
+
+test "two taps that overlap make a move, from the key that was touched first" {
+  tab = open_phone()
+  tab.tap("Move a plug")
+  put_down(tab, 1, 'c')
+  put_down(tab, 2, 'l')
+  tab.finger_up(finger: 2)
+  tab.finger_up(finger: 1)
+  expect lit_keys(tab) == "AELNOPRST" and draft(tab) == ""
+}
+
+test "a touch that's interrupted types nothing, and holds back no other tap" {
+  tab = open_phone()
+  put_down(tab, 1, 't')
+  put_down(tab, 2, '<')
+  put_down(tab, 3, 'p')
+  tab.finger_up(finger: 3)
+  tab.cancel_touch()
+  tap_each(tab, "e")
+  expect draft(tab) == "PE"
+}
+
+test "a finger that's down as a dialog opens, or as the evening changes, holds back no later tap" {
+  tab = open_phone()
+  put_down(tab, 1, 'p')
+  tab.click("How to play")
+  tab.finger_up()
+  tab.click("Back to work")
+  tab.press("escape")
+  tap_each(tab, "e")
+  expect draft(tab) == "E"
+
+  put_down(tab, 1, 'p')
+  pick(tab, :tuesday)
+  tab.finger_up()
+  tap_each(tab, "a")
+  expect draft(tab) == "A"
+}
+
+test "a swipe that begins on a dark key scrolls the page, and types nothing" {
+  tab = open_phone()
+  tab.resize(390, 600)
+  top = tab.bounding_box(css("#keyboard")).y
+  put_down(tab, 1, 'g')
+  tab.finger_move(css("#order"), 150.0, 20.0)
+  tab.finger_up()
+  expect tab.bounding_box(css("#keyboard")).y < top and draft(tab) == ""
+}
+
+test "a mouse that slides off Erase before it's let go erases nothing" {
+  tab = open_phone()
+  tap_each(tab, "pe")
+  tab.point_at(key('<'), 20.0, 20.0)
+  tab.pointer_down()
+  tab.point_at(key('m'), 20.0, 20.0)
+  tab.pointer_up()
+  expect draft(tab) == "PE"
+  tab.click("Erase")
+  expect draft(tab) == "P"
 }

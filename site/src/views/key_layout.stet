@@ -25,17 +25,21 @@ pub fn socket(letter: Letter) -> Point {
 }
 
 pub fn key_at(point: Point) -> Letter? {
-  try wiring.alphabet.first_where(letter => is_within(point, letter, 0.0))
+  try wiring.alphabet.first_where(letter => is_within(point, letter))
 }
 
-// This allows for a finger that slips a little as it taps.
-pub fn is_near(point: Point, letter: Letter) -> Bool { is_within(point, letter, 0.2) }
-
-// The margin is a fraction of the key's size.
-fn is_within(point: Point, letter: Letter, margin: F64) -> Bool {
+fn is_within(point: Point, letter: Letter) -> Bool {
   across = (point.x - corner(letter).x) / key_width
   down = (point.y - corner(letter).y) / row_height
-  -margin <= across < 1.0 + margin and -margin <= down < 1.0 + margin
+  0.0 <= across < 1.0 and 0.0 <= down < 1.0
+}
+
+// A finger may slip this far past a key's edge as it taps. It's a fraction of the key's size.
+const slip = 0.2
+
+// Whether a pointer is still on the key that it went down on, which is the one that hears it.
+pub fn is_on_key(event: PointerEvent) -> Bool {
+  [event.x / event.width, event.y / event.height].all(part => -slip <= part < 1.0 + slip)
 }
 
 expect wiring.alphabet.all(letter => key_at(socket(letter)) == letter)

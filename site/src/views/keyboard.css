@@ -17,6 +17,8 @@
   padding: 2px min(0.7%, 5px) 12px;
   background: none;
   cursor: pointer;
+  /* The browser may scroll, but taps are lost if it takes thumbs for a pinch or a sideways swipe. */
+  touch-action: pan-y;
   -webkit-tap-highlight-color: transparent;
 }
 
