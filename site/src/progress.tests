@@ -301,3 +301,27 @@ test "the game goes on if the save is unreadable, or the storage is full" {
   order(tab, "carrot")
   expect text_of(tab, "#fed") == "2 of 6"
 }
+
+// No table takes "corm", which stands for a dish that only a later release has.
+const later_release_save = """
+  \{"latest":1,"evenings":[[1,\{"steps":[
+    \{"serve":[0,"pear"]},\{"serve":[1,"corm"]},\{"serve":[2,"tart"]}
+  ],"best_stars":0}]]}
+  """
+
+test "a tab that has all it can restore of another tab's go still says that it's cut short, once" {
+  tab = open_game()
+  order(tab, "pear")
+  tab.store(:local, "nine-keys-logbook", later_release_save)
+  expect notice(tab) == go_was_cut and text_of(tab, "header dd") == "1 of 6|4 · chef 28|0 of 3"
+  tab.click("Dismiss this notice")
+  tab.store(
+    :local,
+    "nine-keys-logbook",
+    later_release_save.replace("0}]]}", `0}],[2,{"steps":[{"ask_chef":0}],"best_stars":0}]]}`),
+  )
+  expect notice(tab) == ""
+  order(tab, "carrot")
+  tab.reload()
+  expect notice(tab) == "" and text_of(tab, "header dd") == "2 of 6|10 · chef 28|0 of 3"
+}
