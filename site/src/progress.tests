@@ -325,3 +325,78 @@ test "a tab that has all it can restore of another tab's go still says that it's
   tab.reload()
   expect notice(tab) == "" and text_of(tab, "header dd") == "2 of 6|10 · chef 28|0 of 3"
 }
+
+const monday_words: List<Text> = ["pear", "carrot", "tart"]
+
+fn monday_steps(dishes: Int) -> List<Step> {
+  List.filled_by(dishes, table => Step.serve(table, monday_words[table]))
+}
+
+// The other tab's go has some of Monday's dishes, and then some steps that this page refuses.
+type Dishes = Int where 0 <= it <= 3
+type Refused = Int where 0 <= it <= 2
+type Happening = serve_here | dismiss | other_evening_saved | go_saved(Dishes, Refused)
+
+test "whatever two tabs do, each go that's cut short brings up the notice, and just once" (
+  first: Dishes,
+  happenings: List<Happening>,
+) {
+  set_time_limit(5m)
+  tab = open_game(address: "/?evening=1")
+  for word in monday_words[..first] { order(tab, word) }
+  var fed: Int = first, monday = monday_steps(first), tuesday = List<Step>(), is_shown = false
+  for happening in happenings.first_items(12) {
+    match happening {
+      :serve_here => {
+        order(tab, monday_words.get(fed) else continue)
+        fed += 1
+        monday = monday_steps(fed)
+      }
+      :dismiss => {
+        if is_shown { tab.click("Dismiss this notice") }
+        is_shown = false
+      }
+      :other_evening_saved => tuesday.push(:put_plugs_back)
+      :go_saved(dishes, refused) => {
+        theirs = monday_steps(dishes) + List.filled(refused, Step.serve(1, "corm"))
+        if theirs != monday { is_shown = refused > 0 or (is_shown and dishes == fed) }
+        fed = dishes
+        monday = theirs
+      }
+    }
+
+    if happening is :other_evening_saved | :go_saved(_, _) {
+      tab.store(:local, "nine-keys-logbook", save_of(monday, tuesday))
+    }
+
+    expect text_of(tab, "#fed") == "{fed} of 6"
+    expect notice(tab) == if is_shown { go_was_cut } else { "" }
+  }
+}
+
+fn save_of(monday: List<Step>, tuesday: List<Step>) -> Text {
+  var book = Logbook {}
+  book.evenings[1] = Entry { steps: monday }
+  book.evenings[2] = Entry { steps: tuesday }
+  json.encode(book)
+}
+
+test "a tab that missed another's save takes it up, and cuts nothing short without a notice" (
+  here: Dishes,
+  dishes: Dishes,
+  is_cut: Bool,
+  is_opening_it: Bool,
+) {
+  set_time_limit(5m)
+  tab = open_game(address: "/?evening=1")
+  for word in monday_words[..here] { order(tab, word) }
+  if is_opening_it { pick(tab, :wednesday) }
+  theirs = monday_steps(dishes) + List.filled(Int(is_cut), Step.serve(1, "corm"))
+  tab.store(:local, "nine-keys-logbook", save_of(theirs, []), is_heard: false)
+  if is_opening_it { pick(tab, :monday) } else { type_letters(tab, " cz") }
+  expect text_of(tab, "#fed") == "{dishes} of 6"
+  expect notice(tab) == if is_cut { go_was_cut } else { "" }
+  keys = lit_keys(tab)
+  tab.reload()
+  expect text_of(tab, "#fed") == "{dishes} of 6" and lit_keys(tab) == keys
+}
