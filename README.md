@@ -110,8 +110,10 @@ its stars. It can cost another its go only if both entries then have the same nu
   "nine-keys-logbook.unread". A tab that had read the save before it was damaged writes its copy.
 
 A notice above the dining room says when some of the save couldn't be read, or none could. It also
-says when the evening that's opened had its go cut short by a step that the rules now refuse. It
-stays until it's dismissed or another go is opened, and play goes on meanwhile.
+says when the evening that's open had its go cut short by a step that the rules now refuse, whether
+that go was just opened or another tab has just saved it. It stays until it's dismissed or another
+go is opened, and play goes on meanwhile. Saving another evening doesn't bring it back. A tab that
+has missed another's save of its go takes that up at its next step, in place of the step.
 
 ## The rules that it keeps
 

@@ -28,6 +28,10 @@ pub live logbook = @saved.value
 
 pub var play = @logbook.resume(evening_in_address() else club_in_address() else @logbook.latest)
 
+// The go's steps as the save last had them, with any that were refused here. Another tab's save is
+// news to this go only if it changes those.
+var known_steps = @logbook.steps_of(@play.service.evening.number)
+
 // What couldn't be restored. The page says so until that's dismissed, or another go takes this
 // one's place.
 pub var loss: Loss = @rescued.loss
@@ -65,7 +69,7 @@ pub fn open(number: EveningNumber) {
   resumed = @logbook.resume(number)
   was_cut_short = @logbook.is_cut_short(resumed)
   begin(resumed)
-  @is_cut_short = was_cut_short
+  if was_cut_short { @is_cut_short = true }
   router.replace(link_to(number))
 }
 
@@ -88,14 +92,18 @@ pub fn start_over() -> Bool {
 
 fn begin(take next: Play) {
   @play = next
+  @known_steps = @logbook.steps_of(@play.service.evening.number)
   dismiss_notice()
   game.clear_order()
   save()
 }
 
 fn save() {
+  // A save that this tab has missed is followed first, so that it isn't written over unseen.
+  @saved.read_again()
   current = copy @play
   @saved.change(it => it.record(current))
+  @known_steps = current.steps
 }
 
 fn follow_other_tab() {
@@ -105,9 +113,13 @@ fn follow_other_tab() {
     if @rescued.loss != :nothing { @loss = @rescued.loss }
   }
 
-  theirs = @logbook.resume(@play.service.evening.number)
-  if theirs.steps == @play.steps { return }
-  @is_cut_short = @logbook.is_cut_short(theirs)
+  number = @play.service.evening.number
+  if @logbook.steps_of(number) == @known_steps { return }
+  @known_steps = @logbook.steps_of(number)
+  theirs = @logbook.resume(number)
+  is_same_go = theirs.steps == @play.steps
+  @is_cut_short = @logbook.is_cut_short(theirs) or (is_same_go and @is_cut_short)
+  if is_same_go { return }
   @play = theirs
   game.clear_order()
 }

@@ -381,13 +381,10 @@ fn save_of(monday: List<Step>, tuesday: List<Step>) -> Text {
   json.encode(book)
 }
 
-test "a tab that missed another's save takes it up, and cuts nothing short without a notice" (
-  here: Dishes,
-  dishes: Dishes,
-  is_cut: Bool,
-  is_opening_it: Bool,
-) {
+test "a tab that missed another's save takes it up, and cuts nothing short without a notice" {
   set_time_limit(5m)
+  (here, dishes) = (each(0..4), each(0..4))
+  (is_cut, is_opening_it) = (each(false, true), each(false, true))
   tab = open_game(address: "/?evening=1")
   for word in monday_words[..here] { order(tab, word) }
   if is_opening_it { pick(tab, :wednesday) }

@@ -18,6 +18,8 @@ pub fn Logbook.best_stars(self, number: Int) -> Stars {
   @evenings.get(number)?.best_stars else 0
 }
 
+pub fn Logbook.steps_of(self, number: Int) -> List<Step> { @evenings.get(number)?.steps else [] }
+
 pub fn Logbook.resume(self, number: EveningNumber) -> Play {
   claim result.service.evening.number == number
   claim if @evenings.get(number) is some(entry) {
@@ -26,12 +28,12 @@ pub fn Logbook.resume(self, number: EveningNumber) -> Play {
     result.steps.is_empty()
   }
 
-  Play(number, @evenings.get(number)?.steps else [])
+  Play(number, @steps_of(number))
 }
 
 // Whether a go that has just been resumed stopped before the end of its saved steps.
 pub fn Logbook.is_cut_short(self, resumed: Play) -> Bool {
-  (@evenings.get(resumed.service.evening.number)?.steps.size else 0) > resumed.steps.size
+  @steps_of(resumed.service.evening.number).size > resumed.steps.size
 }
 
 // A go is called cut short just when the rules refused a saved step, and otherwise it has them all.
