@@ -236,3 +236,13 @@ test "Enter still serves after a click on the background" {
   tab.press("enter")
   expect text_of(tab, "#fed") == "1 of 6"
 }
+
+test "a dish that's out of reach is refused with the letters that are dark now" {
+  tab = open_game()
+  order(tab, " ch nl" + "lychee")
+  expect message(tab) == "Lychee would need Y and C lit. That dish is out of reach for this order."
+  tab.click("Put back")
+  tab.press("enter")
+  expect message(tab)
+    == "Lychee would need L, Y and H lit. That dish is out of reach for this order."
+}
