@@ -46,7 +46,7 @@ test "each kind of mistake is explained, and costs nothing" {
     ("peas", "Peas has been served tonight already."),
     ("pea", "Pea has been served tonight already, as peas."),
     ("port", "No table wants port. It counts as a drink from the bar, a drink and something cold."),
-    ("kiwi", "Kiwi needs K, I and W, and only two plugs can move."),
+    ("kiwi", "Kiwi would need K, I and W lit. That dish is out of reach for this order."),
     ("passion fruit", "Passion fruit has 10 different letters, and there are only nine plugs."),
   ] {
     order(tab, word)

@@ -39,7 +39,8 @@ test "a usual that isn't lit is kept too, and asks for plugs only on its way to 
   tab = open_club()
   serve_courses(tab, first_club[..1])
   order(tab, "halibut")
-  expect message(tab) == "Halibut needs H, B and U, and only two plugs can move."
+  expect message(tab)
+    == "Halibut would need H, B and U lit. That dish is out of reach for this order."
   tab.click(css("#ticket-3"))
   expect message(tab) == "Halibut is kept for a regular."
   tab.press("escape")

@@ -121,8 +121,8 @@ fn out_of_reach(service: Service, answer: Answer) -> Text {
     return "{name(answer)} has {letters} different letters, and there are only nine plugs."
   }
 
-  dark = service.kitchen.settled().dark_letters(answer.word)
-  "{name(answer)} needs {keys(dark)}, and only two plugs can move."
+  dark = service.kitchen.wiring.dark_letters(answer.word)
+  "{name(answer)} would need {keys(dark)} lit. That dish is out of reach for this order."
 }
 
 pub fn about_hand(hand: Hand) -> Message? {
