@@ -246,3 +246,27 @@ test "a dish that's out of reach is refused with the letters that are dark now" 
   expect message(tab)
     == "Lychee would need L, Y and H lit. That dish is out of reach for this order."
 }
+
+test "the pad's sentences read right for one pea and for several" {
+  for (word, pay) in [
+    ("peas", "Peas for table 2 will pay 4"),
+    ("pea", "Pea for table 2 will pay 3"),
+  ] {
+    tab = open_game(browser: word)
+    type_letters(tab, word)
+    expect message(tab) == "{pay} coins."
+    tab.press("enter")
+    order(tab, word)
+    expect message(tab) == "You've served the {word} tonight already."
+    tab.press("escape")
+    order(tab, "blueberries")
+    expect message(tab)
+      == "Blueberries would need B, L, U and I lit. That dish is out of reach for this order."
+  }
+
+  for name in ["Croissants", "Croissant"] {
+    tab = open_game(address: "/?club=1")
+    order(tab, name.lower_ascii())
+    expect message(tab) == "{name} must be kept for a regular."
+  }
+}
