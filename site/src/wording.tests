@@ -34,3 +34,53 @@ test "wherever the plugs have moved, the letters named for a dish are just its d
     }
   }
 }
+
+// Everything that the page can say of a dish by name.
+fn sentences_about(answer: Answer, service: Service) -> List<Text> {
+  diner = service.seated[0]
+  verdicts: List<Verdict> = [
+    :already_served(answer, answer),
+    :kept(answer),
+    :unwanted(answer),
+    :out_of_reach(answer),
+    :needs_plugs(answer, diner, ['x', 'y']),
+    :ready(answer, diner),
+  ]
+
+  verdicts.map(verdict => explain(service, answer.word, verdict)) + [
+    not_for_them(service, answer.word, diner).text,
+    about_usual(service, answer).text,
+    about_last_order(service, answer).text,
+  ]
+}
+
+// The only verbs that may be singular or plural, each with a subject that isn't the dish's name.
+const other_subjects: List<Text> = [
+  "no table wants", "that dish counts", "that dish is", "the chef says", "there are",
+]
+
+// Any other word that ends in "s" is taken for a singular verb, so a new one has to be looked at.
+fn must_agree(word: Str) -> Bool {
+  if word is "as" | "this" | "coins" | "letters" | "plugs" | "noodles" { return false }
+  word.size > 1 and word.ends_with("s")
+    or word is "are" | "were" | "it" | "they" | "them" | "isn't" | "hasn't" | "doesn't"
+}
+
+test "no sentence has a word that must agree with the dish that it names" {
+  set_time_limit(120s)
+  var service = Service(Evening(2)), wrong = Set<Text>()
+  service.serve(0, menu.find("pita") else panic("not on the menu"))
+  for _, answer in menu.answers {
+    names = menu.names_of(answer.dish).map(name => name.label).join(" ").words().list()
+    for sentence in sentences_about(answer, service) {
+      var rest = sentence.lower_ascii()
+      for phrase in other_subjects { rest = rest.replace(phrase, "") }
+      for mark in [",", ".", ":"] { rest = rest.replace(mark, "") }
+      for word in rest.words() {
+        if must_agree(word) and not names.has(word) { wrong.add(word) }
+      }
+    }
+  }
+
+  expect wrong.keys().sorted() == []
+}
