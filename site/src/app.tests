@@ -19,7 +19,7 @@ test "the first screen has nine lit keys, three tickets and the queue" {
 test "a typed dish is priced, served and replaced by the next ticket" {
   tab = open_game()
   type_letters(tab, "carrot")
-  expect message(tab) == "Carrot for table 2 pays 6 coins."
+  expect message(tab) == "Carrot for table 2 will pay 6 coins."
   tab.press("enter")
   expect message(tab)
     == "Table 2 paid 6 for the carrot. Need a dark letter? Type the dish anyway, then move a plug."
@@ -43,11 +43,17 @@ test "each kind of mistake is explained, and costs nothing" {
   order(tab, "peas")
   for (word, reason) in [
     ("parrot", "“Parrot” isn't on the menu."),
-    ("peas", "Peas has been served tonight already."),
-    ("pea", "Pea has been served tonight already, as peas."),
-    ("port", "No table wants port. It counts as a drink from the bar, a drink and something cold."),
+    ("peas", "You've served the peas tonight already."),
+    ("pea", "You've served the pea tonight already, as peas."),
+    (
+      "port",
+      "No table wants port. That dish counts as a drink from the bar, a drink and something cold.",
+    ),
     ("kiwi", "Kiwi would need K, I and W lit. That dish is out of reach for this order."),
-    ("passion fruit", "Passion fruit has 10 different letters, and there are only nine plugs."),
+    (
+      "passion fruit",
+      "Passion fruit would need 10 different letters, and there are only nine plugs.",
+    ),
   ] {
     order(tab, word)
     expect message(tab) == reason
@@ -64,7 +70,7 @@ test "a dish can't go out again under another of its names" {
   order(tab, "deer")
   type_letters(tab, " pv ti")
   order(tab, "venison")
-  expect message(tab) == "Venison has been served tonight already, as deer."
+  expect message(tab) == "You've served the venison tonight already, as deer."
   expect text_of(tab, "#fed") == "4 of 6"
 }
 
@@ -74,7 +80,7 @@ test "goat is meat at one table and goat cheese at another, and those are two di
   expect text_of(tab, ".craving") == "A cheese|Something baked|Some meat"
   type_letters(tab, " lggoat")
   tab.click(css("#ticket-1"))
-  expect message(tab) == "Goat cheese for table 1 pays 4 coins."
+  expect message(tab) == "Goat cheese for table 1 will pay 4 coins."
   tab.click(css("#ticket-3"))
   tab.press("enter")
   expect message(tab) == "Table 3 paid 4 for the goat."
@@ -89,7 +95,7 @@ test "soy does for a sauce, and soy sauce pays for all of its letters" {
   expect lit_keys(tab) == "ACEMNOPST" and text_of(tab, "#ticket-3 .craving") == "A sauce or dip"
   type_letters(tab, " my pu")
   type_letters(tab, "soy")
-  expect message(tab) == "Soy sauce for table 3 pays 3 coins."
+  expect message(tab) == "Soy sauce for table 3 will pay 3 coins."
   order(tab, " sauce")
   expect message(tab) == "Table 3 paid 8 for the soy sauce."
 }
@@ -110,7 +116,7 @@ test "miso and miso soup are one dish" {
   expect text_of(tab, "#ticket-3 .craving") == "A soup or stew"
   type_letters(tab, " nu")
   order(tab, "miso soup")
-  expect message(tab) == "Miso soup has been served tonight already, as miso."
+  expect message(tab) == "You've served the miso soup tonight already, as miso."
   expect text_of(tab, "#takings").starts_with("4 · ")
 }
 
@@ -123,7 +129,7 @@ test "caesar and caesar salad are one dish, which is cold and isn't a sauce" {
   tab.press("enter")
   expect message(tab) == "Table 1 paid 6 for the caesar."
   order(tab, "caesar salad")
-  expect message(tab) == "Caesar salad has been served tonight already, as caesar."
+  expect message(tab) == "You've served the caesar salad tonight already, as caesar."
 }
 
 test "a meat pie does for a diner who wants something baked" {
@@ -136,13 +142,13 @@ test "a meat pie does for a diner who wants something baked" {
 test "a dish that suits two tables goes to the one that's chosen" {
   tab = open_game()
   type_letters(tab, "pear")
-  expect message(tab) == "Pear for table 1 pays 4 coins."
+  expect message(tab) == "Pear for table 1 will pay 4 coins."
   tab.click(css("#ticket-2"))
   expect message(tab) == "Pear won't do for table 2."
   tab.click(css("#ticket-3"))
-  expect message(tab) == "Pear for table 3 pays 4 coins."
+  expect message(tab) == "Pear for table 3 will pay 4 coins."
   tab.press("right")
-  expect message(tab) == "Pear for table 1 pays 4 coins."
+  expect message(tab) == "Pear for table 1 will pay 4 coins."
   tab.press("right")
   tab.press("enter")
   expect text_of(tab, ".craving") == "A fruit|A vegetable|Something hot"

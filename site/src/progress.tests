@@ -72,7 +72,7 @@ test "two tabs on one evening share it, so a dish can't be served in both" {
   order(first, "pear")
   expect text_of(second, "#fed") == "1 of 6" and draft(second) == ""
   order(second, "pear")
-  expect message(second) == "Pear has been served tonight already."
+  expect message(second) == "You've served the pear tonight already."
 }
 
 test "a diner who's served in another tab isn't turned away, and nor is the next one" {

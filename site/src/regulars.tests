@@ -13,12 +13,13 @@ test "a usual is kept while its regular is outside, and offering it costs nothin
   tab = open_club()
   expect text_of(tab, "#ticket-2 .prospects") == "35 lit · 437 in reach"
   order(tab, "croissant")
-  expect message(tab) == "Croissant is kept for a regular." and tab.count(css(".is-offered")) == 0
+  expect message(tab) == "Croissant must be kept for a regular."
+    and tab.count(css(".is-offered")) == 0
   tab.press("escape")
   order(tab, " ei" + "croissant")
-  expect message(tab) == "Croissant is kept for a regular."
+  expect message(tab) == "Croissant must be kept for a regular."
   order(tab, "s")
-  expect message(tab) == "Croissants is kept for a regular."
+  expect message(tab) == "Croissants must be kept for a regular."
   expect text_of(tab, "#fed") == "0 of 12" and tab.count(css(".is-burning")) == 3 + 4 + 5
 }
 
@@ -29,7 +30,7 @@ test "Enter sends a usual to its regular, past a longer wait, whose table can't 
   expect text_of(tab, "#ticket-3 .prospects") == "3 lit · 53 in reach"
   type_letters(tab, "halibut")
   tab.click(css("#ticket-3"))
-  expect message(tab) == "Halibut is kept for a regular."
+  expect message(tab) == "Halibut must be kept for a regular."
   tab.press("enter")
   expect message(tab) == "Table 1 paid 7 for the halibut."
   expect text_of(tab, "#takings") == "19 · chef 92"
@@ -42,14 +43,15 @@ test "a usual that isn't lit is kept too, and asks for plugs only on its way to 
   expect message(tab)
     == "Halibut would need H, B and U lit. That dish is out of reach for this order."
   tab.click(css("#ticket-3"))
-  expect message(tab) == "Halibut is kept for a regular."
+  expect message(tab) == "Halibut must be kept for a regular."
   tab.press("escape")
   serve_courses(tab, first_club[1..2])
   tab.click(css("#ticket-3"))
   order(tab, "halibut")
   expect message(tab).starts_with("B needs a plug.")
   tab.click(css("#ticket-2"))
-  expect message(tab) == "Halibut is kept for a regular." and tab.count(css(".is-offered")) == 0
+  expect message(tab) == "Halibut must be kept for a regular."
+    and tab.count(css(".is-offered")) == 0
   tab.press("enter")
   order(tab, "c")
   expect message(tab) == "Table 1 paid 7 for the halibut."

@@ -24,7 +24,7 @@ test "POTATO is potato soup for a soup, on the pad, the chalkboard and the bill"
   expect text_of(tab, ".craving") == "A soup or stew|Something sweet|Something fried"
   expect counts(tab, 1) == "2 lit · 36 in reach" and counts(tab, 3) == "2 lit · 45 in reach"
   type_letters(tab, "potato")
-  expect message(tab) == "Potato soup for table 1 pays 6 coins."
+  expect message(tab) == "Potato soup for table 1 will pay 6 coins."
   tab.press("enter")
   expect message(tab) == "Table 1 paid 6 for the potato soup." and served(tab) == "Potato soup 6"
   tab.reload()
@@ -60,9 +60,9 @@ test "PEA is pea soup if the soup's table is picked, by a click or an arrow" {
   tab = open_game(address: "/?evening=357")
   type_letters(tab, "pea")
   tab.press("left")
-  expect message(tab) == "Pea soup for table 2 pays 3 coins."
+  expect message(tab) == "Pea soup for table 2 will pay 3 coins."
   tab.press("right")
-  expect message(tab) == "Pea for table 1 pays 3 coins."
+  expect message(tab) == "Pea for table 1 will pay 3 coins."
   pick_table(tab, 2)
   tab.press("enter")
   expect served(tab) == "Pea soup 3"
@@ -80,7 +80,7 @@ test "HOT asks for a plug, and is hot sauce only for the table that wants a sauc
   expect text_of(tab, ".craving") == "Something hot|A sauce or dip|A drink"
   expect counts(tab, 2) == "3 lit · 40 in reach"
   type_letters(tab, "hot")
-  expect message(tab) == "Hot sauce would suit table 2, but needs H lit."
+  expect message(tab) == "Hot sauce would suit table 2, but would need H lit."
   tab.press("enter")
   expect message(tab).starts_with("H needs a plug.")
   tab.press("c")
@@ -126,12 +126,12 @@ test "a word passes over a table whose dish has gone out, and that table can't b
   order(tab, " cm" + "tomato")
   type_letters(tab, "tomato")
   pick_table(tab, 1)
-  expect message(tab) == "Tomato has been served tonight already."
+  expect message(tab) == "You've served the tomato tonight already."
   tab.press("right")
   tab.press("enter")
   expect served(tab) == "Tomato 6|Tomato soup 6"
   order(tab, " lu" + "tomatosoup")
-  expect message(tab) == "Tomato soup has been served tonight already."
+  expect message(tab) == "You've served the tomato soup tonight already."
 }
 
 test "a dish that has gone out under its full name can't go out under its short one" {
@@ -142,7 +142,7 @@ test "a dish that has gone out under its full name can't go out under its short 
   order(tab, "tomato")
   expect served(tab) == "Tomato soup 10|Tomato 6"
   order(tab, "tomato")
-  expect message(tab) == "Tomato soup has been served tonight already."
+  expect message(tab) == "You've served the tomato soup tonight already."
   expect text_of(tab, "#fed") == "2 of 16"
 }
 
@@ -150,9 +150,10 @@ test "a short name can't take a usual that's kept" {
   // Week 37's 7th diner wants a bean or grain, and its 12th has black bean for their usual.
   tab = club_after(37, 6)
   order(tab, "black")
-  expect message(tab) == "Black bean is kept for a regular."
+  expect message(tab) == "Black bean must be kept for a regular."
   pick_table(tab, 1)
-  expect message(tab) == "Black bean is kept for a regular." and text_of(tab, "#fed") == "6 of 12"
+  expect message(tab) == "Black bean must be kept for a regular."
+    and text_of(tab, "#fed") == "6 of 12"
 }
 
 test "KIDNEY doesn't do for a regular whose usual is kidney bean" {
@@ -169,9 +170,9 @@ test "CRANBERRY is both a usual and a sauce, and the sauce leaves the usual for 
   order(tab, " dc mn" + "toast")
   order(tab, " ub se" + "crab")
   type_letters(tab, " oy" + "cranberry")
-  expect message(tab) == "Cranberry sauce for table 3 pays 9 coins."
+  expect message(tab) == "Cranberry sauce for table 3 will pay 9 coins."
   pick_table(tab, 2)
-  expect message(tab) == "Cranberry for table 2 pays 9 coins."
+  expect message(tab) == "Cranberry for table 2 will pay 9 coins."
   pick_table(tab, 3)
   tab.press("enter")
   order(tab, "cranberry")

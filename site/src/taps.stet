@@ -25,9 +25,8 @@ pub fn Taps.land(edit self, finger: Int, key: Key) {
 
 // Returns the keys that count now.
 pub fn Taps.lift(edit self, finger: Int) -> List<Key> {
-  spec lifted = (old @waiting).map(
-    tap => Tap { ..tap, has_lifted: tap.has_lifted or tap.finger == finger }
-  )
+  spec lifted =
+    (old @waiting).map(tap => Tap { ..tap, has_lifted: tap.has_lifted or tap.finger == finger })
   claim is_shared_out(lifted, result, @waiting)
 
   for edit tap in @waiting {

@@ -1,4 +1,5 @@
-// The sentences that the order pad shows.
+// The sentences that the order pad shows. A dish's name may be a plural, such as "peas", so it's
+// never the subject of a verb that would have to agree with it.
 import ./hand { Hand }
 import ./rules/advice { Verdict }
 import ./rules/calendar { EveningNumber }
@@ -82,19 +83,20 @@ fn explain(service: Service, draft: Str, verdict: Verdict) -> Text {
     :unknown => "“{sentence_case(draft)}” isn't on the menu."
     :already_served(answer, earlier) => {
       other_name = if answer.label == earlier.label { "" } else { ", as {earlier.label}" }
-      "{name(answer)} has been served tonight already{other_name}."
+      "You've served the {answer.label} tonight already{other_name}."
     }
     :kept(answer) => kept_for_a_regular(answer).text
     :unwanted(answer) => {
       kinds = answer.cravings.first_items(3).map(craving => Text(craving.wording))
-      "No table wants {answer.label}. It counts as {listed(kinds)}."
+      "No table wants {answer.label}. That dish counts as {listed(kinds)}."
     }
     :out_of_reach(answer) => out_of_reach(service, answer)
     :needs_plugs(answer, diner, dark) => {
-      "{name(answer)} would suit {table_name(diner)}, but needs {keys(dark)} lit."
+      "{name(answer)} would suit {table_name(diner)}, but would need {keys(dark)} lit."
     }
     :ready(answer, diner) => {
-      "{name(answer)} for {table_name(diner)} pays {diner.ticket.price(answer).with_noun("coin")}."
+      price = diner.ticket.price(answer).with_noun("coin")
+      "{name(answer)} for {table_name(diner)} will pay {price}."
     }
   }
 }
@@ -104,7 +106,7 @@ pub fn not_for_them(service: Service, draft: Str, diner: Diner) -> Message {
   text: Text = match diner.ticket.meaning_of(draft) {
     none => "“{sentence_case(draft)}” won't do for {table_name(diner)}."
     some(answer) if service.kitchen.has_served(answer.dish) =>
-      "{name(answer)} has been served tonight already."
+      "You've served the {answer.label} tonight already."
     some(answer) => "{name(answer)} won't do for {table_name(diner)}."
   }
 
@@ -112,13 +114,13 @@ pub fn not_for_them(service: Service, draft: Str, diner: Diner) -> Message {
 }
 
 pub fn kept_for_a_regular(answer: Answer) -> Message {
-  Message { text: "{name(answer)} is kept for a regular.", tone: :bad }
+  Message { text: "{name(answer)} must be kept for a regular.", tone: :bad }
 }
 
 fn out_of_reach(service: Service, answer: Answer) -> Text {
   letters = Set.of(answer.word.bytes).size
   if letters > wiring.lit_keys {
-    return "{name(answer)} has {letters} different letters, and there are only nine plugs."
+    return "{name(answer)} would need {letters} different letters, and there are only nine plugs."
   }
 
   dark = service.kitchen.wiring.dark_letters(answer.word)
@@ -153,7 +155,7 @@ pub const no_moves_left = Message {
 
 pub fn about_letters(usual: Answer, lit: Wiring) -> Text {
   dark = lit.dark_letters(usual.word)
-  if dark.is_empty() { "{name(usual)} is all lit" } else { "{name(usual)} has {keys(dark)} dark" }
+  if dark.is_empty() { "{name(usual)}: all lit" } else { "{name(usual)}: {keys(dark)} dark" }
 }
 
 pub fn about_usual(service: Service, usual: Answer) -> Message {
@@ -164,7 +166,7 @@ pub fn about_usual(service: Service, usual: Answer) -> Message {
   }
 
   Message {
-    text: "{about_letters(usual, service.kitchen.wiring)}. The chef says it's {reach}.",
+    text: "{about_letters(usual, service.kitchen.wiring)}. The chef says that dish is {reach}.",
     tone: :asking,
   }
 }
@@ -189,7 +191,7 @@ pub fn about_last_order(service: Service, missed: Answer?) -> Message {
   leavers = service.last_leavers()
   tone: Tone = if leavers.all(left => left.meal is not none) { :good } else { :bad }
   var sentences = leavers.map(farewell)
-  if missed is some(answer) { sentences.push("{name(answer)} was in reach.") }
+  if missed is some(answer) { sentences.push("You had {answer.label} in reach.") }
   if tone == :good and service.evening.number == 1 {
     if tips.get(service.kitchen.orders.size - 1) is some(tip) { sentences.push(tip) }
   }

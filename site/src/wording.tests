@@ -4,7 +4,7 @@ test "if only another name of a usual is in reach, the chef says which" {
   // A, C, E, N, O, P, R, S and T are lit.
   doughnut = menu.find("doughnut") else panic("not on the menu")
   expect about_usual(Service(Evening(1)), doughnut).text
-    == "Doughnut has D, U, G and H dark. The chef says it's in reach for this order, as donut."
+    == "Doughnut: D, U, G and H dark. The chef says that dish is in reach for this order, as donut."
 }
 
 fn letters_named(sentence: Str) -> List<u8> {

@@ -25,7 +25,7 @@ test "the bookings show from the start, and follow each plug" {
   ]
   expect booked(tab) == opening
   expect tab.attribute(css("#bookings li:first-child .usual"), "aria-label")
-    == "Halibut has H, L, I, B and U dark"
+    == "Halibut: H, L, I, B and U dark"
   type_letters(tab, " ei")
   expect booked(tab)
     == ["HALIBUT (HLBU) next in", "CROISSANT () 5th in line", "HONEYDEW (HEYDEW) 9th in line"]

@@ -28,7 +28,7 @@ test "turning a diner away is asked about first, and then shows what would have 
   expect tab.is_focused(css("#order"))
   tab.click("Turn away")
   tab.click("Send them home")
-  expect message(tab) == "Table 1 left hungry. Apple was in reach."
+  expect message(tab) == "Table 1 left hungry. You had apple in reach."
   expect text_of(tab, "#walkouts") == "1 of 3" and text_of(tab, "#moves") == "2 moves left"
   expect text_of(tab, ".craving") == "Something hot|A vegetable|Something sweet"
 }
@@ -63,12 +63,12 @@ test "asking about a regular names the dark letters, and spends no hint" {
   expect tab.is_visible("Hints on table 1 are free.")
   tab.click("Hint (3)")
   expect message(tab)
-    == "Halibut has H, B and U dark. The chef says it's out of reach for this order."
+    == "Halibut: H, B and U dark. The chef says that dish is out of reach for this order."
 
   // Both moves are then spent, so even one dark letter is too many.
   type_letters(tab, " oh ru")
   tab.click("Hint (3)")
-  expect message(tab) == "Halibut has B dark. The chef says it's out of reach for this order."
+  expect message(tab) == "Halibut: B dark. The chef says that dish is out of reach for this order."
 }
 
 test "a regular can be asked about with no hints left" {
@@ -82,8 +82,8 @@ test "a regular can be asked about with no hints left" {
   expect tab.is_disabled("Hint (0)")
   tab.click(css("#ticket-1"))
   tab.click("Hint (0)")
-  expect message(tab) == "Halibut has B dark. The chef says it's in reach for this order."
+  expect message(tab) == "Halibut: B dark. The chef says that dish is in reach for this order."
   type_letters(tab, " cb")
   tab.click("Hint (0)")
-  expect message(tab) == "Halibut is all lit. The chef says it's in reach for this order."
+  expect message(tab) == "Halibut: all lit. The chef says that dish is in reach for this order."
 }

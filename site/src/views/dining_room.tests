@@ -28,7 +28,7 @@ test "a table is chosen by clicking it" {
   tab = open_game()
   type_letters(tab, "pear")
   tab.click(css("#table-3"))
-  expect message(tab) == "Pear for table 3 pays 4 coins."
+  expect message(tab) == "Pear for table 3 will pay 4 coins."
 }
 
 test "a regular wears a boater, at the door and then at a table" {

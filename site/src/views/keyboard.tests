@@ -6,7 +6,7 @@ with test_tabs
 test "a dish with dark letters asks for a plug for each, and is served only once they're lit" {
   tab = open_game()
   type_letters(tab, "lemon")
-  expect message(tab) == "Lemon would suit table 1, but needs L and M lit."
+  expect message(tab) == "Lemon would suit table 1, but would need L and M lit."
   expect text_of(tab, "#order .is-dark") == "L|M"
   tab.click("Light L")
   expect text_of(tab, ".is-offered") == "A|C|P|R|S|T"
