@@ -139,6 +139,25 @@ test "a meat pie does for a diner who wants something baked" {
   expect message(tab) == "Table 2 paid 7 for the meat pie."
 }
 
+test "a tarte tatin is sweet and baked, and cold cuts and osso buco are meat" {
+  for (evening, keys, paid) in [
+    (1, " si" + "tartetatin", "Table 3 paid 10 for the tarte tatin."),
+    (2, " lr" + "tartetatin", "Table 1 paid 10 for the tarte tatin."),
+    (141, " nf su" + "millefeuille", "Table 3 paid 12 for the millefeuille."),
+    (10, " md nu" + "coldcuts", "Table 3 paid 8 for the cold cuts."),
+    (10, " mb nu" + "ossobuco", "Table 3 paid 8 for the osso buco."),
+  ] {
+    tab = open_game(address: "/?evening={evening}", browser: keys)
+    order(tab, keys)
+    expect message(tab).starts_with(paid)
+  }
+
+  tab = open_game(address: "/?evening=10")
+  order(tab, "beef stew")
+  expect message(tab)
+    == "Beef stew would need B, F and W lit. That dish is out of reach for this order."
+}
+
 test "a dish that suits two tables goes to the one that's chosen" {
   tab = open_game()
   type_letters(tab, "pear")

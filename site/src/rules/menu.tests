@@ -28,6 +28,17 @@ test "everyday answers are accepted, and wrong ones aren't" {
   expect not fits("pear", :fish) and not fits("prawn", :fish) and not fits("sorbet", :hot)
 }
 
+test "a dish with a foreign or a plain name is still what it is" {
+  for word in ["tartetatin", "millefeuille"] { expect fits(word, :sweet) and fits(word, :baked) }
+  for word in [
+    "coldcuts", "ossobuco", "beefstew", "coqauvin", "foiegras", "rillettes", "yakitori",
+  ] {
+    expect (word, fits(word, :meat)) == (word, true)
+  }
+
+  expect fits("painauchocolat", :baked) and fits("habanero", :vegetable)
+}
+
 // What a name's first word says of a dish, as in "baked potato".
 table described_as(first: Str) -> Craving? {
   "baked" => :baked
