@@ -91,6 +91,50 @@ test "a dish suits each craving that its own name spells out" {
   expect refused == []
 }
 
+// These say what a food is, where the other cravings say where it's from or how it's served.
+const kinds_of_food: List<Craving> = [
+  :fruit, :vegetable, :fish, :seafood, :meat, :cheese, :herb, :nut, :grain, :drink, :sweet, :baked,
+  :pasta, :soup, :sauce,
+]
+
+// Each of these has been looked at, and is mixed, doubtful, or a food that nobody asks for by kind.
+const of_no_one_kind = """
+  adobo, aligot, antipasto, arancini, aspic, balti, banh mi, bao, beans on toast, bento, bhaji,
+  bibimbap, biryani, blt, boiled egg, bruschetta, burrito, cacciatore, caesar, canape, caper,
+  caprese, cereal, chip, chipotle, chop suey, coleslaw, confit, cornflakes, croque monsieur,
+  croquette, crostini, crouton, dim sum, donburi, dosa, dumpling, egg, egg roll, eggs benedict,
+  enchilada, escargot, fajita, falafel, french toast, fried egg, fries, frittata, fritter,
+  fry bread, ghee, granola, greek salad, grilled cheese, gruel, gyoza, hash, hash brown, hush puppy,
+  ice cube, idli, jalfrezi, kedgeree, korma, latke, madras, maki, melt, momo, muesli, nachos,
+  nasi goreng, nicoise, omelette, onigiri, onion ring, pakora, panini, parmigiana, piccata, pierogi,
+  pilaf, poached egg, popcorn, poppadom, potato salad, potsticker, poutine, prawn cracker,
+  quesadilla, rarebit, risotto, rosti, saag, samosa, sandwich, scotch egg, scrambled egg, shakshuka,
+  spring roll, stir fry, stuffing, sub, tabbouleh, taco, tamale, tandoori, tapas, tater tot,
+  tempura, tikka, tikka masala, toastie, tostada, vindaloo, wedges, wrap
+  """
+
+test "every dish is listed as a kind of food, apart from the reviewed ones" {
+  var kindless = List<Text>(), seen = Set<Int>()
+  for _, answer in answers {
+    if seen.has(answer.dish) { continue }
+    seen.add(answer.dish)
+    if not answer.cravings.any(it => kinds_of_food.has(it)) { kindless.push(answer.label) }
+  }
+
+  listed = of_no_one_kind.split(',').list().map(name => Text(name.trim()))
+  expect kindless.filter(name => not listed.has(name)) == []
+  expect listed.filter(name => not kindless.has(name)) == []
+}
+
+test "a dish that has a meat anywhere in its name is meat, unless it's a soup" {
+  meats: List<Text> = ["beef", "chicken", "duck", "lamb", "meat", "pork", "sausage", "steak"]
+  refused = answers.values()
+    .filter(answer => not answer.cravings.has(:meat))
+    .map(answer => answer.label)
+    .filter(name => name.words().list().any(word => meats.has(word)) and not name.ends_with("soup"))
+  expect refused == []
+}
+
 test "every answer is 3 to 16 plain letters" {
   for word, answer in answers {
     expect word == answer.word and 3 <= word.size <= 16 and word.bytes.all(c => c is 'a'..='z')
