@@ -194,8 +194,9 @@ These are **only tested**:
   longest name in reach, and never looks ahead, feeds everyone in five of them at most.
 - The menu. Each name answers the cravings of its dish's sections, and no word's plural is another
   dish. The names that share a dish, and each plural that isn't a plain "s", match rules/names.txt.
-  A dish suits the cravings that its name spells out, as a pork pie is baked. Every name with one
-  of the six endings keeps the rule for a short name and a long one.
+  A dish suits the cravings that its name spells out, as a pork pie is baked. Each is listed as a
+  kind of food, such as meat or something sweet, apart from a reviewed list. Every name with one of
+  the six endings keeps the rule for a short name and a long one.
 - The 33 short names are just those that the tests list, and each one that a ticket counts can be
   served to it. That's tried through every Sunday and club.
 - The page keeps the rules. Fourteen whole evenings and seven clubs are played at random beside a
@@ -208,9 +209,11 @@ These are **only tested**:
 - Which dish a hint picks, the wording, the bill, and all else that the page draws, and its
   controls, including dragging and a phone's layout. The tests play the sounds, but don't listen.
 
-The menu was written by hand. Beyond what its name says, only spot checks test whether a food suits
-a craving, and only a reader can tell that two names mean one food. It will lack some real dishes,
-and 24 that it has need more than nine different letters, so they can never be served.
+The menu was written by hand. Beyond what its name says, and that it's some kind of food, only spot
+checks test whether a dish suits a craving, and only a reader can tell that two names mean one food.
+Doubtful cravings are left out: chicken soup and korma aren't meat, risotto isn't a grain, and
+habanero isn't a spice. The menu will lack some real dishes, and 24 that it has need more than nine
+different letters, so they can never be served.
 
 ## The code
 
@@ -219,7 +222,7 @@ and 24 that it has need more than nine different letters, so they can never be s
 | rules/ | The game, with no vars or views. `wiring` and `kitchen` have the brief's rules, `evening` writes the tickets, and `service` runs the dining room |
 | rules/reach.stet | The proof that counting letters tells what's within two moves |
 | rules/rescue.stet | Reads the save, and keeps what it can of a damaged one |
-| rules/menu.txt | The dishes, from which `menu` also works out the short names. Changing a familiar one can change the evenings, and cut a saved go short |
+| rules/menu.txt | The dishes, from which `menu` also works out the short names. Changing a familiar one can change the evenings, and cut a saved go short. A craving that's added at its end leaves the evenings alone, but can change the dish in a saved hint |
 | rules/clubs.txt | The chef's plan for each club, which the search in rules/planner.tests wrote from week 2 on. Changing a line changes what that club's links and saves mean. Clubs are saved as evenings 1001 to 1052 |
 | rules/year.txt, rules/names.txt | What the tests hold the evenings and the menu's names to. If a line of year.txt has to change, so does what that evening's links and saves mean |
 | game.stet, progress.stet | The order in hand, and the saved evenings |

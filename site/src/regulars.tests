@@ -27,7 +27,7 @@ test "Enter sends a usual to its regular, past a longer wait, whose table can't 
   tab = open_club()
   serve_courses(tab, first_club[..2])
   type_letters(tab, " cb")
-  expect text_of(tab, "#ticket-3 .prospects") == "3 lit · 53 in reach"
+  expect text_of(tab, "#ticket-3 .prospects") == "3 lit · 54 in reach"
   type_letters(tab, "halibut")
   tab.click(css("#ticket-3"))
   expect message(tab) == "Halibut must be kept for a regular."

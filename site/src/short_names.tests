@@ -22,7 +22,7 @@ fn club_after(week: Int, tickets: Int) -> BrowserTab {
 test "POTATO is potato soup for a soup, on the pad, the chalkboard and the bill" {
   tab = open_game(address: "/?evening=112")
   expect text_of(tab, ".craving") == "A soup or stew|Something sweet|Something fried"
-  expect counts(tab, 1) == "2 lit · 36 in reach" and counts(tab, 3) == "2 lit · 45 in reach"
+  expect counts(tab, 1) == "2 lit · 36 in reach" and counts(tab, 3) == "2 lit · 47 in reach"
   type_letters(tab, "potato")
   expect message(tab) == "Potato soup for table 1 will pay 6 coins."
   tab.press("enter")
@@ -78,7 +78,7 @@ test "a short name has no plural" {
 test "HOT asks for a plug, and is hot sauce only for the table that wants a sauce" {
   tab = open_game(address: "/?club=24")
   expect text_of(tab, ".craving") == "Something hot|A sauce or dip|A drink"
-  expect counts(tab, 2) == "3 lit · 40 in reach"
+  expect counts(tab, 2) == "3 lit · 41 in reach"
   type_letters(tab, "hot")
   expect message(tab) == "Hot sauce would suit table 2, but would need H lit."
   tab.press("enter")

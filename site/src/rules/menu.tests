@@ -268,7 +268,7 @@ test "each name answers just the cravings of the sections that mention its dish"
 test "each craving has as many answers as were published" {
   counts = Craving.all.map(craving => answers.count((_, answer) => answer.cravings.has(craving)))
   expect counts == [
-    179, 229, 130, 1090, 417, 230, 182, 619, 208, 87, 278, 186, 192,
-    141, 135, 65, 152, 94, 164, 145, 65, 89, 135, 58, 78,
+    179, 242, 132, 1093, 437, 230, 212, 620, 220, 87, 279, 186, 194,
+    141, 135, 65, 152, 97, 164, 148, 65, 91, 137, 58, 78,
   ]
 }

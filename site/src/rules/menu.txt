@@ -323,3 +323,37 @@ paprika, rhubarb, watermelon, salsa, chili, apple, pepperoni
 ~ rosehip, saffron, salami, salmon, sangria, shiraz, snapper, sriracha, steak, sumac, tabasco
 ~ tandoori, tomato soup, tuna, venison, wine, leicester, cherry pie, onion, cabbage, lamb, habanero
 ~ cranberry juice, cranberry sauce, tomato juice, tomato sauce, chili sauce
+
+# A dish's first mention sets its place on the menu, which the evenings and the hints go by. So a
+# craving that's added to a dish goes here, at the end, on a "~" line.
+
+= meat
+~ beef stew, bourguignon, bulgogi, carpaccio, cold cuts, coq au vin, corn dog, cottage pie
+~ crackling, daube, foie gras, frogs legs, goulash, irish stew, katsu, osso buco, pork rind, rendang
+~ rillettes, rogan josh, saltimbocca, sausage roll, shepherds pie, souvlaki, sukiyaki, tonkatsu
+~ yakitori
+= fish seafood
+~ nigiri, poke
+= vegetable
+~ habanero, kimchi, lima, pimento, split pea
+= grain
+~ porridge, tempeh
+= sweet baked
+~ millefeuille, pain au chocolat, tarte tatin
+= sweet
+~ apple juice, beignet, cordial, cream soda, float, funnel cake, grape juice, limeade, orange juice
+~ orangeade, root beer, slush
+= baked
+~ choux, dauphinoise, galette, margherita, moussaka, paratha, stromboli
+= sauce
+~ arrabbiata, maple syrup, puttanesca
+= fried
+~ nasi goreng, prawn cracker
+= breakfast
+~ pain au chocolat
+= french
+~ morbier, tomme
+= hot
+~ aligot, dauphinoise, frogs legs
+= cold
+~ rillettes
