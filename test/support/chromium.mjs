@@ -36,7 +36,7 @@ function connect(browser) {
   });
 }
 
-// This runs in the page. It lists the pixels in each match's box, as [red, green, blue].
+// This runs in the page. It gives the RGBA bytes in each match's box, in base 64.
 async function pixelsOf(png, selector) {
   const picture = await createImageBitmap(new Blob([Uint8Array.from(atob(png), c => c.charCodeAt(0))]));
   const canvas = new OffscreenCanvas(picture.width, picture.height).getContext("2d");
@@ -44,8 +44,18 @@ async function pixelsOf(png, selector) {
   return [...document.querySelectorAll(selector)].map(element => {
     const box = element.getBoundingClientRect();
     const { data } = canvas.getImageData(...[box.x, box.y, box.width, box.height].map(Math.round));
-    return Array.from({ length: data.length / 4 }, (_, i) => [...data.slice(i * 4, i * 4 + 3)]);
+    return btoa(Array.from(data, byte => String.fromCharCode(byte)).join(""));
   });
+}
+
+const linear = Array.from({ length: 256 }, (_, byte) =>
+  byte <= 10 ? byte / 255 / 12.92 : ((byte / 255 + 0.055) / 1.055) ** 2.4);
+
+// Each pixel's luminance, as WCAG defines it.
+function luminances(base64) {
+  const bytes = Buffer.from(base64, "base64");
+  return new Float32Array(bytes.length / 4).map((_, i) =>
+    0.2126 * linear[bytes[i * 4]] + 0.7152 * linear[bytes[i * 4 + 1]] + 0.0722 * linear[bytes[i * 4 + 2]]);
 }
 
 // Calls `use` with a function that opens an address in a fresh tab, with these media features.
@@ -60,7 +70,7 @@ export async function withChromium(use) {
   const exit = once(browser, "exit");
   const command = connect(browser);
 
-  async function open(address, media, width = 1280) {
+  async function open(address, media, width) {
     const { browserContextId } = await command("Target.createBrowserContext");
     const { targetId } = await command("Target.createTarget", { url: "about:blank", browserContextId });
     const { sessionId } = await command("Target.attachToTarget", { targetId, flatten: true });
@@ -71,8 +81,12 @@ export async function withChromium(use) {
       if (reply.exceptionDetails) throw new Error(reply.exceptionDetails.exception.description);
       return reply.result.value;
     };
-    const nextFrame = () => run(() => new Promise(done => requestAnimationFrame(() => setTimeout(done))));
-    const picture = async () => (await send("Page.captureScreenshot")).data;
+    let taken;
+    const picture = async () => taken ??= (await send("Page.captureScreenshot")).data;
+    const nextFrame = () => {
+      taken = undefined;
+      return run(() => new Promise(done => requestAnimationFrame(() => setTimeout(done))));
+    };
 
     // With reduced motion, a picture never catches a color that's partway through a change.
     const features = Object.entries({ ...media, "prefers-reduced-motion": "reduce" });
@@ -96,7 +110,8 @@ export async function withChromium(use) {
         await run(selector => document.querySelector(selector).click(), selector);
         await nextFrame();
       },
-      pixels: async selector => run(pixelsOf, await picture(), selector),
+      classes: selector => run(all => [...document.querySelectorAll(all)].map(it => it.className), selector),
+      pixels: async selector => (await run(pixelsOf, await picture(), selector)).map(luminances),
       async screenshot(name) {
         await mkdir("tmp/screenshots", { recursive: true });
         await writeFile(`tmp/screenshots/${name}.png`, await picture(), "base64");
