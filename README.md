@@ -6,6 +6,7 @@ and you name a dish for each with the letters that are lit.
 
     stet run --watch    # serves it at http://127.0.0.1:8080
     stet test           # runs the tests, some of which need Chromium
+    stet test --scripts # also looks at the built page in high contrast
     stet prove          # proves the claims
     stet release        # writes the site to site/dist
 
@@ -35,6 +36,10 @@ has been tried only in Chromium.
 There are 52 weeks of evenings, which get harder from Monday to Sunday. Progress is kept in the
 browser, and a link such as `?evening=12` gives a friend the same tickets. Every bill shows the
 chef's plan, with the plugs that were moved before each dish.
+
+In high contrast, whatever is lit or earned is filled in: keys, letters, flames, lamps and stars.
+Keys that are offered for a move have a dashed line, and the ticket in hand and the current night
+have the system's highlight.
 
 ## Short names
 
@@ -206,6 +211,7 @@ These are **only tested**:
 - A damaged save. Each part of a generated save is replaced with 13 kinds of wrong JSON, and just
   that part may be lost. What was rescued outlasts play, reloads, other tabs and full storage.
   The notice is checked for each way of reaching an evening.
+- High contrast, by the page's pixels, in Chromium's light and dark themes and at two widths.
 - Which dish a hint picks, the wording, the bill, and all else that the page draws, and its
   controls, including dragging and a phone's layout. The tests play the sounds, but don't listen.
 

@@ -52,3 +52,12 @@ button {
     transition-duration: 0s !important;
   }
 }
+
+/* With forced colors, the browser drops the page's backgrounds. So whatever is lit is filled with
+   --mark instead, and has its letter in --ground. A selected ticket or night has its own pair. */
+@media (forced-colors: active) {
+  :root {
+    --ground: Canvas;
+    --mark: CanvasText;
+  }
+}

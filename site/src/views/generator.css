@@ -138,3 +138,17 @@
     font-size: 0.78rem;
   }
 }
+
+@media (forced-colors: active) {
+  .plug {
+    forced-color-adjust: none;
+  }
+
+  .lamps i {
+    border: 1px solid;
+  }
+
+  .lamps .is-on {
+    background: var(--mark);
+  }
+}

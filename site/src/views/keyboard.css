@@ -84,3 +84,33 @@
   background: #38271f;
   color: var(--cream);
 }
+
+@media (forced-colors: active) {
+  .key {
+    border: 0;
+  }
+
+  #keyboard .cap {
+    forced-color-adjust: none;
+    border-color: var(--mark);
+    background: var(--ground);
+    box-shadow: none;
+    color: var(--mark);
+    filter: none;
+  }
+
+  #keyboard .is-lit .cap {
+    background: var(--mark);
+    color: var(--ground);
+  }
+
+  #keyboard .is-offered .cap {
+    outline: 3px dashed;
+    outline-offset: -6px;
+  }
+
+  #keyboard .is-picked .cap {
+    outline: 3px solid Highlight;
+    outline-offset: 1px;
+  }
+}

@@ -97,3 +97,18 @@
     font-size: 0.85rem;
   }
 }
+
+@media (forced-colors: active) {
+  .letter:not(.is-dark) {
+    forced-color-adjust: none;
+    border-radius: 0.15em;
+    background: var(--mark);
+    color: var(--ground);
+    line-height: 1.2;
+    text-shadow: none;
+  }
+
+  .caret {
+    background: var(--mark);
+  }
+}

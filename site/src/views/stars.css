@@ -16,3 +16,14 @@
   color: var(--amber);
   filter: drop-shadow(0 0 0.25em #ff9d2e99);
 }
+
+@media (forced-colors: active) {
+  .stars span :global(svg) {
+    color: var(--mark);
+    filter: none;
+  }
+
+  .is-earned :global(svg) {
+    fill: var(--mark);
+  }
+}

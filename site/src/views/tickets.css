@@ -220,3 +220,29 @@ li .critic {
     font-size: 0.85rem;
   }
 }
+
+@media (forced-colors: active) {
+  .ticket[aria-pressed="true"] {
+    --ground: Highlight;
+    --mark: HighlightText;
+    forced-color-adjust: none;
+    background: var(--ground);
+    color: var(--mark);
+  }
+
+  .ticket:focus-visible,
+  .clue {
+    outline-color: var(--mark);
+    color: var(--mark);
+  }
+
+  .patience i {
+    forced-color-adjust: none;
+    border: 1px solid var(--mark);
+    background: none;
+  }
+
+  .patience .is-burning {
+    background: var(--mark);
+  }
+}

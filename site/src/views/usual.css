@@ -23,3 +23,16 @@
   border-bottom: 2px dotted var(--dark-line, var(--ember));
   font-weight: 400;
 }
+
+@media (forced-colors: active) {
+  .is-lit {
+    forced-color-adjust: none;
+    background: var(--mark);
+    box-shadow: none;
+    color: var(--ground);
+  }
+
+  .is-dark {
+    border-color: var(--mark);
+  }
+}

@@ -45,3 +45,18 @@ small {
   color: var(--dim);
   font-size: 0.8rem;
 }
+
+@media (forced-colors: active) {
+  .nights button[aria-current="true"] {
+    --ground: Highlight;
+    --mark: HighlightText;
+    forced-color-adjust: none;
+    border-color: var(--ground);
+    background: var(--ground);
+    color: var(--mark);
+  }
+
+  small {
+    color: inherit;
+  }
+}
