@@ -171,6 +171,10 @@ and it's saved as the steps that the player took.
   the entries of a damaged save are merged, each evening keeps its best stars and one of its goes.
   The rest of the rescue, and so what a damaged save comes back with, is only tested.
 
+One more is proved of site/src/taps.stet. Of the taps that it's told of, each counts once, in the
+order of landing, as soon as its finger and the earlier ones have lifted or been withdrawn. That the
+keys tell it of each finger, and act on what it counts, is only tested.
+
 **The proofs take the menu as given.** Which names are one dish, which cravings a dish answers, and
 what each short name stands for are only tested. So is whether an older save still means the same.
 
@@ -207,10 +211,15 @@ These are **only tested**:
 - The page keeps the rules. Fourteen whole evenings and seven clubs are played at random beside a
   plain model, which checks the keys, tickets, bookings, candles, counts, takings and stars.
 - A saved go comes back as the same go, including one from the first release, and a dish and a hint
-  from before there were short names. Play in two tabs.
+  from before there were short names. Play in two tabs, with drawn runs of one saving a go that
+  the other cuts short.
 - A damaged save. Each part of a generated save is replaced with 13 kinds of wrong JSON, and just
   that part may be lost. What was rescued outlasts play, reloads, other tabs and full storage.
   The notice is checked for each way of reaching an evening.
+- Overlapping taps, with up to three fingers in drawn orders. Touch is emulated, and no test has a
+  pen or a real phone.
+- A refusal for a dish that's out of reach names just the letters that are dark now, and no sentence
+  has a verb that must agree with a dish's name. Both are tried for every name on the menu.
 - High contrast, by the page's pixels, in Chromium's light and dark themes and at two widths.
 - Which dish a hint picks, the wording, the bill, and all else that the page draws, and its
   controls, including dragging and a phone's layout. The tests play the sounds, but don't listen.
