@@ -6,7 +6,7 @@ and you name a dish for each with the letters that are lit.
 
     stet run --watch    # serves it at http://127.0.0.1:8080
     stet test           # runs the tests, some of which need Chromium
-    stet test --scripts # also looks at the built page in high contrast
+    stet test --scripts # also drives the built page, as in high contrast
     stet prove          # proves the claims
     stet release        # writes the site to site/dist
 
@@ -243,6 +243,9 @@ different letters, so they can never be served.
 | game.stet, progress.stet | The order in hand, and the saved evenings |
 | taps.stet | Puts overlapping taps on the keys in order |
 | views/ | The HTML and SVG, each with its styles beside it |
+
+The scripts in test/ drive Chromium themselves, since Stet's tabs can't force colors or tap with a
+broad fingertip.
 
 The page uses Stet's look, icons, dialogs and toasts, and extra/data_table for the bill. It leaves
 widgets/shortcuts, since every letter is a key of the game and Enter and Space depend on the focus.

@@ -110,6 +110,15 @@ export async function withChromium(use) {
         await run(selector => document.querySelector(selector).click(), selector);
         await nextFrame();
       },
+      // A broad fingertip, at pixels from an element's top left corner.
+      async tap(selector, x, y) {
+        const box = await run(one => document.querySelector(one).getBoundingClientRect().toJSON(), selector);
+        const finger = { x: box.x + x, y: box.y + y, radiusX: 12, radiusY: 12 };
+        await send("Input.dispatchTouchEvent", { type: "touchStart", touchPoints: [finger] });
+        await send("Input.dispatchTouchEvent", { type: "touchEnd", touchPoints: [] });
+        await nextFrame();
+      },
+      text: selector => run(one => document.querySelector(one).textContent, selector),
       classes: selector => run(all => [...document.querySelectorAll(all)].map(it => it.className), selector),
       pixels: async selector => (await run(pixelsOf, await picture(), selector)).map(luminances),
       async screenshot(name) {

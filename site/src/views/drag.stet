@@ -6,6 +6,9 @@ import ./fingers
 import ./key_layout { Point }
 import ./order_pad
 
+// A finger may slip this far past a key's edge as it taps.
+const slip = 0.2
+
 // A press on a key. It becomes a drag, and has a `place`, once the pointer leaves that key.
 data Grip { from: Letter, place: Point? = none }
 
@@ -46,7 +49,7 @@ pub fn begin(letter: Letter, event: PointerEvent) {
 pub fn follow(event: PointerEvent) {
   held = copy @grips.get(event.id) else return
   board = page.rect("#keyboard") else return
-  if held.place is none and key_layout.is_on_key(event) { return }
+  if held.place is none and key_layout.is_near_key(event, slip) { return }
   place = Point {
     x: ((event.client_x - board.x) / board.width * 100.0).clamp(-2.0, 102.0),
     y: ((event.client_y - board.y) / board.height * 100.0).clamp(-10.0, 100.0),

@@ -5,6 +5,9 @@ import ../taps { Key, Taps }
 import ./key_layout
 import ./order_pad
 
+// A browser gives a key the touches that just miss it, so a tap may end this far past its edge.
+const near_miss = 0.5
+
 var uncounted = Taps()
 
 // A pen taps as a finger does.
@@ -16,7 +19,8 @@ pub fn land(key: Key, event: PointerEvent) {
 
 pub fn lift(event: PointerEvent) {
   if not is_finger(event) { return }
-  if key_layout.is_on_key(event) { press(@uncounted.lift(event.id)) } else { withdraw(event) }
+  if not key_layout.is_near_key(event, near_miss) { return withdraw(event) }
+  press(@uncounted.lift(event.id))
 }
 
 // The finger has slid off its key, or the browser has taken it over.

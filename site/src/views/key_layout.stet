@@ -34,12 +34,10 @@ fn is_within(point: Point, letter: Letter) -> Bool {
   0.0 <= across < 1.0 and 0.0 <= down < 1.0
 }
 
-// A finger may slip this far past a key's edge as it taps. It's a fraction of the key's size.
-const slip = 0.2
-
-// Whether a pointer is still on the key that it went down on, which is the one that hears it.
-pub fn is_on_key(event: PointerEvent) -> Bool {
-  [event.x / event.width, event.y / event.height].all(part => -slip <= part < 1.0 + slip)
+// Whether a pointer is still near the key that it went down on, which is the one that hears it. The
+// margin is a fraction of the key's size.
+pub fn is_near_key(event: PointerEvent, margin: F64) -> Bool {
+  [event.x / event.width, event.y / event.height].all(part => -margin <= part < 1.0 + margin)
 }
 
 expect wiring.alphabet.all(letter => key_at(socket(letter)) == letter)
