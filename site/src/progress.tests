@@ -397,3 +397,19 @@ test "a tab that missed another's save takes it up, and cuts nothing short witho
   tab.reload()
   expect text_of(tab, "#fed") == "{dishes} of 6" and lit_keys(tab) == keys
 }
+
+test "a missed save of another evening costs no step here, and is kept" {
+  tab = open_game(address: "/?evening=1")
+  tuesday = `[2,{"steps":[{"serve":[0,"pita"]}],"best_stars":2}]`
+  tab.store(
+    :local,
+    "nine-keys-logbook",
+    "\{\"latest\":2,\"evenings\":[{tuesday}]}",
+    is_heard: false,
+  )
+  order(tab, "carrot")
+  expect message(tab).starts_with("Table 2 paid 6 for the carrot.")
+  monday = `[1,{"steps":[{"serve":[1,"carrot"]}],"best_stars":0}]`
+  expect tab.stored(:local, "nine-keys-logbook")
+    == "\{\"latest\":1,\"evenings\":[{tuesday},{monday}]}"
+}

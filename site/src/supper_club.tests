@@ -126,3 +126,12 @@ test "a club opens by saying to move plugs ahead, and the help explains regulars
   tab.click("How to play")
   expect tab.is_visible("At the supper club, regulars want their usual.")
 }
+
+test "the last club's bill says that it closed early, and that it was the last" {
+  tab = open_game(address: "/?club=52")
+  close_early(tab)
+  expect text_of(tab, "#headline") == "Closed early"
+  expect text_of(tab, "#remark")
+    == "Too many left hungry, and word got around. The chef's plan shows one way through."
+  expect text_of(tab, ".choices p") == "That was the year's last supper club."
+}

@@ -1,3 +1,5 @@
+import test_tabs
+import ./helpers { message, open_game, order }
 import ./rules/evening { Evening }
 
 test "if only another name of a usual is in reach, the chef says which" {
@@ -83,4 +85,17 @@ test "no sentence has a word that must agree with the dish that it names" {
   }
 
   expect wrong.keys().sorted() == []
+}
+
+test "the first evening gives a tip after each of its first three orders" with test_tabs {
+  tab = open_game(address: "/?evening=1")
+  order(tab, "pear")
+  for (word, said) in [
+    ("carrot", "Table 2 paid 6 for the carrot. Each order burns the other tables' candles down."),
+    ("tart", "Table 3 paid 4 for the tart. Longer names pay more, and critics pay double."),
+    ("tea", "Table 1 paid 3 for the tea."),
+  ] {
+    order(tab, word)
+    expect message(tab) == said
+  }
 }

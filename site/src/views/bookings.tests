@@ -1,6 +1,6 @@
 import test_tabs { BrowserTab, css }
 import ../helpers {
-  first_club, follow_the_chef, open_game, serve_courses, text_of, turn_away, type_letters,
+  first_club, follow_the_chef, message, open_game, serve_courses, text_of, turn_away, type_letters,
 }
 import ../rules/calendar
 import ../rules/evening { Evening }
@@ -78,4 +78,16 @@ test "the bookings, tickets and keys stay on the screen together, and the bill f
     expect lines.x + lines.width <= paper.x + paper.width <= F64(width)
     tab.close()
   }
+}
+
+test "the bookings run out as the last regular leaves, with no word of a dish out of reach" {
+  tab = open_game(address: "/?club=1")
+  serve_courses(tab, first_club[..7])
+  expect text_of(tab, "#bookings small") == "at table 2|2nd in line"
+  serve_courses(tab, first_club[7..9])
+  expect text_of(tab, "#bookings small") == "at table 3"
+  tab.click(css("#ticket-3"))
+  turn_away(tab)
+  expect message(tab) == "Table 3 left hungry."
+  expect text_of(tab, "#bookings p") == "No more regulars tonight."
 }

@@ -74,3 +74,12 @@ test "the copied link leaves out a fragment that the page was opened with" {
   tab.click("Copy result")
   expect (tab.copied() else "").ends_with(".test/?evening=1")
 }
+
+test "one star's bill says how to earn a second" {
+  tab = open_game(address: "/?evening=1")
+  turn_away(tab)
+  for word in ["carrot", "tart", "tea", "carp", "capon"] { order(tab, word) }
+  expect text_of(tab, "#headline") == "Open until closing"
+  expect text_of(tab, "#totals") == "You took 26 coins, and the chef's plan takes 28."
+  expect text_of(tab, "#remark") == "Feed every table for a second star."
+}

@@ -185,3 +185,28 @@ test "a mouse that slides off Erase before it's let go erases nothing" {
   tab.click("Erase")
   expect draft(tab) == "P"
 }
+
+// Finger 1 lands on C and finger 2 on N, and then each is dragged to its key.
+fn drag_c_and_n(first: Char, second: Char) -> BrowserTab {
+  tab = open_phone()
+  put_down(tab, 1, 'c')
+  put_down(tab, 2, 'n')
+  tab.finger_move(key(first), 18.0, 20.0, finger: 1)
+  tab.finger_move(key(second), 18.0, 20.0, finger: 2)
+  tab
+}
+
+test "two fingers drag two plugs at once" {
+  tab = drag_c_and_n('l', 'i')
+  expect text_of(tab, ".is-picked") == "I|L"
+  for finger in [2, 1] { tab.finger_up(finger: finger) }
+  expect lit_keys(tab) == "AEILOPRST" and text_of(tab, "#moves") == "0 moves left"
+  expect draft(tab) == ""
+}
+
+test "of two plugs that are dragged to one key, the first to be let go gets it" {
+  tab = drag_c_and_n('l', 'l')
+  for finger in [1, 2] { tab.finger_up(finger: finger) }
+  expect lit_keys(tab) == "AELNOPRST" and text_of(tab, "#moves") == "1 move left"
+  expect draft(tab) == ""
+}

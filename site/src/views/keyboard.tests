@@ -120,3 +120,16 @@ test "whatever interrupts a move, the pad goes on asking about it just if it's s
     }
   }
 }
+
+test "a plug can be put down again, and the last dark key that's pressed gets the next one" {
+  tab = open_game(address: "/?evening=1")
+  tab.click("Move a plug")
+  expect message(tab) == "Press a lit key to pick up its plug."
+  tab.press("c")
+  expect message(tab) == "Press a dark key to move C's plug there."
+  tab.press("c")
+  expect message(tab) == "Press a lit key to pick up its plug."
+  type_letters(tab, "lzt")
+  expect message(tab) == "Z is lit and T is dark, with 1 move left."
+  expect lit_keys(tab) == "ACENOPRSZ"
+}
