@@ -413,3 +413,42 @@ test "a missed save of another evening costs no step here, and is kept" {
   expect tab.stored(:local, "nine-keys-logbook")
     == "\{\"latest\":1,\"evenings\":[{tuesday},{monday}]}"
 }
+
+test "a missed save takes the place of a plug move, which the pad still reports" {
+  tab = open_game(address: "/?evening=1")
+  tab.store(:local, "nine-keys-logbook", save_of(monday_steps(1), []), is_heard: false)
+  type_letters(tab, " cz")
+  expect lit_keys(tab) == "ACENOPRST" and text_of(tab, "#fed") == "1 of 6"
+  expect message(tab) == "Z is lit and C is dark, with 2 moves left."
+}
+
+test "a missed save of the very step that's taken here leaves the order in hand" {
+  tab = open_game(address: "/?evening=1")
+  type_letters(tab, "pear")
+  tab.store(:local, "nine-keys-logbook", save_of([:ask_chef(0)], []), is_heard: false)
+  tab.click("Hint (3)")
+  expect draft(tab) == "PEAR" and tab.is_visible("Hint (2)")
+}
+
+test "a missed save takes the place of a restart" {
+  tab = open_game(address: "/?evening=1")
+  order(tab, "pear")
+  tab.store(:local, "nine-keys-logbook", save_of(monday_steps(2), []), is_heard: false)
+  for label in ["Monday, week 1", "Restart this evening", "Start again"] { tab.click(label) }
+  expect text_of(tab, "#fed") == "2 of 6" and notice(tab) == ""
+}
+
+test "opening a go that's cut short says so, even if a missed save has played on from the cut" {
+  tab = open_with_save(later_release_save, address: "/?evening=2")
+  tab.store(:local, "nine-keys-logbook", save_of(monday_steps(2), []), is_heard: false)
+  pick(tab, :monday)
+  expect text_of(tab, "#fed") == "2 of 6" and notice(tab) == go_was_cut
+}
+
+test "opening a go that's cut short makes that final" {
+  tab = open_with_save(later_release_save, address: "/?evening=2")
+  pick(tab, :monday)
+  expect notice(tab) == go_was_cut
+  expect tab.stored(:local, "nine-keys-logbook")
+    == `{"latest":1,"evenings":[[1,{"steps":[{"serve":[0,"pear"]}],"best_stars":0}]]}`
+}

@@ -210,3 +210,39 @@ test "of two plugs that are dragged to one key, the first to be let go gets it" 
   expect lit_keys(tab) == "AELNOPRST" and text_of(tab, "#moves") == "1 move left"
   expect draft(tab) == ""
 }
+
+test "after Escape calls off a drag, a finger that was resting on a key can still tap but not drag" {
+  for (is_moved, typed) in [(false, "P"), (true, "")] {
+    tab = open_phone()
+    put_down(tab, 1, 'c')
+    tab.finger_move(key('l'), 18.0, 20.0, finger: 1)
+    put_down(tab, 2, 'p')
+    tab.press("escape")
+    if is_moved { tab.finger_move(key('i'), 18.0, 20.0, finger: 2) }
+    for finger in [1, 2] { tab.finger_up(finger: finger) }
+    expect lit_keys(tab) == "ACENOPRST" and draft(tab) == typed
+    tab.close()
+  }
+}
+
+test "a finger that slides away and comes back taps Erase, but not a letter" {
+  tab = open_phone()
+  tap_each(tab, "pea")
+  for (name, toward) in [('<', 'b'), ('t', 'w')] {
+    put_down(tab, 1, name)
+    for place in [toward, name] { tab.finger_move(key(place), 18.0, 20.0) }
+    tab.finger_up()
+    expect draft(tab) == "PE"
+  }
+}
+
+test "a mouse that's let go just past a key's edge clicks a letter, but not Erase" {
+  tab = open_phone()
+  for (name, typed) in [('t', "T"), ('<', "T")] {
+    tab.point_at(key(name), 10.0, 20.0)
+    tab.pointer_down()
+    tab.point_at(key(name), -3.0, 20.0)
+    tab.pointer_up()
+    expect draft(tab) == typed
+  }
+}
