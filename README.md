@@ -171,7 +171,7 @@ and it's saved as the steps that the player took.
   the entries of a damaged save are merged, each evening keeps its best stars and one of its goes.
   The rest of the rescue, and so what a damaged save comes back with, is only tested.
 
-One more is proved of site/src/taps.stet. Of the taps that it's told of, each counts once, in the
+One more is proved of views/presses.stet. Of the taps that it's told of, each counts once, in the
 order of landing, as soon as its finger and the earlier ones have lifted or been withdrawn. That the
 keys tell it of each finger, and act on what it counts, is only tested.
 
@@ -241,7 +241,7 @@ different letters, so they can never be served.
 | rules/clubs.txt | The chef's plan for each club, which the search in rules/planner.tests wrote from week 2 on. Changing a line changes what that club's links and saves mean. Clubs are saved as evenings 1001 to 1052 |
 | rules/year.txt, rules/names.txt | What the tests hold the evenings and the menu's names to. If a line of year.txt has to change, so does what that evening's links and saves mean |
 | game.stet, progress.stet | The order in hand, and the saved evenings |
-| taps.stet | Puts overlapping taps on the keys in order |
+| views/pointers.stet, views/presses.stet | Whether a press on a key is a tap, a drag or a click, and the order in which taps count |
 | views/ | The HTML and SVG, each with its styles beside it |
 
 The scripts in test/ drive Chromium themselves, since Stet's tabs can't force colors or tap with a

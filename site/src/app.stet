@@ -10,11 +10,11 @@ import ./views/chalkboard { Chalkboard }
 import ./views/chef { Chef }
 import ./views/closing { Closing }
 import ./views/dining_room { DiningRoom }
-import ./views/drag
 import ./views/header { Header }
 import ./views/keyboard { Keyboard }
 import ./views/notice { Notice }
 import ./views/order_pad { OrderPad }
+import ./views/pointers
 import ./views/tickets { Tickets }
 
 // Whichever control asks for it, nobody is sent home until the player has said yes.
@@ -33,7 +33,7 @@ fn handle_key(event: KeyEvent) {
   if event.target_is_self { order_pad.handle_key(event) }
   match event.key {
     "Backspace" => game.erase_letter()
-    "Escape" if drag.is_under_way => drag.cancel()
+    "Escape" if pointers.is_dragging => pointers.call_off_drags()
     "Escape" => game.cancel()
     "ArrowLeft" => game.choose_neighbor(-1)
     "ArrowRight" => game.choose_neighbor(1)

@@ -3,9 +3,9 @@ import icons { Icon }
 import ../game
 import ../rules/kitchen { moves_between_orders }
 import ../rules/wiring { Letter }
-import ./drag
 import ./key_layout { Point }
 import ./order_pad
+import ./pointers
 
 // Where a plug's cable leaves the generator. They start the evening untangled, from left to right.
 fn outlet(plug: Int) -> Point {
@@ -26,13 +26,13 @@ fn has_moved_to(letter: Letter) -> Bool { not game.service.kitchen.settled().is_
 pub view Cables() {
   <svg
     class="cables"
-    class.is-dragging={drag.is_under_way}
+    class.is-dragging={pointers.is_dragging}
     viewBox="0 0 100 100"
     preserveAspectRatio="none"
     aria-hidden="true"
   >
     for plug, letter in game.service.kitchen.wiring.plugs key plug {
-      path = cable_path(plug, drag.plug_place(letter))
+      path = cable_path(plug, pointers.plug_place(letter))
       <path class="cable" class.has-moved={has_moved_to(letter)} d={path}/>
       <path class="current" d={path}/>
     }
@@ -41,10 +41,10 @@ pub view Cables() {
 
 pub view Plugs() {
   for plug, letter in game.service.kitchen.wiring.plugs key plug {
-    place = drag.plug_place(letter)
+    place = pointers.plug_place(letter)
     <span
       class="plug"
-      class.is-dragging={drag.is_under_way}
+      class.is-dragging={pointers.is_dragging}
       class.has-moved={has_moved_to(letter)}
       style.left="{place.x}%"
       style.top="{place.y}%"

@@ -34,12 +34,6 @@ fn is_within(point: Point, letter: Letter) -> Bool {
   0.0 <= across < 1.0 and 0.0 <= down < 1.0
 }
 
-// Whether a pointer is still near the key that it went down on, which is the one that hears it. The
-// margin is a fraction of the key's size.
-pub fn is_near_key(event: PointerEvent, margin: F64) -> Bool {
-  [event.x / event.width, event.y / event.height].all(part => -margin <= part < 1.0 + margin)
-}
-
 expect wiring.alphabet.all(letter => key_at(socket(letter)) == letter)
 expect key_at(Point { x: 50.0, y: 90.0 }) is none
 expect corner('q') == Point { x: 0.0, y: 0.0 } and corner('m') == Point { x: 70.0, y: 50.0 }
