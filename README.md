@@ -236,6 +236,7 @@ different letters, so they can never be served.
 |-|-|
 | rules/ | The game, with no vars or views. `wiring` and `kitchen` have the brief's rules, `evening` writes the tickets, and `service` runs the dining room |
 | rules/reach.stet | The proof that counting letters tells what's within two moves |
+| rules/open_go.stet | The go that's on the screen, and how it stands with the save |
 | rules/rescue.stet | Reads the save, and keeps what it can of a damaged one |
 | rules/menu.txt | The dishes, from which `menu` also works out the short names. Changing a familiar one can change the evenings, and cut a saved go short. A craving that's added at its end leaves the evenings alone, but can change the dish in a saved hint |
 | rules/clubs.txt | The chef's plan for each club, which the search in rules/planner.tests wrote from week 2 on. Changing a line changes what that club's links and saves mean. Clubs are saved as evenings 1001 to 1052 |

@@ -23,9 +23,9 @@ claim before progress.take_step(step) { step is not :turn_away(_) or dialog.conf
 // Opening an evening picks up its saved go, finished or not. Only the go on the screen can be
 // replaced, and it takes a yes while that's unfinished.
 claim before progress.begin(next) {
-  (next.service.evening.number == progress.play.service.evening.number
+  (next.play.service.evening.number == progress.play.service.evening.number
       and (progress.play.service.is_over() or dialog.confirm returned true))
-    or next == progress.logbook.resume(next.service.evening.number)
+    or next.play == progress.logbook.resume(next.play.service.evening.number)
 }
 
 fn handle_key(event: KeyEvent) {

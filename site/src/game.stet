@@ -82,8 +82,10 @@ fn ask_for_next_plug() {
   if @verdict is :needs_plugs(_, _, [letter, ..]) { @hand = :lighting(letter) }
 }
 
+// Here and in the other steps, the pad goes on to report a step even if another tab's save has
+// replaced it. README.md gives that as a limit.
 pub fn move_plug(from: Letter, to: Letter) {
-  progress.take_step(:move_plug(from, to)) catch _ { return refuse_key(wording.no_moves_left) }
+  _ = progress.take_step(:move_plug(from, to)) catch _ { return refuse_key(wording.no_moves_left) }
 
   sound.play(:plug)
   @hand = :typing
@@ -96,7 +98,7 @@ pub fn toggle_moving() {
 }
 
 pub fn put_plugs_back() {
-  progress.take_step(:put_plugs_back) catch _ { return }
+  _ = progress.take_step(:put_plugs_back) catch _ { return }
   @news = none
   @hand = :typing
 }
@@ -147,7 +149,7 @@ pub fn submit() {
   if @draft.is_empty() or @service.is_over() { return }
   match copy @verdict {
     :ready(answer, diner) => {
-      progress.take_step(:serve(diner.table, answer.word)) catch _ {
+      _ = progress.take_step(:serve(diner.table, answer.word)) catch _ {
         panic("a dish that's ready is always accepted")
       }
 
@@ -169,7 +171,7 @@ pub fn ask_chef(diner: Diner) {
     return
   }
 
-  progress.take_step(:ask_chef(diner.table)) catch refusal {
+  _ = progress.take_step(:ask_chef(diner.table)) catch refusal {
     if refusal is NoHint(reason) { refuse(wording.no_hint(reason, diner)) }
     return
   }
@@ -182,7 +184,7 @@ pub fn turn_away(diner: Diner) {
   // Another tab may have served them while the player was being asked to confirm.
   if @service.diner_at(diner.table) != diner { return }
   missed = suggestion(@service, diner)
-  progress.take_step(:turn_away(diner.table)) catch _ { return }
+  _ = progress.take_step(:turn_away(diner.table)) catch _ { return }
   finish_order(missed)
 }
 

@@ -5,7 +5,8 @@ import widgets/dialog
 import ./game
 import ./rules/calendar { EveningNumber, Week }
 import ./rules/logbook { Logbook }
-import ./rules/play { Play, Step }
+import ./rules/open_go { Fate, OpenGo }
+import ./rules/play { Step }
 import ./rules/rescue { Loss, Rescue }
 import ./wording
 
@@ -18,32 +19,36 @@ live saved = storage.slot(
   save_key,
   @rescued.logbook,
   from_text: rescue.read_if_intact,
-  on.outside_change: follow_other_tab(),
+  on.outside_change: rescue_damage(),
 )
 
 // The slot doesn't report a change to a text that it can't read.
-live other_tabs = storage.watch(save_key, on.outside_change: follow_other_tab())
+live other_tabs = storage.watch(save_key, on.outside_change: rescue_damage())
 
 pub live logbook = @saved.value
 
-pub var play = @logbook.resume(evening_in_address() else club_in_address() else @logbook.latest)
+var go = OpenGo(@logbook, evening_in_address() else club_in_address() else @logbook.latest)
 
-// The go's steps as the save last had them, with any that were refused here. Another tab's save is
-// news to this go only if it changes those.
-var known_steps = @logbook.steps_of(@play.service.evening.number)
+pub live play = @go.play
 
-// What couldn't be restored. The page says so until that's dismissed, or another go takes this
-// one's place.
+// What couldn't be restored. The page says so until that's dismissed, or another go is opened.
 pub var loss: Loss = @rescued.loss
-pub var is_cut_short = @logbook.is_cut_short(@play)
+pub live is_cut_short = @go.is_cut_short
 
 pub fn dismiss_notice() {
   @loss = :nothing
-  @is_cut_short = false
+  @go.dismiss_notice()
 }
 
 fn read_save() -> Rescue {
   rescue.read(Storage.get(:local, save_key) else return Rescue {})
+}
+
+// A tab that has read an intact save keeps that if the text is then damaged, and loses nothing.
+fn rescue_damage() {
+  if @saved.found is not none { return }
+  @rescued = read_save()
+  if @rescued.loss != :nothing { @loss = @rescued.loss }
 }
 
 fn evening_in_address() -> EveningNumber? {
@@ -59,17 +64,18 @@ pub fn link_to(number: EveningNumber) -> Href {
   if calendar.is_club(number) { "?club={calendar.week_of(number)}" } else { "?evening={number}" }
 }
 
-pub fn take_step(step: Step) {
-  @play.apply(step)
+// Fails if the rules refuse the step. Otherwise it's taken and saved, unless this tab has missed
+// another's save of this go, which then replaces the go and the step with it.
+pub fn take_step(step: Step) -> Fate {
+  @go.apply(step)
+  fate = catch_up()
   save()
+  fate
 }
 
 // Picks an evening up where it was left, which for a finished one is its bill.
 pub fn open(number: EveningNumber) {
-  resumed = @logbook.resume(number)
-  was_cut_short = @logbook.is_cut_short(resumed)
-  begin(resumed)
-  if was_cut_short { @is_cut_short = true }
+  begin(OpenGo(@logbook, number))
   router.replace(link_to(number))
 }
 
@@ -86,40 +92,36 @@ pub fn start_over() -> Bool {
     if not is_agreed { return false }
   }
 
-  begin(Play(@play.service.evening.number, []))
+  begin(OpenGo.afresh(@logbook, @play.service.evening.number))
   true
 }
 
-fn begin(take next: Play) {
-  @play = next
-  @known_steps = @logbook.steps_of(@play.service.evening.number)
-  dismiss_notice()
+fn begin(take next: OpenGo) {
+  @go = next
+  @loss = :nothing
   game.clear_order()
+  _ = catch_up(is_just_opened: true)
   save()
 }
 
-fn save() {
-  // A save that this tab has missed is followed first, so that it isn't written over unseen.
-  @saved.read_again()
-  current = copy @play
-  @saved.change(it => it.record(current))
-  @known_steps = current.steps
+task follow_other_tabs {
+  run while @go.is_behind(@logbook)
+
+  _ = catch_up()
 }
 
-fn follow_other_tab() {
-  // A tab that has read an intact save keeps that if the text is then damaged, and loses nothing.
-  if @saved.found is none {
-    @rescued = read_save()
-    if @rescued.loss != :nothing { @loss = @rescued.loss }
-  }
+// Takes up any save of this go by another tab. A tab that was frozen may have missed one, so this
+// also comes before each save, which would otherwise write over it unseen.
+fn catch_up(is_just_opened: Bool = false) -> Fate {
+  @saved.read_again()
+  if not @go.is_behind(@logbook) { return :kept }
+  fate = @go.catch_up(@logbook, is_just_opened)
+  if fate == :replaced { game.clear_order() }
+  fate
+}
 
-  number = @play.service.evening.number
-  if @logbook.steps_of(number) == @known_steps { return }
-  @known_steps = @logbook.steps_of(number)
-  theirs = @logbook.resume(number)
-  is_same_go = theirs.steps == @play.steps
-  @is_cut_short = @logbook.is_cut_short(theirs) or (is_same_go and @is_cut_short)
-  if is_same_go { return }
-  @play = theirs
-  game.clear_order()
+fn save() {
+  current = copy @play
+  @saved.change(it => it.record(current))
+  @go.mark_saved()
 }
