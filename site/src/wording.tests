@@ -1,11 +1,12 @@
 import test_tabs
 import ./helpers { message, open_game, order }
 import ./rules/evening { Evening }
+import ./rules/helpers as rule_helpers { after_moves, first_evening, on_menu }
 
 test "if only another name of a usual is in reach, the chef says which" {
   // A, C, E, N, O, P, R, S and T are lit.
-  doughnut = menu.find("doughnut") else panic("not on the menu")
-  expect about_usual(Service(Evening(1)), doughnut).text
+  doughnut = on_menu("doughnut")
+  expect about_usual(first_evening(), doughnut).text
     == "Doughnut: D, U, G and H dark. The chef says that dish is in reach for this order, as donut."
 }
 
@@ -19,11 +20,7 @@ test "wherever the plugs have moved, the letters named for a dish are just its d
   moves: List<(u8, Letter)>,
 ) {
   set_time_limit(120s)
-  var service = Service(Evening(number))
-  for (plug, to) in moves {
-    service.move_plug(service.kitchen.wiring.plugs[plug % 9], to) catch _ { continue }
-  }
-
+  service = after_moves(number, moves)
   lit = service.kitchen.wiring.plugs.map(plug => u8(plug))
   for word, answer in menu.answers {
     dark = Set.of(word.bytes).keys().filter(letter => not lit.has(letter))
@@ -71,7 +68,7 @@ fn must_agree(word: Str) -> Bool {
 test "no sentence has a word that must agree with the dish that it names" {
   set_time_limit(120s)
   var service = Service(Evening(2)), wrong = Set<Text>()
-  service.serve(0, menu.find("pita") else panic("not on the menu"))
+  service.serve(0, on_menu("pita"))
   for _, answer in menu.answers {
     names = menu.names_of(answer.dish).map(name => name.label).join(" ").words().list()
     for sentence in sentences_about(answer, service) {

@@ -1,8 +1,6 @@
 import ./calendar { EveningNumber }
 import ./evening { Evening }
-
-// A, C, E, N, O, P, R, S and T are lit, for a fruit, a vegetable and something sweet.
-fn first_evening() -> Service { Service(Evening(1)) }
+import ./helpers { after_moves, first_evening, on_menu, seated_at }
 
 fn table_for(word: Str, chosen: Table?) -> Table? {
   :ready(_, diner) = judge(first_evening(), word, chosen) else return none
@@ -22,13 +20,13 @@ test "each reason that a word can't be served is told apart" {
   expect judge(service, "carp", none) is :unwanted(_)
   expect judge(service, "kiwi", none) is :out_of_reach(_)
   expect judge(service, "apple", none) is :needs_plugs(_, _, ['l'])
-  service.serve(1, menu.find("peas") else panic("not on the menu"))
+  service.serve(1, on_menu("peas"))
   expect judge(service, "pea", none) is :already_served(_, earlier) and earlier.word == "peas"
 }
 
 test "prospects count dishes and not spellings, and follow the plugs" {
   var service = first_evening()
-  diner = service.diner_at(0) else panic("the table is empty")
+  diner = seated_at(service, 0)
 
   // PEAR and PEARS are one dish, and the only fruit that's lit.
   expect prospects(service, diner).lit == 1
@@ -55,12 +53,8 @@ test "an answer is said to be in reach just when it can be served, whatever has 
   moves: List<(u8, Letter)>,
 ) {
   set_time_limit(120s)
-  var service = Service(Evening(number))
-  for (plug, to) in moves {
-    service.move_plug(service.kitchen.wiring.plugs[plug % 9], to) catch _ { continue }
-  }
-
-  diner = service.diner_at(0) else panic("the table is empty")
+  service = after_moves(number, moves)
+  diner = seated_at(service, 0)
   reachable = answers_in_reach(service, diner)
   :craving(craving) = diner.ticket.want else panic("the first diner is never a regular")
   for answer in menu.classics_for(craving) {

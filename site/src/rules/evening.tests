@@ -1,3 +1,5 @@
+import ./helpers { on_menu }
+
 // The year as it was first published. A link promises a friend the same evening, and a saved go is
 // replayed against it, so a change that alters a line here breaks links and saves that people have.
 const published: Str = embed "year.txt"
@@ -44,13 +46,13 @@ test "no craving comes up twice in an evening" {
 }
 
 test "a diner pays a coin a letter, and a critic pays double" {
-  ice_cream = menu.find("icecream") else panic("not on the menu")
+  ice_cream = on_menu("icecream")
   expect Ticket { want: :craving(:cold), is_critic: false }.price(ice_cream) == 8
   expect Ticket { want: :craving(:cold), is_critic: true }.price(ice_cream) == 16
 }
 
 test "a regular takes their usual under any of its names and nothing else, for a coin a letter" {
-  doughnut = menu.find("doughnut") else panic("not on the menu")
+  doughnut = on_menu("doughnut")
   ticket = Ticket { want: :usual(doughnut), is_critic: false }
   taken = menu.answers.values().filter(answer => ticket.accepts(answer))
   expect taken.map(answer => "{answer.word} {ticket.price(answer)}")
@@ -100,7 +102,7 @@ test "just these short names are taken, and only at the ticket that names the mi
 
 test "a regular takes no short name, even of their usual" {
   for word in ["kidneybean", "blackbean", "cranberry"] {
-    usual = menu.find(word) else panic("not on the menu")
+    usual = on_menu(word)
     expect short_names_at(:usual(usual)) == []
   }
 }

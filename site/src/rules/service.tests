@@ -1,11 +1,6 @@
 import ./bill
 import ./calendar { EveningNumber }
-
-// The first evening opens with A, C, E, N, O, P, R, S and T lit. Its tickets are for a fruit, a
-// vegetable, something sweet, something hot, a fish for a critic, and some meat.
-fn first_evening() -> Service { Service(Evening(1)) }
-
-fn answer(word: Str) -> Answer { menu.find(word) else panic("not on the menu") }
+import ./helpers { first_evening, on_menu }
 
 fn candles(service: Service) -> List<Int> {
   List.filled_by(3, table => service.diner_at(table)?.candle else 0)
@@ -42,7 +37,7 @@ test "on every evening and every club, the bill's plan feeds everyone and earns 
 test "serving a table burns the other candles, and seats the next diner with a new one" {
   var service = first_evening()
   expect candles(service) == [3, 4, 5]
-  service.serve(1, answer("carrot"))
+  service.serve(1, on_menu("carrot"))
   expect candles(service) == [2, 5, 4] and service.takings() == 6
   expect service.diner_at(1)?.ticket.want == some(:craving(:hot))
   expect service.at_the_door().map(ticket => ticket.want) == [:craving(:fish), :craving(:meat)]
@@ -50,15 +45,15 @@ test "serving a table burns the other candles, and seats the next diner with a n
 
 test "a diner whose candle goes out leaves hungry" {
   var service = first_evening()
-  for word in ["carrot", "toast"] { service.serve(1, answer(word)) }
+  for word in ["carrot", "toast"] { service.serve(1, on_menu(word)) }
   expect service.walkouts() == 0
-  service.serve(1, answer("snapper"))
+  service.serve(1, on_menu("snapper"))
   expect service.walkouts() == 1 and service.takings() == 6 + 5 + 14
   expect candles(service) == [5, 0, 2]
-  expect service.serve(1, answer("capon")) fails Mistake.empty_table
-  service.serve(0, answer("capon"))
+  expect service.serve(1, on_menu("capon")) fails Mistake.empty_table
+  service.serve(0, on_menu("capon"))
   expect not service.is_over() and service.stars() == 0
-  service.serve(2, answer("scone"))
+  service.serve(2, on_menu("scone"))
   expect service.is_over() and service.stars() == 1
 }
 
@@ -76,7 +71,7 @@ test "two candles can go out at once, and nobody comes in after the third walkou
 
 test "a dish that a diner didn't ask for is refused" {
   var service = first_evening()
-  expect service.serve(0, answer("carrot")) fails Mistake.not_what_they_asked
+  expect service.serve(0, on_menu("carrot")) fails Mistake.not_what_they_asked
 }
 
 test "the third walkout closes the restaurant" {
@@ -86,7 +81,7 @@ test "the third walkout closes the restaurant" {
   expect not service.is_over()
   service.turn_away(0)
   expect service.has_closed_early() and service.stars() == 0
-  expect service.serve(1, answer("carrot")) fails Mistake.closed
+  expect service.serve(1, on_menu("carrot")) fails Mistake.closed
   expect service.move_plug('a', 'z') fails Mistake.closed
 }
 
@@ -95,7 +90,7 @@ test "feeding everyone for less than the chef took earns two stars" {
   for (table, word) in [
     (0, "pear"), (1, "pea"), (2, "tart"), (0, "tea"), (1, "carp"), (2, "capon"),
   ] {
-    service.serve(table, answer(word))
+    service.serve(table, on_menu(word))
   }
 
   expect service.takings() == 27 and service.evening.chef_takings() == 28 and service.stars() == 2
@@ -119,11 +114,11 @@ test "a usual is kept under each name while its regular is outside or seated, an
   var club = Service(Evening(1001))
   club.move_plug('e', 'i')
   for word in ["croissant", "croissants"] {
-    expect club.serve(1, answer(word)) fails Mistake.kept_for_a_regular
+    expect club.serve(1, on_menu(word)) fails Mistake.kept_for_a_regular
   }
 
-  halibut = answer("halibut")
-  club.serve(0, answer("apricot"))
+  halibut = on_menu("halibut")
+  club.serve(0, on_menu("apricot"))
   expect club.serve(2, halibut) fails Mistake.kept_for_a_regular
   for table in [1, 2, 1, 2, 1] {
     expect club.is_kept(halibut.dish)

@@ -1,4 +1,4 @@
-fn wired(letters: Str) -> Wiring { Wiring.of(letters) else panic("not nine different letters") }
+import ./helpers { wired }
 
 test "a wiring takes nine different letters" {
   expect Wiring.of("abcdefghi") is not none
