@@ -1,6 +1,6 @@
 import test_tabs { css }
 import ./helpers {
-  draft, follow_the_chef, lit_keys, message, open_game, order, text_of, type_letters,
+  draft, follow_the_chef, lit_keys, message, open_game, order, pick_table, text_of, type_letters,
 }
 import ./rules/evening { Evening }
 
@@ -79,9 +79,9 @@ test "goat is meat at one table and goat cheese at another, and those are two di
   expect lit_keys(tab) == "ACELMNORT"
   expect text_of(tab, ".craving") == "A cheese|Something baked|Some meat"
   type_letters(tab, " lggoat")
-  tab.click(css("#ticket-1"))
+  pick_table(tab, 1)
   expect message(tab) == "Goat cheese for table 1 will pay 4 coins."
-  tab.click(css("#ticket-3"))
+  pick_table(tab, 3)
   tab.press("enter")
   expect message(tab) == "Table 3 paid 4 for the goat."
   type_letters(tab, " mh ns")
@@ -124,7 +124,7 @@ test "caesar and caesar salad are one dish, which is cold and isn't a sauce" {
   tab = open_game(address: "/?evening=67")
   expect text_of(tab, ".craving").starts_with("Something cold|A sauce or dip|")
   type_letters(tab, " mccaesar")
-  tab.click(css("#ticket-2"))
+  pick_table(tab, 2)
   expect message(tab) == "Caesar won't do for table 2."
   tab.press("enter")
   expect message(tab) == "Table 1 paid 6 for the caesar."
@@ -162,9 +162,9 @@ test "a dish that suits two tables goes to the one that's chosen" {
   tab = open_game()
   type_letters(tab, "pear")
   expect message(tab) == "Pear for table 1 will pay 4 coins."
-  tab.click(css("#ticket-2"))
+  pick_table(tab, 2)
   expect message(tab) == "Pear won't do for table 2."
-  tab.click(css("#ticket-3"))
+  pick_table(tab, 3)
   expect message(tab) == "Pear for table 3 will pay 4 coins."
   tab.press("right")
   expect message(tab) == "Pear for table 1 will pay 4 coins."

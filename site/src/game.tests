@@ -2,7 +2,7 @@
 // README.md. It takes only the menu and the tickets from the rules.
 import random { Rng }
 import test_tabs { BrowserTab, css }
-import ./helpers { draft, lit_keys, open_game, order, text_of, type_letters }
+import ./helpers { draft, lit_keys, open_game, order, pick_table, text_of, type_letters }
 import ./rules/calendar { EveningNumber }
 import ./rules/evening { Evening, Ticket, Want }
 
@@ -160,7 +160,7 @@ fn expect_same_room(tab: BrowserTab, model: Model) {
   }
 }
 
-fn pick<T: Copy>(items: [T], edit rng: Rng) -> T { items[rng.below(items.size)] }
+fn draw<T: Copy>(items: [T], edit rng: Rng) -> T { items[rng.below(items.size)] }
 
 // Types a dish that's in reach, and gives up any key that the page offers until it's lit.
 fn serve_in_reach(tab: BrowserTab, edit model: Model, table: Int, word: Str, edit rng: Rng) {
@@ -169,7 +169,7 @@ fn serve_in_reach(tab: BrowserTab, edit model: Model, table: Int, word: Str, edi
   while word.bytes.first_where(letter => not model.keys.has(letter)) is some(to) {
     offered = letters_in(tab, ".is-offered")
     expect not offered.is_empty()
-    from = pick(offered.bytes, edit rng)
+    from = draw(offered.bytes, edit rng)
     expect not word.has(from) and model.move_plug(from, to)
     tab.press("{Char(from)}")
   }
@@ -179,12 +179,12 @@ fn serve_in_reach(tab: BrowserTab, edit model: Model, table: Int, word: Str, edi
 }
 
 fn take_a_turn(tab: BrowserTab, edit model: Model, is_careful: Bool, edit rng: Rng) {
-  guest = copy (if is_careful { model.guests[0] } else { pick(model.guests, edit rng) })
+  guest = copy (if is_careful { model.guests[0] } else { draw(model.guests, edit rng) })
   in_reach = model.choices(guest, model.keys_at_last_order, 2)
-  tab.click(css("#ticket-{guest.table + 1}"))
+  pick_table(tab, guest.table + 1)
   match rng.below(12) {
     0..=2 => {
-      (from, to) = (pick(model.keys, edit rng), pick(wiring.alphabet, edit rng))
+      (from, to) = (draw(model.keys, edit rng), draw(wiring.alphabet, edit rng))
       type_letters(tab, " {Char(from)}{Char(to)}")
       _ = model.move_plug(from, to)
       tab.press("escape")
@@ -199,15 +199,15 @@ fn take_a_turn(tab: BrowserTab, edit model: Model, is_careful: Bool, edit rng: R
       tries = menu.answers.values()
         .filter(it => not model.is_new(it) or count_missing(it.word.bytes, model.keys) == 0)
       if tries.is_empty() { return }
-      answer = pick(tries, edit rng)
+      answer = draw(tries, edit rng)
       order(tab, answer.word)
       model.offer(guest.table, answer.word)
       tab.press("escape")
     }
     // A usual under any of its names, wherever its regular is and whichever table is picked.
     8 if not model.usuals().is_empty() => {
-      dish = pick(model.usuals(), edit rng).dish
-      answer = pick(menu.answers.values().filter(it => it.dish == dish), edit rng)
+      dish = draw(model.usuals(), edit rng).dish
+      answer = draw(menu.answers.values().filter(it => it.dish == dish), edit rng)
       order(tab, answer.word)
       model.offer(guest.table, answer.word)
       for _ in 0..2 { tab.press("escape") }
@@ -215,13 +215,13 @@ fn take_a_turn(tab: BrowserTab, edit model: Model, is_careful: Bool, edit rng: R
     // Moving plugs ahead, without which few regulars would be fed.
     9 | 10 if model.usuals().first() is some(usual) => {
       for to in usual.word.bytes {
-        from = pick(model.keys.filter(key => not usual.word.has(key)), edit rng)
+        from = draw(model.keys.filter(key => not usual.word.has(key)), edit rng)
         if model.move_plug(from, to) { type_letters(tab, " {Char(from)}{Char(to)}") }
       }
     }
     // A word that's another dish at this table than on the menu, which would seldom be drawn.
     11 if in_reach.any(it => menu.find(it.word)?.dish != it.dish) => {
-      short = pick(in_reach.filter(it => menu.find(it.word)?.dish != it.dish), edit rng)
+      short = draw(in_reach.filter(it => menu.find(it.word)?.dish != it.dish), edit rng)
       serve_in_reach(tab, edit model, guest.table, short.word, edit rng)
     }
     roll if in_reach.is_empty() or (roll == 7 and not is_careful) => {
@@ -229,7 +229,7 @@ fn take_a_turn(tab: BrowserTab, edit model: Model, is_careful: Bool, edit rng: R
       model.walkouts += 1
       model.end_order(guest.table)
     }
-    else => serve_in_reach(tab, edit model, guest.table, pick(in_reach, edit rng).word, edit rng)
+    else => serve_in_reach(tab, edit model, guest.table, draw(in_reach, edit rng).word, edit rng)
   }
 }
 

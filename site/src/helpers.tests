@@ -25,6 +25,26 @@ pub fn open_phone() -> BrowserTab {
   tab
 }
 
+// This is apart from the page's own constant, since a change to that would lose everyone's save.
+const save_key = "nine-keys-logbook"
+
+// Writes the save as another tab would. A tab that's frozen doesn't hear of that.
+pub fn store_save(tab: BrowserTab, save: Str, is_heard: Bool = true) {
+  tab.store(:local, save_key, save, is_heard: is_heard)
+}
+
+pub fn stored_save(tab: BrowserTab) -> Text? { tab.stored(:local, save_key) }
+
+// The text of a damaged save, once it has been saved over.
+pub fn kept_aside(tab: BrowserTab) -> Text? { tab.stored(:local, "{save_key}.unread") }
+
+pub fn open_with_save(save: Str, address: Str = "/") -> BrowserTab {
+  tab = open_game(address: address)
+  store_save(tab, save)
+  tab.reload()
+  tab
+}
+
 pub fn type_letters(tab: BrowserTab, letters: Str) {
   for letter in letters.chars {
     tab.press(if letter == ' ' { "space" } else { "{letter}" })
@@ -36,9 +56,13 @@ pub fn order(tab: BrowserTab, word: Str) {
   tab.press("enter")
 }
 
+pub fn pick_table(tab: BrowserTab, number: Int) { tab.click(css("#ticket-{number}")) }
+
 pub fn text_of(tab: BrowserTab, selector: Str) -> Text { tab.texts(css(selector)).join("|") }
 
 pub fn message(tab: BrowserTab) -> Text { text_of(tab, ".message") }
+
+pub fn notice(tab: BrowserTab) -> Text { text_of(tab, "#notice p") }
 
 pub fn draft(tab: BrowserTab) -> Text { tab.texts(css("#order .letter")).join("") }
 
@@ -55,6 +79,10 @@ pub fn turn_away(tab: BrowserTab) {
   tab.click("Send them home")
 }
 
+pub fn close_early(tab: BrowserTab) {
+  for _ in 0..3 { turn_away(tab) }
+}
+
 // The stars that the week's list shows, from Monday to the club.
 pub fn weeks_stars(tab: BrowserTab) -> List<Int> {
   tab.click(css("#evening"))
@@ -63,7 +91,7 @@ pub fn weeks_stars(tab: BrowserTab) -> List<Int> {
   stars
 }
 
-pub fn pick(tab: BrowserTab, night: Night) {
+pub fn open_night(tab: BrowserTab, night: Night) {
   tab.click(css("#evening"))
   tab.click(css("#night-{night.name}"))
 }

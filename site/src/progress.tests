@@ -1,8 +1,8 @@
 import json
 import test_tabs { BrowserTab, css, open_tab }
 import ./helpers {
-  draft, feed_everyone, lit_keys, message, open_game, order, pick, text_of, type_letters,
-  weeks_stars,
+  draft, feed_everyone, kept_aside, lit_keys, message, notice, open_game, open_night,
+  open_with_save, order, store_save, stored_save, text_of, type_letters, weeks_stars,
 }
 import ./rules/craving { Craving }
 import ./rules/logbook { Entry }
@@ -31,9 +31,7 @@ const first_logbook = """
   """
 
 test "a go that the first release saved is picked up where it was left" {
-  tab = open_game()
-  tab.store(:local, "nine-keys-logbook", first_logbook)
-  tab.reload()
+  tab = open_with_save(first_logbook)
   expect text_of(tab, "header dd") == "1 of 6|5 · chef 28|1 of 3" and lit_keys(tab) == "ACELNOPRS"
   expect text_of(tab, "#ticket-3 .clue") == "S_O_E"
   tab.click("Monday, week 1")
@@ -100,13 +98,6 @@ const damaged_logbook = """
     [3,\{"best_stars":1,"steps":[]}]]}
   """
 
-fn open_with_save(save: Str, address: Str = "/") -> BrowserTab {
-  tab = open_game(address: address)
-  tab.store(:local, "nine-keys-logbook", save)
-  tab.reload()
-  tab
-}
-
 test "a damaged step costs no stars and no earlier step, and the damaged text is kept aside" {
   tab = open_with_save(damaged_logbook)
   expect text_of(tab, "#evening") == "Monday, week 1"
@@ -114,9 +105,9 @@ test "a damaged step costs no stars and no earlier step, and the damaged text is
   order(tab, "pear")
   tab.reload()
   expect text_of(tab, "#fed") == "1 of 6" and weeks_stars(tab) == [3, 2, 1, 0, 0, 0, 0, 0]
-  pick(tab, :tuesday)
+  open_night(tab, :tuesday)
   expect text_of(tab, "header dd") == "1 of 8|4 · chef 44|0 of 3"
-  expect tab.stored(:local, "nine-keys-logbook.unread") == damaged_logbook
+  expect kept_aside(tab) == damaged_logbook
 }
 
 // The rules' own tests of damage run as native code, and the page has its own reader of JSON.
@@ -144,22 +135,22 @@ test "an entry that names no real evening is left out of the next save, and kept
   save = `{"latest":1,"evenings":[[365,{"best_stars":2,"steps":[]}]]}`
   tab = open_with_save(save)
   order(tab, "pear")
-  expect tab.stored(:local, "nine-keys-logbook")
+  expect stored_save(tab)
     == `{"latest":1,"evenings":[[1,{"steps":[{"serve":[0,"pear"]}],"best_stars":0}]]}`
-  expect tab.stored(:local, "nine-keys-logbook.unread") == save
+  expect kept_aside(tab) == save
 }
 
 test "tabs that are open when the save is damaged all keep what was rescued, and their own play" {
   monday = open_game()
   tuesday = open_tab("/?evening=2")
-  monday.store(:local, "nine-keys-logbook", `{"latest": 999`)
-  monday.store(:local, "nine-keys-logbook", damaged_logbook)
+  store_save(monday, `{"latest": 999`)
+  store_save(monday, damaged_logbook)
   expect text_of(tuesday, "#fed") == "1 of 8"
   order(monday, "pear")
   tuesday.click("Hint (3)")
   later = open_tab("/?evening=1")
   expect text_of(later, "#fed") == "1 of 6" and weeks_stars(later) == [3, 2, 1, 0, 0, 0, 0, 0]
-  pick(later, :tuesday)
+  open_night(later, :tuesday)
   expect text_of(later, "#fed") == "1 of 8" and later.is_visible("Hint (2)")
 }
 
@@ -167,20 +158,18 @@ test "what was rescued, and the play since, outlast a spell of full storage" {
   tab = open_with_save(damaged_logbook)
   tab.set_storage_full(true)
   order(tab, "pear")
-  pick(tab, :tuesday)
+  open_night(tab, :tuesday)
   expect text_of(tab, "#fed") == "1 of 8"
   tab.set_storage_full(false)
-  pick(tab, :monday)
+  open_night(tab, :monday)
   tab.reload()
   expect text_of(tab, "#fed") == "1 of 6" and weeks_stars(tab) == [3, 2, 1, 0, 0, 0, 0, 0]
-  expect tab.stored(:local, "nine-keys-logbook.unread") == damaged_logbook
+  expect kept_aside(tab) == damaged_logbook
 }
 
 const some_was_lost = "Some of your saved progress couldn't be read. The rest has been kept."
 const all_was_lost = "None of your saved progress could be read, so you're starting afresh."
 const go_was_cut = "Only part of your go at this evening could be restored."
-
-fn notice(tab: BrowserTab) -> Text { text_of(tab, "#notice p") }
 
 test "the page says that some of a save couldn't be read, until it has been saved again" {
   tab = open_with_save(damaged_logbook)
@@ -189,7 +178,7 @@ test "the page says that some of a save couldn't be read, until it has been save
   expect text_of(tab, "#fed") == "1 of 6" and notice(tab) == some_was_lost
   tab.reload()
   expect notice(tab) == ""
-  pick(tab, :tuesday)
+  open_night(tab, :tuesday)
   expect notice(tab) == ""
 }
 
@@ -232,7 +221,7 @@ test "a notice goes when it's dismissed, which leaves the order in hand, or with
 
   roast = open_with_save(roast_logbook)
   expect notice(roast) == go_was_cut
-  pick(roast, :monday)
+  open_night(roast, :monday)
   expect notice(roast) == ""
 }
 
@@ -240,7 +229,7 @@ test "a tab that has the whole logbook when the text is damaged loses nothing, a
   tab = open_game()
   feed_everyone(tab, "pea")
   tab.click("On to Tuesday")
-  tab.store(:local, "nine-keys-logbook", `{"latest": 999`)
+  store_save(tab, `{"latest": 999`)
   expect notice(tab) == ""
   order(tab, "pita")
   tab.reload()
@@ -262,11 +251,11 @@ fn arrive_at_tuesday(way: Arrival, steps: List<Step>, is_damaged: Bool) -> Brows
     address: if way is :link | :other_tab { "/?evening=2" } else { "/" },
     browser: "{way.name} {save}",
   )
-  tab.store(:local, "nine-keys-logbook", save)
+  store_save(tab, save)
   if way != :other_tab { tab.reload() }
   match way {
     :link | :last_played | :other_tab => {}
-    :weeks_list => pick(tab, :tuesday)
+    :weeks_list => open_night(tab, :tuesday)
     :on_to => tab.click("On to Tuesday")
   }
 
@@ -293,9 +282,7 @@ test "however an evening is reached, there's a notice just when something was lo
 }
 
 test "the game goes on if the save is unreadable, or the storage is full" {
-  tab = open_game()
-  tab.store(:local, "nine-keys-logbook", `{"latest": 999`)
-  tab.reload()
+  tab = open_with_save(`{"latest": 999`)
   tab.set_storage_full(true)
   order(tab, "pear")
   order(tab, "carrot")
@@ -312,12 +299,11 @@ const later_release_save = """
 test "a tab that has all it can restore of another tab's go still says that it's cut short, once" {
   tab = open_game()
   order(tab, "pear")
-  tab.store(:local, "nine-keys-logbook", later_release_save)
+  store_save(tab, later_release_save)
   expect notice(tab) == go_was_cut and text_of(tab, "header dd") == "1 of 6|4 · chef 28|0 of 3"
   tab.click("Dismiss this notice")
-  tab.store(
-    :local,
-    "nine-keys-logbook",
+  store_save(
+    tab,
     later_release_save.replace("0}]]}", `0}],[2,{"steps":[{"ask_chef":0}],"best_stars":0}]]}`),
   )
   expect notice(tab) == ""
@@ -366,7 +352,7 @@ test "whatever two tabs do, each go that's cut short brings up the notice, and j
     }
 
     if happening is :other_evening_saved | :go_saved(_, _) {
-      tab.store(:local, "nine-keys-logbook", save_of(monday, tuesday))
+      store_save(tab, save_of(monday, tuesday))
     }
 
     expect text_of(tab, "#fed") == "{fed} of 6"
@@ -387,10 +373,10 @@ test "a tab that missed another's save takes it up, and cuts nothing short witho
   (is_cut, is_opening_it) = (each(false, true), each(false, true))
   tab = open_game(address: "/?evening=1")
   for word in monday_words[..here] { order(tab, word) }
-  if is_opening_it { pick(tab, :wednesday) }
+  if is_opening_it { open_night(tab, :wednesday) }
   theirs = monday_steps(dishes) + List.filled(Int(is_cut), Step.serve(1, "corm"))
-  tab.store(:local, "nine-keys-logbook", save_of(theirs, []), is_heard: false)
-  if is_opening_it { pick(tab, :monday) } else { type_letters(tab, " cz") }
+  store_save(tab, save_of(theirs, []), is_heard: false)
+  if is_opening_it { open_night(tab, :monday) } else { type_letters(tab, " cz") }
   expect text_of(tab, "#fed") == "{dishes} of 6"
   expect notice(tab) == if is_cut { go_was_cut } else { "" }
   keys = lit_keys(tab)
@@ -401,22 +387,16 @@ test "a tab that missed another's save takes it up, and cuts nothing short witho
 test "a missed save of another evening costs no step here, and is kept" {
   tab = open_game(address: "/?evening=1")
   tuesday = `[2,{"steps":[{"serve":[0,"pita"]}],"best_stars":2}]`
-  tab.store(
-    :local,
-    "nine-keys-logbook",
-    "\{\"latest\":2,\"evenings\":[{tuesday}]}",
-    is_heard: false,
-  )
+  store_save(tab, "\{\"latest\":2,\"evenings\":[{tuesday}]}", is_heard: false)
   order(tab, "carrot")
   expect message(tab).starts_with("Table 2 paid 6 for the carrot.")
   monday = `[1,{"steps":[{"serve":[1,"carrot"]}],"best_stars":0}]`
-  expect tab.stored(:local, "nine-keys-logbook")
-    == "\{\"latest\":1,\"evenings\":[{tuesday},{monday}]}"
+  expect stored_save(tab) == "\{\"latest\":1,\"evenings\":[{tuesday},{monday}]}"
 }
 
 test "a missed save takes the place of a plug move, which the pad still reports" {
   tab = open_game(address: "/?evening=1")
-  tab.store(:local, "nine-keys-logbook", save_of(monday_steps(1), []), is_heard: false)
+  store_save(tab, save_of(monday_steps(1), []), is_heard: false)
   type_letters(tab, " cz")
   expect lit_keys(tab) == "ACENOPRST" and text_of(tab, "#fed") == "1 of 6"
   expect message(tab) == "Z is lit and C is dark, with 2 moves left."
@@ -425,7 +405,7 @@ test "a missed save takes the place of a plug move, which the pad still reports"
 test "a missed save of the very step that's taken here leaves the order in hand" {
   tab = open_game(address: "/?evening=1")
   type_letters(tab, "pear")
-  tab.store(:local, "nine-keys-logbook", save_of([:ask_chef(0)], []), is_heard: false)
+  store_save(tab, save_of([:ask_chef(0)], []), is_heard: false)
   tab.click("Hint (3)")
   expect draft(tab) == "PEAR" and tab.is_visible("Hint (2)")
 }
@@ -433,22 +413,22 @@ test "a missed save of the very step that's taken here leaves the order in hand"
 test "a missed save takes the place of a restart" {
   tab = open_game(address: "/?evening=1")
   order(tab, "pear")
-  tab.store(:local, "nine-keys-logbook", save_of(monday_steps(2), []), is_heard: false)
+  store_save(tab, save_of(monday_steps(2), []), is_heard: false)
   for label in ["Monday, week 1", "Restart this evening", "Start again"] { tab.click(label) }
   expect text_of(tab, "#fed") == "2 of 6" and notice(tab) == ""
 }
 
 test "opening a go that's cut short says so, even if a missed save has played on from the cut" {
   tab = open_with_save(later_release_save, address: "/?evening=2")
-  tab.store(:local, "nine-keys-logbook", save_of(monday_steps(2), []), is_heard: false)
-  pick(tab, :monday)
+  store_save(tab, save_of(monday_steps(2), []), is_heard: false)
+  open_night(tab, :monday)
   expect text_of(tab, "#fed") == "2 of 6" and notice(tab) == go_was_cut
 }
 
 test "opening a go that's cut short makes that final" {
   tab = open_with_save(later_release_save, address: "/?evening=2")
-  pick(tab, :monday)
+  open_night(tab, :monday)
   expect notice(tab) == go_was_cut
-  expect tab.stored(:local, "nine-keys-logbook")
+  expect stored_save(tab)
     == `{"latest":1,"evenings":[[1,{"steps":[{"serve":[0,"pear"]}],"best_stars":0}]]}`
 }

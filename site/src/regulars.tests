@@ -2,7 +2,8 @@
 // tickets are for a fruit, something hot and a fish.
 import test_tabs { BrowserTab, css }
 import ./helpers {
-  first_club, message, open_game, order, serve_courses, text_of, turn_away, type_letters,
+  first_club, message, open_game, order, pick_table, serve_courses, text_of, turn_away,
+  type_letters,
 }
 
 with test_tabs
@@ -29,7 +30,7 @@ test "Enter sends a usual to its regular, past a longer wait, whose table can't 
   type_letters(tab, " cb")
   expect text_of(tab, "#ticket-3 .prospects") == "3 lit · 54 in reach"
   type_letters(tab, "halibut")
-  tab.click(css("#ticket-3"))
+  pick_table(tab, 3)
   expect message(tab) == "Halibut must be kept for a regular."
   tab.press("enter")
   expect message(tab) == "Table 1 paid 7 for the halibut."
@@ -42,14 +43,14 @@ test "a usual that isn't lit is kept too, and asks for plugs only on its way to 
   order(tab, "halibut")
   expect message(tab)
     == "Halibut would need H, B and U lit. That dish is out of reach for this order."
-  tab.click(css("#ticket-3"))
+  pick_table(tab, 3)
   expect message(tab) == "Halibut must be kept for a regular."
   tab.press("escape")
   serve_courses(tab, first_club[1..2])
-  tab.click(css("#ticket-3"))
+  pick_table(tab, 3)
   order(tab, "halibut")
   expect message(tab).starts_with("B needs a plug.")
-  tab.click(css("#ticket-2"))
+  pick_table(tab, 2)
   expect message(tab) == "Halibut must be kept for a regular."
     and tab.count(css(".is-offered")) == 0
   tab.press("enter")
@@ -61,7 +62,7 @@ test "once its regular is turned away, a usual is an ordinary dish" {
   tab = open_club()
   serve_courses(tab, first_club[..1])
   type_letters(tab, " oh ru")
-  tab.click(css("#ticket-1"))
+  pick_table(tab, 1)
   turn_away(tab)
   order(tab, " cb" + "halibut")
   expect message(tab) == "Table 2 paid 7 for the halibut."

@@ -1,11 +1,12 @@
 // Words such as TOMATO, which are a soup, a sauce, a cheese or a bean at the ticket that says so.
 import test_tabs { BrowserTab, css }
-import ./helpers { follow_the_chef, message, open_game, order, text_of, turn_away, type_letters }
+import ./helpers {
+  close_early, follow_the_chef, message, open_game, open_with_save, order, pick_table, text_of,
+  turn_away, type_letters,
+}
 import ./rules/evening { Evening }
 
 with test_tabs
-
-fn pick_table(tab: BrowserTab, number: Int) { tab.click(css("#ticket-{number}")) }
 
 fn counts(tab: BrowserTab, table: Int) -> Text { text_of(tab, "#ticket-{table} .prospects") }
 
@@ -30,7 +31,7 @@ test "POTATO is potato soup for a soup, on the pad, the chalkboard and the bill"
   tab.reload()
   expect served(tab) == "Potato soup 6" and text_of(tab, "#fed") == "1 of 16"
   expect tab.count(css("#notice")) == 0
-  for _ in 0..3 { turn_away(tab) }
+  close_early(tab)
   expect tab.texts(css(".is-dish"))[0] == "Potato soup" and tab.texts(css(".is-coins"))[0] == "6"
 }
 
@@ -181,13 +182,9 @@ test "CRANBERRY is both a usual and a sauce, and the sauce leaves the usual for 
 }
 
 test "a potato that was saved before there were short names is still potato" {
-  tab = open_game()
-  tab.store(
-    :local,
-    "nine-keys-logbook",
-    `{"latest":112,"evenings":[[112,{"steps":[{"serve":[2,"potato"]}],"best_stars":0}]]}`,
+  tab = open_with_save(
+    `{"latest":112,"evenings":[[112,{"steps":[{"serve":[2,"potato"]}],"best_stars":0}]]}`
   )
-  tab.reload()
   expect served(tab) == "Potato 6" and text_of(tab, "#takings").starts_with("6 · ")
   expect tab.count(css("#notice")) == 0
 }
@@ -222,9 +219,7 @@ const hinted_logbook = """
   """
 
 test "a saved hint is the same hint, though a short name is now in reach" {
-  tab = open_game()
-  tab.store(:local, "nine-keys-logbook", hinted_logbook)
-  tab.reload()
+  tab = open_with_save(hinted_logbook)
   expect text_of(tab, "#ticket-1 .clue") == "C_R_Y" and tab.count(css("#notice")) == 0
   pick_table(tab, 1)
   type_letters(tab, "potato")

@@ -1,15 +1,11 @@
 // Getting to a supper club, finishing one, and saving one.
 import test_tabs { BrowserTab, css, open_tab }
 import ./helpers {
-  first_club, lit_keys, open_game, order, pick, serve_courses, text_of, turn_away, type_letters,
-  weeks_stars,
+  close_early, first_club, lit_keys, notice, open_game, open_night, open_with_save, order,
+  serve_courses, text_of, type_letters, weeks_stars,
 }
 
 with test_tabs
-
-fn close_early(tab: BrowserTab) {
-  for _ in 0..3 { turn_away(tab) }
-}
 
 test "week 1's plan feeds all twelve, and its bill has the moves, the link and the way on" {
   set_time_limit(5m)
@@ -80,16 +76,14 @@ const earlier_logbook = `{"latest":2,"evenings":[[1,{"steps":[],"best_stars":3}]
   + `[2,{"steps":[{"serve":[0,"pita"]}],"best_stars":0}]]}`
 
 test "a save from before the clubs opens whole, and gains a club's go" {
-  tab = open_game()
-  tab.store(:local, "nine-keys-logbook", earlier_logbook)
-  tab.reload()
+  tab = open_with_save(earlier_logbook)
   expect tab.count(css("#notice")) == 0
-  pick(tab, :club)
+  open_night(tab, :club)
   order(tab, "pear")
   tab.visit("/")
   expect text_of(tab, "#evening") == "Supper club, week 1" and text_of(tab, "#fed") == "1 of 12"
   expect tab.count(css("#notice")) == 0 and weeks_stars(tab) == [3, 0, 0, 0, 0, 0, 0, 0]
-  pick(tab, :tuesday)
+  open_night(tab, :tuesday)
   expect text_of(tab, "#fed") == "1 of 8"
 }
 
@@ -109,14 +103,10 @@ test "two tabs share a club's go, and restarting it asks first" {
 }
 
 test "a club's damaged go keeps its stars and its earlier steps, with a notice" {
-  tab = open_game()
-  tab.store(
-    :local,
-    "nine-keys-logbook",
-    `{"latest":1001,"evenings":[[1001,{"steps":[{"serve":[0,"pear"]},7],"best_stars":2}]]}`,
+  tab = open_with_save(
+    `{"latest":1001,"evenings":[[1001,{"steps":[{"serve":[0,"pear"]},7],"best_stars":2}]]}`
   )
-  tab.reload()
-  expect text_of(tab, "#notice p").starts_with("Some of your saved progress couldn't be read.")
+  expect notice(tab).starts_with("Some of your saved progress couldn't be read.")
   expect text_of(tab, "#fed") == "1 of 12" and weeks_stars(tab) == [0, 0, 0, 0, 0, 0, 0, 2]
 }
 

@@ -1,6 +1,7 @@
 import test_tabs { BrowserTab, css }
 import ../helpers {
-  first_club, follow_the_chef, message, open_game, serve_courses, text_of, turn_away, type_letters,
+  first_club, follow_the_chef, message, open_game, pick_table, serve_courses, text_of, turn_away,
+  type_letters,
 }
 import ../rules/calendar
 import ../rules/evening { Evening }
@@ -46,7 +47,7 @@ test "a seated regular's ticket shows the usual, which stays booked until they l
   expect text_of(tab, "#bookings small") == "at table 1|4th in line|8th in line"
   type_letters(tab, " oh ru")
   expect text_of(tab, "#ticket-1 .prospects") == "1 dark letter"
-  tab.click(css("#ticket-1"))
+  pick_table(tab, 1)
   turn_away(tab)
   expect booked(tab) == ["CROISSANT (ROSSN) 3rd in line", "HONEYDEW (ONYDW) 7th in line"]
 }
@@ -86,7 +87,7 @@ test "the bookings run out as the last regular leaves, with no word of a dish ou
   expect text_of(tab, "#bookings small") == "at table 2|2nd in line"
   serve_courses(tab, first_club[7..9])
   expect text_of(tab, "#bookings small") == "at table 3"
-  tab.click(css("#ticket-3"))
+  pick_table(tab, 3)
   turn_away(tab)
   expect message(tab) == "Table 3 left hungry."
   expect text_of(tab, "#bookings p") == "No more regulars tonight."

@@ -1,6 +1,6 @@
 import test_tabs { css }
 import ../helpers {
-  draft, first_club, message, open_game, order, serve_courses, text_of, type_letters,
+  draft, first_club, message, open_game, order, pick_table, serve_courses, text_of, type_letters,
 }
 
 with test_tabs
@@ -59,7 +59,7 @@ test "the question warns when another candle going out would close the restauran
 test "asking about a regular names the dark letters, and spends no hint" {
   tab = open_game(address: "/?club=1")
   serve_courses(tab, first_club[..1])
-  tab.click(css("#ticket-1"))
+  pick_table(tab, 1)
   expect tab.is_visible("Hints on table 1 are free.")
   tab.click("Hint (3)")
   expect message(tab)
@@ -80,7 +80,7 @@ test "a regular can be asked about with no hints left" {
 
   serve_courses(tab, first_club[..2])
   expect tab.is_disabled("Hint (0)")
-  tab.click(css("#ticket-1"))
+  pick_table(tab, 1)
   tab.click("Hint (0)")
   expect message(tab) == "Halibut: B dark. The chef says that dish is in reach for this order."
   type_letters(tab, " cb")

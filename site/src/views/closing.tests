@@ -1,5 +1,7 @@
 import test_tabs { BrowserTab, css }
-import ../helpers { draft, feed_everyone, lit_keys, open_game, order, text_of, turn_away }
+import ../helpers {
+  close_early, draft, feed_everyone, lit_keys, open_game, order, text_of, turn_away,
+}
 
 with test_tabs
 
@@ -41,7 +43,7 @@ test "a walkout leaves one star, however much was taken" {
 test "three walkouts close early, and the evening can be played again from the start" {
   tab = open_game()
   order(tab, "carrot")
-  for _ in 0..3 { turn_away(tab) }
+  close_early(tab)
   expect text_of(tab, "#headline") == "Closed early" and stars(tab) == 0
   expect text_of(tab, ".is-dish") == "Walked out|Carrot|Walked out|Walked out|—|—"
   tab.click("Play it again")

@@ -1,7 +1,7 @@
 import test_tabs { BrowserTab, css, open_tab }
 import ../helpers {
-  draft, feed_everyone, message, open_game, order, pick, text_of, turn_away, type_letters,
-  weeks_stars,
+  close_early, draft, feed_everyone, message, open_game, open_night, order, stored_save, text_of,
+  type_letters, weeks_stars,
 }
 import ../rules/calendar { Night }
 
@@ -49,7 +49,7 @@ test "the week shows each evening's best stars, even after a worse go" {
   tab = open_game()
   feed_everyone(tab, "pea")
   tab.click("Play it again")
-  for _ in 0..3 { turn_away(tab) }
+  close_early(tab)
   tab.click("Monday, week 1")
   expect tab.count(css("#night-monday .is-earned")) == 2
     and tab.count(css(".nights .is-earned")) == 2
@@ -59,7 +59,7 @@ test "the week shows each evening's best stars, even after a worse go" {
 
 test "the year ends with its 52nd week" {
   tab = open_game(address: "/?evening=364")
-  for _ in 0..3 { turn_away(tab) }
+  close_early(tab)
   expect tab.is_visible("That was the year's last evening. The lights come back on tomorrow.")
   tab.click("Sunday, week 52")
   expect tab.is_disabled("Next week")
@@ -95,7 +95,7 @@ test "a finished evening shows its bill when it's picked, until it's played agai
   tab = open_game()
   feed_everyone(tab, "carrot")
   tab.click("On to Tuesday")
-  pick(tab, :monday)
+  open_night(tab, :monday)
   expect text_of(tab, "#totals") == "You took 30 coins, and the chef's plan takes 28."
   tab.click("Play it again")
   expect text_of(tab, "#fed") == "0 of 6" and weeks_stars(tab) == [3, 0, 0, 0, 0, 0, 0, 0]
@@ -106,7 +106,7 @@ type Ending = unfinished | closed_early | everyone_fed
 fn play_monday(tab: BrowserTab, ending: Ending) {
   match ending {
     :unfinished => order(tab, "pear")
-    :closed_early => for _ in 0..3 { turn_away(tab) }
+    :closed_early => close_early(tab)
     :everyone_fed => feed_everyone(tab, "pea")
   }
 }
@@ -119,8 +119,8 @@ test "however a go stands, leaving it and coming back shows what its link does" 
     tab.reload()
     linked = tab.screen()
     for away in [Night.monday, :tuesday] {
-      pick(tab, away)
-      pick(tab, :monday)
+      open_night(tab, away)
+      open_night(tab, :monday)
       expect (ending, tab.screen()) == (ending, linked)
     }
   }
@@ -128,9 +128,9 @@ test "however a go stands, leaving it and coming back shows what its link does" 
 
 test "going on to a finished evening shows its bill, and an extra Enter doesn't skip it" {
   tab = open_game(address: "/?evening=2")
-  for _ in 0..3 { turn_away(tab) }
+  close_early(tab)
   bill = tab.screen()
-  pick(tab, :monday)
+  open_night(tab, :monday)
   feed_everyone(tab, "pea")
   tab.click("On to Tuesday")
   tab.press("enter")
@@ -143,12 +143,12 @@ test "restarting asks just when the go is unfinished, and a no leaves even the o
     play_monday(tab, ending)
     type_letters(tab, "lemon")
     tab.click("Monday, week 1")
-    before = (tab.screen(), tab.stored(:local, "nine-keys-logbook"))
+    before = (tab.screen(), stored_save(tab))
     tab.click("Restart this evening")
     expect tab.is_visible("Start again") == (ending == :unfinished)
     if ending == :unfinished {
       tab.press("escape")
-      expect (tab.screen(), tab.stored(:local, "nine-keys-logbook")) == before
+      expect (tab.screen(), stored_save(tab)) == before
 
       // The focus starts on declining, so a second Enter does no harm either.
       tab.press_in("Restart this evening", "enter")

@@ -1,6 +1,6 @@
 import random { Rng }
 import test_tabs { BrowserTab, css, open_blank_tab }
-import ../helpers { draft, lit_keys, open_game, open_phone, pick, text_of, type_letters }
+import ../helpers { draft, lit_keys, open_game, open_night, open_phone, text_of, type_letters }
 
 with test_tabs
 
@@ -158,7 +158,7 @@ test "a finger that's down as a dialog opens, or as the evening changes, holds b
   expect draft(tab) == "E"
 
   put_down(tab, 1, 'p')
-  pick(tab, :tuesday)
+  open_night(tab, :tuesday)
   tab.finger_up()
   tap_each(tab, "a")
   expect draft(tab) == "A"
