@@ -1,7 +1,5 @@
 import test_tabs { css }
-import ./helpers {
-  draft, follow_the_chef, lit_keys, message, open_game, order, pick_table, text_of, type_letters,
-}
+import ./helpers { draft, follow_the_chef, lit_keys, message, open_game, order, pick_table, text_of, type_letters }
 import ./rules/evening { Evening }
 
 with test_tabs

@@ -1,9 +1,6 @@
 // Words such as TOMATO, which are a soup, a sauce, a cheese or a bean at the ticket that says so.
 import test_tabs { BrowserTab, css }
-import ./helpers {
-  close_early, follow_the_chef, message, open_game, open_with_save, order, pick_table, text_of,
-  turn_away, type_letters,
-}
+import ./helpers { close_early, follow_the_chef, message, open_game, open_with_save, order, pick_table, text_of, turn_away, type_letters }
 import ./rules/evening { Evening }
 
 with test_tabs

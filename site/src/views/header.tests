@@ -1,8 +1,5 @@
 import test_tabs { BrowserTab, css, open_tab }
-import ../helpers {
-  close_early, draft, feed_everyone, message, open_game, open_night, order, stored_save, text_of,
-  type_letters, weeks_stars,
-}
+import ../helpers { close_early, draft, feed_everyone, message, open_game, open_night, order, stored_save, text_of, type_letters, weeks_stars }
 import ../rules/calendar { Night }
 
 with test_tabs

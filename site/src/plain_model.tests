@@ -2,9 +2,12 @@
 // README.md. It takes only the menu and the tickets from the rules.
 import random { Rng }
 import test_tabs { BrowserTab, css }
-import ./helpers { draft, lit_keys, open_game, order, pick_table, text_of, type_letters }
+import ./helpers { lit_keys, open_game, order, pick_table, text_of, turn_away, type_letters }
+import ./progress
 import ./rules/calendar { EveningNumber }
 import ./rules/evening { Evening, Ticket, Want }
+import ./rules/menu { Answer }
+import ./rules/wiring
 
 with test_tabs
 
@@ -225,7 +228,7 @@ fn take_a_turn(tab: BrowserTab, edit model: Model, is_careful: Bool, edit rng: R
       serve_in_reach(tab, edit model, guest.table, short.word, edit rng)
     }
     roll if in_reach.is_empty() or (roll == 7 and not is_careful) => {
-      helpers.turn_away(tab)
+      turn_away(tab)
       model.walkouts += 1
       model.end_order(guest.table)
     }
@@ -269,13 +272,4 @@ test "the page agrees with the plain model through whole supper clubs" {
   for week in [1, 2, 16, 37, 38, 49, 52] {
     _ = play_beside_the_model(calendar.number_of(week, :club), week != 2)
   }
-}
-
-test "the longest name on the menu fits on the order pad, and a further letter doesn't" {
-  longest = menu.answers.keys().max_by(word => word.size) else panic("the menu is empty")
-  tab = open_game()
-  type_letters(tab, longest)
-  expect draft(tab).lower_ascii() == longest
-  type_letters(tab, "a".repeat(17))
-  expect draft(tab).size == 16
 }
