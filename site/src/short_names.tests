@@ -1,6 +1,9 @@
 // Words such as TOMATO, which are a soup, a sauce, a cheese or a bean at the ticket that says so.
 import test_tabs { BrowserTab, css }
-import ./helpers { close_early, follow_the_chef, message, open_game, open_with_save, order, pick_table, text_of, turn_away, type_letters }
+import ./helpers {
+  close_early, follow_the_chef, lit_keys, message, open_game, open_with_save, order, pick_table,
+  text_of, turn_away, type_letters,
+}
 import ./rules/evening { Evening }
 
 with test_tabs
@@ -94,15 +97,38 @@ test "APPLE does for applesauce" {
   expect message(tab) == "Table 2 paid 5 for the applesauce."
 }
 
-test "GOAT is goat cheese for a cheese, and goat for some meat" {
+test "soy does for a sauce, and soy sauce pays for all of its letters" {
+  tab = open_game(address: "/?evening=46")
+  expect lit_keys(tab) == "ACEMNOPST" and text_of(tab, "#ticket-3 .craving") == "A sauce or dip"
+  type_letters(tab, " my pu")
+  type_letters(tab, "soy")
+  expect message(tab) == "Soy sauce for table 3 will pay 3 coins."
+  order(tab, " sauce")
+  expect message(tab) == "Table 3 paid 8 for the soy sauce."
+}
+
+test "GOAT is goat cheese for a cheese and goat for some meat, and those are two dishes" {
   tab = open_game(address: "/?evening=6")
+  expect lit_keys(tab) == "ACELMNORT"
   expect text_of(tab, ".craving") == "A cheese|Something baked|Some meat"
   order(tab, " ng" + "goat")
   expect message(tab) == "Table 1 paid 4 for the goat cheese."
+
   other = open_game(address: "/?evening=6", browser: "other")
+  type_letters(other, " lg" + "goat")
+  pick_table(other, 1)
+  expect message(other) == "Goat cheese for table 1 will pay 4 coins."
   pick_table(other, 3)
-  order(other, " ng" + "goat")
+  other.press("enter")
   expect message(other) == "Table 3 paid 4 for the goat."
+  order(other, " mh ns" + "goat cheese")
+  expect message(other) == "Table 1 paid 10 for the goat cheese."
+  expect text_of(other, "#takings").starts_with("14 · ")
+
+  picked_first = open_game(address: "/?evening=6", browser: "picked first")
+  pick_table(picked_first, 3)
+  order(picked_first, " ng" + "goat")
+  expect message(picked_first) == "Table 3 paid 4 for the goat."
 }
 
 test "NAVY does for a bean" {

@@ -1,5 +1,5 @@
-import test_tabs
-import ./helpers { message, open_game, order }
+import test_tabs { open_tab }
+import ./helpers { draft, message, open_game, order, text_of, type_letters }
 import ./rules/evening { Evening }
 import ./rules/helpers as rule_helpers { after_moves, first_evening, on_menu }
 
@@ -94,5 +94,72 @@ test "the first evening gives a tip after each of its first three orders" with t
   ] {
     order(tab, word)
     expect message(tab) == said
+  }
+}
+
+test "the welcome's suggestion works, and later evenings have no welcome" with test_tabs {
+  tab = open_game()
+  expect message(tab).ends_with("Try PEAR.")
+  order(tab, "pear")
+  expect text_of(tab, "#fed") == "1 of 6"
+  expect message(open_tab("/?evening=2")) == "Name a dish for any ticket, using the lit keys."
+}
+
+test "each kind of mistake is explained, and costs nothing" with test_tabs {
+  tab = open_game()
+  order(tab, "peas")
+  for (word, reason) in [
+    ("parrot", "“Parrot” isn't on the menu."),
+    ("peas", "You've served the peas tonight already."),
+    ("pea", "You've served the pea tonight already, as peas."),
+    (
+      "port",
+      "No table wants port. That dish counts as a drink from the bar, a drink and something cold.",
+    ),
+    ("kiwi", "Kiwi would need K, I and W lit. That dish is out of reach for this order."),
+    (
+      "passion fruit",
+      "Passion fruit would need 10 different letters, and there are only nine plugs.",
+    ),
+  ] {
+    order(tab, word)
+    expect message(tab) == reason
+    tab.press("escape")
+  }
+
+  expect text_of(tab, "header dd") == "1 of 6|4 · chef 28|0 of 3" and draft(tab) == ""
+}
+
+test "a dish that's out of reach is refused with the letters that are dark now" with test_tabs {
+  tab = open_game()
+  order(tab, " ch nl" + "lychee")
+  expect message(tab) == "Lychee would need Y and C lit. That dish is out of reach for this order."
+  tab.click("Put back")
+  tab.press("enter")
+  expect message(tab)
+    == "Lychee would need L, Y and H lit. That dish is out of reach for this order."
+}
+
+test "the pad's sentences read right for one pea and for several" with test_tabs {
+  for (word, pay) in [
+    ("peas", "Peas for table 2 will pay 4"),
+    ("pea", "Pea for table 2 will pay 3"),
+  ] {
+    tab = open_game(browser: word)
+    type_letters(tab, word)
+    expect message(tab) == "{pay} coins."
+    tab.press("enter")
+    order(tab, word)
+    expect message(tab) == "You've served the {word} tonight already."
+    tab.press("escape")
+    order(tab, "blueberries")
+    expect message(tab)
+      == "Blueberries would need B, L, U and I lit. That dish is out of reach for this order."
+  }
+
+  for name in ["Croissants", "Croissant"] {
+    tab = open_game(address: "/?club=1")
+    order(tab, name.lower_ascii())
+    expect message(tab) == "{name} must be kept for a regular."
   }
 }

@@ -1,16 +1,11 @@
 import test_tabs { BrowserTab, css, open_tab }
-import ../helpers { close_early, draft, feed_everyone, message, open_game, open_night, order, stored_save, text_of, type_letters, weeks_stars }
+import ../helpers {
+  close_early, draft, feed_everyone, open_game, open_night, order, stored_save, text_of,
+  type_letters, weeks_stars,
+}
 import ../rules/calendar { Night }
 
 with test_tabs
-
-test "the welcome's suggestion works, and later evenings have no welcome" {
-  tab = open_game()
-  expect message(tab).ends_with("Try PEAR.")
-  order(tab, "pear")
-  expect text_of(tab, "#fed") == "1 of 6"
-  expect message(open_tab("/?evening=2")) == "Name a dish for any ticket, using the lit keys."
-}
 
 test "typing in the help doesn't reach the order, which gets the focus back" {
   tab = open_game()

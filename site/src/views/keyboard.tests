@@ -133,3 +133,11 @@ test "a plug can be put down again, and the last dark key that's pressed gets th
   expect message(tab) == "Z is lit and T is dark, with 1 move left."
   expect lit_keys(tab) == "ACENOPRSZ"
 }
+
+test "the keys on the screen type and erase, and Enter then serves" {
+  tab = open_game()
+  for label in ["P, lit", "E, lit", "A, lit", "Z, dark", "Erase", "R, lit"] { tab.click(label) }
+  expect draft(tab) == "PEAR"
+  tab.press("enter")
+  expect text_of(tab, "#takings") == "4 · chef 28"
+}

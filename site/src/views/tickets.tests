@@ -1,5 +1,5 @@
-import test_tabs
-import ../helpers { open_game, order, text_of, type_letters }
+import test_tabs { css }
+import ../helpers { message, open_game, order, text_of, type_letters }
 import ../rules/craving { Craving }
 import ../rules/menu
 
@@ -51,4 +51,16 @@ test "the ticket in hand follows the dish or the choice, and then goes back to t
   expect text_of(tab, in_hand) == "A vegetable"
   tab.press("enter")
   expect text_of(tab, in_hand) == "A fruit"
+}
+
+test "a ticket warns of its last chance, and then the diner leaves" {
+  tab = open_game()
+  expect tab.count(css("#ticket-1 .is-burning")) == 3
+  order(tab, "carrot")
+  order(tab, "toast")
+  expect text_of(tab, "#ticket-1 .patience") == "Last chance"
+  order(tab, "snapper")
+  expect message(tab)
+    == "Table 2 paid 14 for the snapper. Table 1's candle went out, and they left."
+  expect text_of(tab, "header dd") == "3 of 6|25 · chef 28|1 of 3"
 }
