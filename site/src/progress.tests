@@ -1,6 +1,9 @@
 import json
 import test_tabs { BrowserTab, css, open_tab }
-import ./helpers { draft, feed_everyone, kept_aside, lit_keys, message, notice, open_game, open_night, open_with_save, order, store_save, stored_save, text_of, type_letters, weeks_stars }
+import ./helpers {
+  draft, feed_everyone, kept_aside, lit_keys, message, notice, open_game, open_night,
+  open_with_save, order, store_save, stored_save, text_of, type_letters, weeks_stars,
+}
 import ./rules/craving { Craving }
 import ./rules/logbook { Entry }
 

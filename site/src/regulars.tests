@@ -1,7 +1,10 @@
 // The regulars of week 1's club, whose usuals are halibut, croissant and honeydew. Its first
 // tickets are for a fruit, something hot and a fish.
 import test_tabs { BrowserTab, css }
-import ./helpers { first_club, message, open_game, order, pick_table, serve_courses, text_of, turn_away, type_letters }
+import ./helpers {
+  first_club, message, open_game, order, pick_table, serve_courses, text_of, turn_away,
+  type_letters,
+}
 
 with test_tabs
 

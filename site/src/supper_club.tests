@@ -1,6 +1,9 @@
 // Getting to a supper club, finishing one, and saving one.
 import test_tabs { BrowserTab, css, open_tab }
-import ./helpers { close_early, first_club, lit_keys, notice, open_game, open_night, open_with_save, order, serve_courses, text_of, type_letters, weeks_stars }
+import ./helpers {
+  close_early, first_club, lit_keys, notice, open_game, open_night, open_with_save, order,
+  serve_courses, text_of, type_letters, weeks_stars,
+}
 
 with test_tabs
 

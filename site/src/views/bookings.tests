@@ -1,5 +1,8 @@
 import test_tabs { BrowserTab, css }
-import ../helpers { first_club, follow_the_chef, message, open_game, pick_table, serve_courses, text_of, turn_away, type_letters }
+import ../helpers {
+  first_club, follow_the_chef, message, open_game, pick_table, serve_courses, text_of, turn_away,
+  type_letters,
+}
 import ../rules/calendar
 import ../rules/evening { Evening }
 

@@ -1,5 +1,7 @@
 import test_tabs { css }
-import ../helpers { draft, first_club, message, open_game, order, pick_table, serve_courses, text_of, type_letters }
+import ../helpers {
+  draft, first_club, message, open_game, order, pick_table, serve_courses, text_of, type_letters,
+}
 
 with test_tabs
 

@@ -1,5 +1,7 @@
 import test_tabs { BrowserTab, css }
-import ../helpers { close_early, draft, feed_everyone, lit_keys, open_game, order, text_of, turn_away }
+import ../helpers {
+  close_early, draft, feed_everyone, lit_keys, open_game, order, text_of, turn_away,
+}
 
 with test_tabs
 
