@@ -5,7 +5,8 @@ import test_tabs { BrowserTab, css }
 import ./helpers { lit_keys, open_game, order, pick_table, text_of, turn_away, type_letters }
 import ./progress
 import ./rules/calendar { EveningNumber }
-import ./rules/evening { Evening, Ticket, Want }
+import ./rules/course { Want }
+import ./rules/evening { Evening, Ticket }
 import ./rules/menu { Answer }
 import ./rules/wiring
 

@@ -11,17 +11,17 @@ const club_base = 1000
 
 pub type EveningNumber = Int where 1 <= it <= weeks * 7 or club_base < it <= club_base + weeks
 
-// `chef_letters` is the length of name that the chef aims for, which sets the takings to match.
-// From dish to dish, that goes up and down by `spread`.
-pub table Night | title: Str    | tickets: Int | chef_letters: Int | spread: Int {
-  monday        | "Monday"      | 6            | 4                 | 0
-  tuesday       | "Tuesday"     | 8            | 5                 | 1
-  wednesday     | "Wednesday"   | 10           | 5                 | 1
-  thursday      | "Thursday"    | 12           | 6                 | 1
-  friday        | "Friday"      | 13           | 6                 | 1
-  saturday      | "Saturday"    | 14           | 7                 | 1
-  sunday        | "Sunday"      | 16           | 8                 | 1
-  club          | "Supper club" | 12           | 6                 | 0
+// `chef_letters` is the length of name that the chef likes, which each night's hints go by. An
+// ordinary evening's dishes are drawn near it too, while a club's are written down in clubs.txt.
+pub table Night | title: Str    | tickets: Int | chef_letters: Int {
+  monday        | "Monday"      | 6            | 4
+  tuesday       | "Tuesday"     | 8            | 5
+  wednesday     | "Wednesday"   | 10           | 5
+  thursday      | "Thursday"    | 12           | 6
+  friday        | "Friday"      | 13           | 6
+  saturday      | "Saturday"    | 14           | 7
+  sunday        | "Sunday"      | 16           | 8
+  club          | "Supper club" | 12           | 6
 }
 
 pub fn is_club(number: EveningNumber) -> Bool { number > club_base }

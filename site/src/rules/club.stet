@@ -1,15 +1,13 @@
 // The chef's plans for the supper clubs. They're written down, and not drawn as a club opens,
 // because finding one takes a search that has to know the other weeks' usuals.
 import ./calendar { Week }
+import ./course { Course, Want }
 import ./craving { Craving }
-import ./menu { Answer }
+import ./menu
 import ./wiring { Letter, Move, Wiring }
 
 // Each line has a week, its opening keys and its courses. Links and saved goes rely on them all.
 const source: Str = embed "clubs.txt"
-
-// A course with no craving is a regular's, and its answer is their usual.
-pub data Course { craving: Craving?, moves: List<Move>, answer: Answer }
 
 pub data Plan { opening: Wiring, courses: List<Course> }
 
@@ -32,11 +30,12 @@ fn parse_plan(line: Str) -> Plan {
 fn parse_course(text: Str) -> Course {
   words = text.words().list()
   last = words.size - 1
-  craving = Craving.from_name(words[0])
-  if craving is none and words[0] != "regular" { panic("unknown craving in clubs.txt") }
-  Course {
-    craving,
-    moves: words[1..last].map(keys => Move { from: Letter(keys[0]), to: Letter(keys[1]) }),
-    answer: menu.find(words[last]) else panic("unknown dish in clubs.txt"),
+  answer = menu.find(words[last]) else panic("unknown dish in clubs.txt")
+  want: Want = match words[0] {
+    "regular" => :usual(answer)
+    name => :craving(Craving.from_name(name) else panic("unknown craving in clubs.txt"))
   }
+
+  moves = words[1..last].map(keys => Move { from: Letter(keys[0]), to: Letter(keys[1]) })
+  Course { want, moves, answer }
 }

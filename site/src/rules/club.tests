@@ -1,7 +1,9 @@
+import ./menu { Answer }
+
 fn year() -> List<Plan> { List.filled_by(52, place => plan_for(place + 1)) }
 
 fn usuals(plan: Plan) -> List<Answer> {
-  plan.courses.filter(course => course.craving is none).map(course => course.answer)
+  plan.courses.filter(course => course.want is :usual(_)).map(course => course.answer)
 }
 
 test "there's a club for each week, in order" {
@@ -13,10 +15,10 @@ test "every club has regulars 4th, 8th and 12th, and nine different cravings" {
   for plan in year() {
     expect plan.courses.size == 12
     for place, course in plan.courses {
-      expect (course.craving is none) == [4, 8, 12].has(place + 1)
+      expect (course.want is :usual(_)) == [4, 8, 12].has(place + 1)
     }
 
-    expect Set.of(plan.courses.filter_map(course => course.craving)).size == 9
+    expect Set.of(plan.courses.map(course => course.want)).count(want => want is :craving(_)) == 9
   }
 }
 
@@ -24,7 +26,7 @@ test "the chef cooks only familiar dishes, each an obvious answer to its craving
   for course in year().flat_map(plan => plan.courses) {
     classic_for = menu.names_of(course.answer.dish).flat_map(name => name.classic_for)
     expect not classic_for.is_empty()
-    if course.craving is some(craving) { expect classic_for.has(craving) }
+    if course.want is :craving(craving) { expect classic_for.has(craving) }
   }
 }
 

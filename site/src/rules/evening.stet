@@ -3,6 +3,7 @@
 import random { Rng }
 import ./calendar { EveningNumber, Night }
 import ./club
+import ./course { Course, Want }
 import ./craving { Craving }
 import ./kitchen { Kitchen }
 import ./menu { Answer }
@@ -10,9 +11,6 @@ import ./wiring { Letter, Move, Wiring }
 
 // The letters, from the most to the least useful on this menu.
 const letters_by_use = "earoitsnlcpmhubgdkfywvzqjx"
-
-// Most diners have a craving. A regular wants their usual, which the page shows under this name.
-pub type Want = craving(Craving) | usual(Answer)
 
 pub data Ticket { want: Want, is_critic: Bool }
 
@@ -97,8 +95,8 @@ pub fn Evening.new(number: EveningNumber) -> Evening {
   var rng = random.new(number)
   var evening = Evening { number, tickets: [], plan: Kitchen(opening_wiring(edit rng)) }
   for _ in 0..night.tickets {
-    (craving, answer) = choose_course(evening, night, edit rng) else break
-    if not evening.add_course(:craving(craving), [], answer) { break }
+    course = choose_course(evening, night, edit rng) else break
+    if not evening.add_course(course) { break }
   }
 
   evening
@@ -111,13 +109,7 @@ fn supper_club(number: EveningNumber) -> Evening {
   plan = club.plan_for(calendar.week_of(number))
   var evening = Evening { number, tickets: [], plan: Kitchen(plan.opening) }
   for course in plan.courses {
-    want: Want = if course.craving is some(craving) {
-      :craving(craving)
-    } else {
-      :usual(course.answer)
-    }
-
-    if not evening.add_course(want, course.moves, course.answer) { break }
+    if not evening.add_course(course) { break }
   }
 
   evening
@@ -148,16 +140,16 @@ pub fn Evening.chef_takings(self) -> Int {
   total
 }
 
-// Returns false, and changes nothing, if the chef can't make these moves and then cook this.
-fn Evening.add_course(edit self, want: Want, moves: [Move], answer: Answer) -> Bool {
-  ticket = Ticket { want, is_critic: @tickets.size % 5 == 4 }
-  if not ticket.accepts(answer) { return false }
+// Returns false, and changes nothing, if the chef can't make its moves and then cook it.
+fn Evening.add_course(edit self, course: Course) -> Bool {
+  ticket = Ticket { want: course.want, is_critic: @tickets.size % 5 == 4 }
+  if not ticket.accepts(course.answer) { return false }
   var plan = @plan
-  for move in moves {
+  for move in course.moves {
     plan.move_plug(move.from, move.to) catch _ { return false }
   }
 
-  cook(edit plan, answer) catch _ { return false }
+  cook(edit plan, course.answer) catch _ { return false }
   @plan = plan
   @tickets.push(ticket)
   true
@@ -181,8 +173,10 @@ fn opening_wiring(edit rng: Rng) -> Wiring {
 }
 
 // Picks a craving that hasn't come up lately, and a well-known dish for it that's in reach.
-fn choose_course(evening: Evening, night: Night, edit rng: Rng) -> (Craving, Answer)? {
-  letters = night.chef_letters + (evening.tickets.size % 3 - 1) * night.spread
+fn choose_course(evening: Evening, night: Night, edit rng: Rng) -> Course? {
+  // After Monday, the names run a letter shorter and a letter longer by turns.
+  spread = if night == :monday { 0 } else { evening.tickets.size % 3 - 1 }
+  letters = night.chef_letters + spread
   var cravings = Craving.all.filter(craving => craving.first_night <= Int(night) + 1)
   rng.shuffle(edit cravings)
   cravings.sort_by(
@@ -192,7 +186,7 @@ fn choose_course(evening: Evening, night: Night, edit rng: Rng) -> (Craving, Ans
     var choices = menu.classics_for(craving).filter(answer => evening.plan.can_reach(answer))
     rng.shuffle(edit choices)
     if choices.min_by(answer => (answer.word.size - letters).abs()) is some(answer) {
-      return (craving, answer)
+      return Course { want: :craving(craving), moves: [], answer }
     }
   }
 

@@ -3,7 +3,8 @@
 //
 //     stet eval site/src/rules/planner.tests 'plan_weeks(52)'
 import random { Rng }
-import ./club { Course, Plan }
+import ./club { Plan }
+import ./course { Course, Want }
 import ./craving { Craving }
 import ./menu { Answer }
 import ./wiring { Move, Wiring }
@@ -16,13 +17,7 @@ fn Draft.has_served(self, answer: Answer) -> Bool {
 }
 
 // Lights an answer, spends any move that's left on the coming usual, and serves it.
-fn Draft.with_course(
-  self,
-  craving: Craving?,
-  answer: Answer,
-  usual: Answer,
-  edit rng: Rng,
-) -> Draft? {
+fn Draft.with_course(self, want: Want, answer: Answer, usual: Answer, edit rng: Rng) -> Draft? {
   if @has_served(answer) { return none }
   var keys = @keys, moves = List<Move>()
   for to in @keys.dark_letters(answer.word + usual.word).first_items(2) {
@@ -33,20 +28,20 @@ fn Draft.with_course(
   }
 
   if not keys.can_type(answer.word) { return none }
-  courses = @plan.courses + [Course { craving, moves, answer }]
+  courses = @plan.courses + [Course { want, moves, answer }]
   Draft { plan: Plan { ..@plan, courses }, keys }
 }
 
 // Serves a new craving, and leaves the usual in reach of the orders that are left. Names of five to
 // eight letters keep the chef's takings near to week 1's.
 fn Draft.with_step_toward(self, usual: Answer, orders_left: Int, edit rng: Rng) -> Draft? {
-  var cravings = Craving.all.filter(it => @plan.courses.all(course => course.craving != it))
+  var cravings = Craving.all.filter(it => @plan.courses.all(course => course.want != :craving(it)))
   rng.shuffle(edit cravings)
   for craving in cravings {
     var answers = menu.classics_for(craving).filter(answer => 5 <= answer.word.size <= 8)
     rng.shuffle(edit answers)
     for answer in answers {
-      next = @with_course(craving, answer, usual, edit rng) else continue
+      next = @with_course(:craving(craving), answer, usual, edit rng) else continue
       if next.keys.dark_letters(usual.word).size <= 2 * orders_left { return next }
     }
   }
@@ -61,12 +56,12 @@ fn Draft.with_run_to(self, usual: Answer, edit rng: Rng) -> Draft? {
     draft = try draft.with_step_toward(usual, orders_left, edit rng)
   }
 
-  draft.with_course(none, usual, usual, edit rng)
+  draft.with_course(:usual(usual), usual, usual, edit rng)
 }
 
 // Adds four courses, which end with a usual that the earlier clubs have had as seldom as can be.
 fn Draft.with_run(self, earlier: [Plan], edit rng: Rng) -> Draft {
-  taken = earlier.flat_map(plan => plan.courses.filter(course => course.craving is none))
+  taken = earlier.flat_map(plan => plan.courses.filter(course => course.want is :usual(_)))
   var usuals = menu.answers.values()
     .filter(it => not it.classic_for.is_empty() and 7 <= Set.of(it.word.bytes).size <= 8)
   rng.shuffle(edit usuals)
@@ -79,7 +74,8 @@ fn Draft.with_run(self, earlier: [Plan], edit rng: Rng) -> Draft {
 
 fn written(course: Course) -> Text {
   moves = course.moves.map(move => " {Char(move.from)}{Char(move.to)}").join("")
-  "{course.craving?.name else "regular"}{moves} {course.answer.word}"
+  name = if course.want is :craving(craving) { craving.name } else { "regular" }
+  "{name}{moves} {course.answer.word}"
 }
 
 // The lines for the weeks from 2 to `last`. Week 1's was given.
