@@ -164,20 +164,21 @@ pub fn submit() {
 }
 
 pub fn ask_chef(diner: Diner) {
-  // Asking about a regular changes nothing in the go, so it isn't a step.
-  if diner.ticket.usual() is some(usual) {
-    @hand = :typing
-    @news = wording.about_usual(@service, usual)
-    return
-  }
-
   _ = progress.take_step(:ask_chef(diner.table)) catch refusal {
-    if refusal is NoHint(reason) { refuse(wording.no_hint(reason, diner)) }
+    if refusal is NoHint(reason) { go_without_hint(reason, diner) }
     return
   }
 
   @hand = :typing
   @news = @hints.for_diner(@service, diner).map(hint => wording.about_hint(hint, diner))
+}
+
+fn go_without_hint(reason: NoHint, diner: Diner) {
+  @hand = :typing
+  @news = wording.no_hint(@service, reason, diner)
+
+  // The chef still has something to say about a regular, so that doesn't sound like a refusal.
+  if reason is not :nothing_to_guess(_) { sound.play(:refusal) }
 }
 
 pub fn turn_away(diner: Diner) {

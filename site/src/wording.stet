@@ -158,7 +158,7 @@ pub fn about_letters(usual: Answer, lit: Wiring) -> Text {
   if dark.is_empty() { "{name(usual)}: all lit" } else { "{name(usual)}: {keys(dark)} dark" }
 }
 
-pub fn about_usual(service: Service, usual: Answer) -> Message {
+fn about_usual(service: Service, usual: Answer) -> Message {
   reach: Text = match advice.usual_in_reach(service, usual) {
     none => "out of reach for this order"
     some(other) if other.word != usual.word => "in reach for this order, as {other.label}"
@@ -176,11 +176,12 @@ pub fn about_hint(hint: Hint, diner: Diner) -> Message {
   Message { text: "The chef whispers {hint.clue()} for {table_name(diner)}{more}.", tone: :asking }
 }
 
-pub fn no_hint(reason: NoHint, diner: Diner) -> Message {
+pub fn no_hint(service: Service, reason: NoHint, diner: Diner) -> Message {
   text: Text = match reason {
     :none_left => "The chef has no more hints tonight."
     :already_told => "The chef has spelled that one out already."
     :nothing_in_reach => "Nothing is in reach for {table_name(diner)}. Try another table first."
+    :nothing_to_guess(usual) => return about_usual(service, usual)
   }
 
   Message { text, tone: :bad }

@@ -6,10 +6,12 @@ import ./service { Diner, Service }
 
 pub const hints_an_evening = 3
 
-pub type NoHint = none_left | nothing_in_reach | already_told
-
-// A regular's usual is on their ticket, so no hint is ever spent on one.
-pub type NothingToGuess {}
+pub type NoHint =
+  | none_left
+  | nothing_in_reach
+  | already_told
+  // A regular's usual is on their ticket, so no hint is ever spent on one.
+  | nothing_to_guess(usual: Answer)
 
 pub data Hint { diner: Int, answer: Answer, is_whole: Bool }
 
@@ -59,7 +61,7 @@ pub fn Hints.ask(edit self, service: Service, diner: Diner) {
     @all_suit(service)
   }
 
-  if diner.ticket.is_regular() { fail NothingToGuess {} }
+  if diner.ticket.usual() is some(usual) { fail NoHint.nothing_to_guess(usual) }
   if @left() == 0 { fail NoHint.none_left }
   earlier = @for_diner(service, diner)
   if earlier?.is_whole == true { fail NoHint.already_told }

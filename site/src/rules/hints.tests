@@ -1,4 +1,4 @@
-import ./evening { Ticket }
+import ./evening { Evening, Ticket }
 import ./helpers { first_evening, on_menu, seated_at }
 
 fn clue(hints: Hints, service: Service, diner: Diner) -> Text? {
@@ -41,4 +41,15 @@ test "a ticket that has nothing in reach costs no hint" {
 
   expect hints.ask(monday, stuck) fails NoHint.nothing_in_reach
   expect hints.left() == 3
+}
+
+test "a regular has nothing to guess, however many hints are left" {
+  var club = Service(Evening(1001)), hints = Hints()
+  club.serve(0, on_menu("pear"))
+  for table in [1, 1, 2] {
+    expect hints.ask(club, seated_at(club, 0)) fails NoHint.nothing_to_guess(_)
+    hints.ask(club, seated_at(club, table))
+  }
+
+  expect hints.left() == 0 and hints.ask(club, seated_at(club, 0)) fails NoHint.nothing_to_guess(_)
 }
