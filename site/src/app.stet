@@ -23,8 +23,8 @@ claim before progress.take_step(step) { step is not :turn_away(_) or dialog.conf
 // Opening an evening picks up its saved go, finished or not. Only the go on the screen can be
 // replaced, and it takes a yes while that's unfinished.
 claim before progress.begin(next) {
-  (next.play.service.evening.number == progress.play.service.evening.number
-      and (progress.play.service.is_over() or dialog.confirm returned true))
+  (next.play.service.evening.number == progress.go.play.service.evening.number
+      and (progress.go.play.service.is_over() or dialog.confirm returned true))
     or next.play == progress.logbook.resume(next.play.service.evening.number)
 }
 

@@ -9,8 +9,8 @@ import ./rules/wiring { Letter }
 import ./sound
 import ./wording { Message }
 
-pub live service = progress.play.service
-pub live hints = progress.play.hints
+pub live service = progress.go.play.service
+pub live hints = progress.go.play.hints
 
 // The letters typed so far. It may have dark ones, but it can't be served until they're lit.
 pub var draft = ""

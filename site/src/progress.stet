@@ -27,13 +27,10 @@ live other_tabs = storage.watch(save_key, on.outside_change: rescue_damage())
 
 pub live logbook = @saved.value
 
-var go = OpenGo(@logbook, evening_in_address() else club_in_address() else @logbook.latest)
-
-pub live play = @go.play
+pub var go = OpenGo(@logbook, evening_in_address() else club_in_address() else @logbook.latest)
 
 // What couldn't be restored. The page says so until that's dismissed, or another go is opened.
 pub var loss: Loss = @rescued.loss
-pub live is_cut_short = @go.is_cut_short
 
 pub fn dismiss_notice() {
   @loss = :nothing
@@ -81,9 +78,9 @@ pub fn open(number: EveningNumber) {
 
 // Asks first if the go is unfinished, and returns false if the player would rather keep it.
 pub fn start_over() -> Bool {
-  if not @play.service.is_over() {
+  if not @go.play.service.is_over() {
     is_agreed = await dialog.confirm(
-      "Restart {wording.evening_name(@play.service.evening.number)}?",
+      "Restart {wording.evening_name(@go.play.service.evening.number)}?",
       detail: "This go will be lost. Your best stars are kept.",
       accept: "Start again",
       decline: "Keep this go",
@@ -92,7 +89,7 @@ pub fn start_over() -> Bool {
     if not is_agreed { return false }
   }
 
-  begin(OpenGo.afresh(@logbook, @play.service.evening.number))
+  begin(OpenGo.afresh(@logbook, @go.play.service.evening.number))
   true
 }
 
@@ -121,7 +118,7 @@ fn catch_up(is_just_opened: Bool = false) -> Fate {
 }
 
 fn save() {
-  current = copy @play
+  current = copy @go.play
   @saved.change(it => it.record(current))
   @go.mark_saved()
 }

@@ -11,11 +11,11 @@ table about(loss: Loss) -> Str? {
 }
 
 pub view Notice() {
-  if progress.loss != :nothing or progress.is_cut_short {
+  if progress.loss != :nothing or progress.go.is_cut_short {
     <div id="notice" class="alert warning" role="alert">
       <div>
         if about(progress.loss) is some(text) { <p>{text}</p> }
-        if progress.is_cut_short {
+        if progress.go.is_cut_short {
           <p>"Only part of your go at this evening could be restored."</p>
         }
       </div>

@@ -49,7 +49,7 @@ pub view WeekDialog(on.close) {
     </div>
     <footer>
       <button
-        disabled={progress.play.steps.is_empty()}
+        disabled={progress.go.play.steps.is_empty()}
         on.click={if await progress.start_over() { await on.close() }}
       >
         <Icon name={icons.rotate_ccw}/>
