@@ -131,9 +131,7 @@ pub fn answers_in_reach(service: Service, diner: Diner) -> List<Answer> {
 fn is_in_reach(service: Service, diner: Diner, answer: Answer) -> Bool {
   claim result == (service.suits(diner, answer) and service.kitchen.can_reach(answer))
 
-  diner.ticket.accepts(answer)
-    and service.kitchen.can_reach(answer)
-    and not service.is_kept_from(diner, answer)
+  service.suits(diner, answer) and service.kitchen.can_reach(answer)
 }
 
 // A name of a regular's usual that could be the next order. It's the one on their ticket, if that
