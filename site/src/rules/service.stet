@@ -1,4 +1,6 @@
 // An evening as it's played: who's at the tables, who has left, and what they paid.
+//
+// An order begins at `serve` or `turn_away`, and the code below those follows it to its end.
 import ./evening { Evening, Ticket }
 import ./kitchen { Kitchen, Order }
 import ./menu { Answer }
@@ -201,161 +203,6 @@ pub fn Service.turn_away(edit self, table: Table) {
   @finish_order(@place_of(table), none)
 }
 
-spec fn are_in_turn(diners: [Diner]) -> Bool {
-  every later in 0..diners.size {
-    every earlier in 0..later { diners[earlier].number < diners[later].number }
-  }
-}
-
-// Whether a ticket's diner is waiting at a table or still to come.
-spec fn is_expected(number: Int, seated: [Diner], arrivals: Int) -> Bool {
-  number >= arrivals or seated.any(diner => diner.number == number)
-}
-
-spec fn are_usuals_unserved(
-  evening: Evening,
-  kitchen: Kitchen,
-  seated: [Diner],
-  arrivals: Int,
-) -> Bool {
-  opaque
-
-  every number, ticket in evening.tickets {
-    if ticket.want is :usual(usual) and is_expected(number, seated, arrivals) {
-      not kitchen.has_served(usual.dish)
-    }
-  }
-}
-
-// A meal that suits its diner is no other regular's usual, since the chef served no dish twice.
-proof fn an_order_spares_the_usuals(
-  before: Service,
-  guest: Diner,
-  meal: Answer?,
-  kitchen: Kitchen,
-  seated: [Diner],
-  arrivals: Int,
-) {
-  require before.seated.has(guest) and arrivals >= before.arrivals
-  require if meal is some(answer) { before.suits(guest, answer) }
-  require kitchen.orders
-    == before.kitchen.orders + [Order { wiring: before.kitchen.wiring, answer: meal }]
-  require every diner in seated {
-    diner.number != guest.number and is_expected(diner.number, before.seated, before.arrivals)
-  }
-
-  claim are_usuals_unserved(before.evening, kitchen, seated, arrivals)
-}
-
-// Nobody who has left comes back, so a dish that's ordinary stays so.
-pub proof fn an_order_keeps_nothing_new(
-  before: Service,
-  after: Service,
-  table: Table,
-  meal: Answer?,
-) {
-  require after.follows_order(before, table, meal)
-  claim every dish: Int { before.is_kept(dish) or not after.is_kept(dish) }
-}
-
-spec fn burned(diner: Diner) -> Diner { Diner { ..diner, candle: max(diner.candle, 1) - 1 } }
-
-spec fn walkout(diner: Diner, order: Int) -> Departure {
-  Departure { diner: burned(diner), order, meal: none }
-}
-
-// These are the keys that are lit now, and nothing else has changed.
-pub spec fn Service.is_rewired(self, before: Service, keys: Wiring?) -> Bool {
-  keys == @kitchen.wiring
-    and @kitchen.orders == before.kitchen.orders
-    and @evening == before.evening
-    and @arrivals == before.arrivals
-    and @seated == before.seated
-    and @departures == before.departures
-}
-
-// How many will leave if the next order goes to this table, and not to them.
-pub spec fn Service.last_chances_besides(self, table: Table) -> Int {
-  @seated.count(diner => diner.table != table and diner.candle == 1)
-}
-
-// All that an order does, when it gives a table a meal, or with none turns them away.
-pub spec fn Service.follows_order(self, before: Service, table: Table, meal: Answer?) -> Bool {
-  guest = before.diner_at(table) else return false
-  keys = before.kitchen.wiring
-  order = @kitchen.orders.size
-  gone = before.departures.size
-
-  // The kitchen sends it out, and the keys stay as they are.
-  is_cooked = @kitchen.orders == before.kitchen.orders + [Order { wiring: keys, answer: meal }]
-    and @kitchen.wiring == keys
-
-  // That table's diner is the next to leave.
-  has_guest_left = @departures.size > gone
-    and @departures[..gone] == before.departures
-    and @departures[gone] == Departure { diner: guest, order, meal }
-
-  // Every other candle burns down a notch. Those whose candles go out leave, and the rest stay.
-  others = before.seated.filter(diner => diner.table != table)
-  have_candles_burned = every diner in others {
-    if diner.candle > 1 {
-      @seated.has(burned(diner))
-    } else {
-      @departures.has(walkout(diner, order))
-    }
-  }
-
-  walkouts = before.walkouts() + Int(meal is none) + before.last_chances_besides(table)
-
-  // Newcomers stay, with full candles, and none is let in after the third walkout.
-  have_newcomers_sat = @departures.all(left => left.diner.number < before.arrivals)
-    and @seated.all(diner => diner.number < before.arrivals or diner.candle == 5)
-    and (@walkouts() < 3 or @arrivals == before.arrivals)
-
-  // Nobody who has left comes back.
-  were_all_expected = @arrivals >= before.arrivals
-    and @seated.all(diner => is_expected(diner.number, before.seated, before.arrivals))
-
-  @evening == before.evening
-    and were_all_expected
-    and is_cooked
-    and has_guest_left
-    and have_candles_burned
-    and @walkouts() == walkouts
-    and have_newcomers_sat
-}
-
-// Nobody has been passed over, and each candle will last until its diner's turn.
-pub spec fn Service.is_keeping_up(self) -> Bool {
-  @departures.all(left => left.diner.number < @departures.size)
-    and @seated.all(diner => 0 <= diner.number - @departures.size < diner.candle)
-}
-
-// A player who always attends to the longest wait never loses a diner to a candle.
-pub proof fn candles_last_until_their_turn(before: Service, after: Service, meal: Answer?) {
-  require before.is_keeping_up() and not before.is_over()
-  require after.follows_order(before, before.seated[0].table, meal)
-  claim after.walkouts() == before.walkouts() + Int(meal is none)
-  claim after.is_keeping_up()
-
-  spec gone = before.departures.size
-  prove every i, diner in before.seated { diner.number == gone + i }
-  prove every i in 1..before.seated.size { after.seated.has(burned(before.seated[i])) }
-  prove after.departures.all(left => left.diner.number <= gone)
-  prove every diner in after.seated { diner.number > gone } by {
-    pigeonhole_in_range(
-      after.departures + [walkout(diner, 0)],
-      left => left.diner.number,
-      0,
-      max(diner.number, gone) + 1,
-    )
-  }
-
-  prove every diner in after.seated {
-    if diner.number < before.arrivals { diner == burned(before.seated[diner.number - gone]) }
-  }
-}
-
 fn Service.place_of(self, table: Table) -> Int {
   if @is_over() { fail Mistake.closed }
   @seated.find_where(diner => diner.table == table) else fail Mistake.empty_table
@@ -424,19 +271,6 @@ fn burn_candles(edit seated: List<Diner>, order: Int) -> List<Departure> {
   leaving
 }
 
-// Each of the diners is either staying or leaving, as their candle decides, and nobody else is.
-spec fn are_parted(diners: [Diner], staying: [Diner], leaving: [Departure], order: Int) -> Bool {
-  staying.size + leaving.size == diners.size
-    and leaving.size == diners.count(was => was.candle == 1)
-    and diners.all(was => was.candle == 1 or staying.has(burned(was)))
-    and diners.all(was => was.candle > 1 or leaving.has(walkout(was, order)))
-    and staying.all(diner => diners.any(was => was.candle > 1 and diner == burned(was)))
-    and leaving.all(left => diners.any(was => was.candle == 1 and left == walkout(was, order)))
-    and are_in_turn(staying)
-    and staying.all_distinct(diner => diner.table)
-    and leaving.all_distinct(left => left.diner.number)
-}
-
 fn seat_newcomers(edit seated: List<Diner>, edit arrivals: Int, tickets: [Ticket]) {
   proved require 0 <= arrivals <= tickets.size and seated.all_distinct(diner => diner.table)
   spec stayed = (old seated).size
@@ -459,5 +293,175 @@ fn seat_newcomers(edit seated: List<Diner>, edit arrivals: Int, tickets: [Ticket
     candle = min(full_candle, full_candle - table_count + 1 + arrivals)
     seated.push(Diner { number: arrivals, ticket, table, candle })
     arrivals += 1
+  }
+}
+
+// Nothing from here on runs. First come the terms that the claims above use, and then the proofs.
+
+// All that an order does, when it gives a table a meal, or with none turns them away.
+pub spec fn Service.follows_order(self, before: Service, table: Table, meal: Answer?) -> Bool {
+  guest = before.diner_at(table) else return false
+  keys = before.kitchen.wiring
+  order = @kitchen.orders.size
+  gone = before.departures.size
+
+  // The kitchen sends it out, and the keys stay as they are.
+  is_cooked = @kitchen.orders == before.kitchen.orders + [Order { wiring: keys, answer: meal }]
+    and @kitchen.wiring == keys
+
+  // That table's diner is the next to leave.
+  has_guest_left = @departures.size > gone
+    and @departures[..gone] == before.departures
+    and @departures[gone] == Departure { diner: guest, order, meal }
+
+  // Every other candle burns down a notch. Those whose candles go out leave, and the rest stay.
+  others = before.seated.filter(diner => diner.table != table)
+  have_candles_burned = every diner in others {
+    if diner.candle > 1 {
+      @seated.has(burned(diner))
+    } else {
+      @departures.has(walkout(diner, order))
+    }
+  }
+
+  walkouts = before.walkouts() + Int(meal is none) + before.last_chances_besides(table)
+
+  // Newcomers stay, with full candles, and none is let in after the third walkout.
+  have_newcomers_sat = @departures.all(left => left.diner.number < before.arrivals)
+    and @seated.all(diner => diner.number < before.arrivals or diner.candle == 5)
+    and (@walkouts() < 3 or @arrivals == before.arrivals)
+
+  // Nobody who has left comes back.
+  were_all_expected = @arrivals >= before.arrivals
+    and @seated.all(diner => is_expected(diner.number, before.seated, before.arrivals))
+
+  @evening == before.evening
+    and were_all_expected
+    and is_cooked
+    and has_guest_left
+    and have_candles_burned
+    and @walkouts() == walkouts
+    and have_newcomers_sat
+}
+
+spec fn burned(diner: Diner) -> Diner { Diner { ..diner, candle: max(diner.candle, 1) - 1 } }
+
+spec fn walkout(diner: Diner, order: Int) -> Departure {
+  Departure { diner: burned(diner), order, meal: none }
+}
+
+// How many will leave if the next order goes to this table, and not to them.
+pub spec fn Service.last_chances_besides(self, table: Table) -> Int {
+  @seated.count(diner => diner.table != table and diner.candle == 1)
+}
+
+// Each of the diners is either staying or leaving, as their candle decides, and nobody else is.
+spec fn are_parted(diners: [Diner], staying: [Diner], leaving: [Departure], order: Int) -> Bool {
+  staying.size + leaving.size == diners.size
+    and leaving.size == diners.count(was => was.candle == 1)
+    and diners.all(was => was.candle == 1 or staying.has(burned(was)))
+    and diners.all(was => was.candle > 1 or leaving.has(walkout(was, order)))
+    and staying.all(diner => diners.any(was => was.candle > 1 and diner == burned(was)))
+    and leaving.all(left => diners.any(was => was.candle == 1 and left == walkout(was, order)))
+    and are_in_turn(staying)
+    and staying.all_distinct(diner => diner.table)
+    and leaving.all_distinct(left => left.diner.number)
+}
+
+// These are the keys that are lit now, and nothing else has changed.
+pub spec fn Service.is_rewired(self, before: Service, keys: Wiring?) -> Bool {
+  keys == @kitchen.wiring
+    and @kitchen.orders == before.kitchen.orders
+    and @evening == before.evening
+    and @arrivals == before.arrivals
+    and @seated == before.seated
+    and @departures == before.departures
+}
+
+spec fn are_in_turn(diners: [Diner]) -> Bool {
+  every later in 0..diners.size {
+    every earlier in 0..later { diners[earlier].number < diners[later].number }
+  }
+}
+
+// Whether a ticket's diner is waiting at a table or still to come.
+spec fn is_expected(number: Int, seated: [Diner], arrivals: Int) -> Bool {
+  number >= arrivals or seated.any(diner => diner.number == number)
+}
+
+spec fn are_usuals_unserved(
+  evening: Evening,
+  kitchen: Kitchen,
+  seated: [Diner],
+  arrivals: Int,
+) -> Bool {
+  opaque
+
+  every number, ticket in evening.tickets {
+    if ticket.want is :usual(usual) and is_expected(number, seated, arrivals) {
+      not kitchen.has_served(usual.dish)
+    }
+  }
+}
+
+// Nobody has been passed over, and each candle will last until its diner's turn.
+pub spec fn Service.is_keeping_up(self) -> Bool {
+  @departures.all(left => left.diner.number < @departures.size)
+    and @seated.all(diner => 0 <= diner.number - @departures.size < diner.candle)
+}
+
+// A meal that suits its diner is no other regular's usual, since the chef served no dish twice.
+proof fn an_order_spares_the_usuals(
+  before: Service,
+  guest: Diner,
+  meal: Answer?,
+  kitchen: Kitchen,
+  seated: [Diner],
+  arrivals: Int,
+) {
+  require before.seated.has(guest) and arrivals >= before.arrivals
+  require if meal is some(answer) { before.suits(guest, answer) }
+  require kitchen.orders
+    == before.kitchen.orders + [Order { wiring: before.kitchen.wiring, answer: meal }]
+  require every diner in seated {
+    diner.number != guest.number and is_expected(diner.number, before.seated, before.arrivals)
+  }
+
+  claim are_usuals_unserved(before.evening, kitchen, seated, arrivals)
+}
+
+// Nobody who has left comes back, so a dish that's ordinary stays so.
+pub proof fn an_order_keeps_nothing_new(
+  before: Service,
+  after: Service,
+  table: Table,
+  meal: Answer?,
+) {
+  require after.follows_order(before, table, meal)
+  claim every dish: Int { before.is_kept(dish) or not after.is_kept(dish) }
+}
+
+// A player who always attends to the longest wait never loses a diner to a candle.
+pub proof fn candles_last_until_their_turn(before: Service, after: Service, meal: Answer?) {
+  require before.is_keeping_up() and not before.is_over()
+  require after.follows_order(before, before.seated[0].table, meal)
+  claim after.walkouts() == before.walkouts() + Int(meal is none)
+  claim after.is_keeping_up()
+
+  spec gone = before.departures.size
+  prove every i, diner in before.seated { diner.number == gone + i }
+  prove every i in 1..before.seated.size { after.seated.has(burned(before.seated[i])) }
+  prove after.departures.all(left => left.diner.number <= gone)
+  prove every diner in after.seated { diner.number > gone } by {
+    pigeonhole_in_range(
+      after.departures + [walkout(diner, 0)],
+      left => left.diner.number,
+      0,
+      max(diner.number, gone) + 1,
+    )
+  }
+
+  prove every diner in after.seated {
+    if diner.number < before.arrivals { diner == burned(before.seated[diner.number - gone]) }
   }
 }
