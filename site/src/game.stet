@@ -120,7 +120,7 @@ pub fn choose_table(table: Table) {
   @news = none
   diner = @service.diner_at(table) else return
   if diner.ticket.meaning_of(@draft) is some(answer) and @service.is_kept_from(diner, answer) {
-    return refuse(wording.kept_for_a_regular(answer))
+    return refuse(wording.refusal(@service, @draft, :kept(answer)))
   }
 
   if turns_down_the_draft(diner) { return refuse(wording.not_for_them(@service, @draft, diner)) }

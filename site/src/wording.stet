@@ -81,16 +81,14 @@ pub fn refusal(service: Service, draft: Str, verdict: Verdict) -> Message {
 fn explain(service: Service, draft: Str, verdict: Verdict) -> Text {
   match verdict {
     :unknown => "“{sentence_case(draft)}” isn't on the menu."
-    :already_served(answer, earlier) => {
-      other_name = if answer.label == earlier.label { "" } else { ", as {earlier.label}" }
-      "You've served the {answer.label} tonight already{other_name}."
-    }
-    :kept(answer) => kept_for_a_regular(answer).text
+    :already_served(answer, earlier) => served_already(answer, earlier.label)
+    :kept(answer) => "{name(answer)} must be kept for a regular."
     :unwanted(answer) => {
       kinds = answer.cravings.first_items(3).map(craving => Text(craving.wording))
       "No table wants {answer.label}. That dish counts as {listed(kinds)}."
     }
-    :out_of_reach(answer) => out_of_reach(service, answer)
+    :out_of_reach(answer) if count_letters(answer) > wiring.lit_keys => too_many_letters(answer)
+    :out_of_reach(answer) => too_many_moves(answer, service.kitchen.wiring)
     :needs_plugs(answer, diner, dark) => {
       "{name(answer)} would suit {table_name(diner)}, but would need {keys(dark)} lit."
     }
@@ -105,25 +103,28 @@ fn explain(service: Service, draft: Str, verdict: Verdict) -> Text {
 pub fn not_for_them(service: Service, draft: Str, diner: Diner) -> Message {
   text: Text = match diner.ticket.meaning_of(draft) {
     none => "“{sentence_case(draft)}” won't do for {table_name(diner)}."
-    some(answer) if service.kitchen.has_served(answer.dish) =>
-      "You've served the {answer.label} tonight already."
+    some(answer) if service.kitchen.has_served(answer.dish) => served_already(answer, answer.label)
     some(answer) => "{name(answer)} won't do for {table_name(diner)}."
   }
 
   Message { text, tone: :bad }
 }
 
-pub fn kept_for_a_regular(answer: Answer) -> Message {
-  Message { text: "{name(answer)} must be kept for a regular.", tone: :bad }
+// The name that it went out under is given only if that's another.
+fn served_already(answer: Answer, served_as: Str) -> Text {
+  other_name = if served_as == answer.label { "" } else { ", as {served_as}" }
+  "You've served the {answer.label} tonight already{other_name}."
 }
 
-fn out_of_reach(service: Service, answer: Answer) -> Text {
-  letters = Set.of(answer.word.bytes).size
-  if letters > wiring.lit_keys {
-    return "{name(answer)} would need {letters} different letters, and there are only nine plugs."
-  }
+fn count_letters(answer: Answer) -> Int { Set.of(answer.word.bytes).size }
 
-  dark = service.kitchen.wiring.dark_letters(answer.word)
+fn too_many_letters(answer: Answer) -> Text {
+  letters = count_letters(answer)
+  "{name(answer)} would need {letters} different letters, and there are only nine plugs."
+}
+
+fn too_many_moves(answer: Answer, lit: Wiring) -> Text {
+  dark = lit.dark_letters(answer.word)
   "{name(answer)} would need {keys(dark)} lit. That dish is out of reach for this order."
 }
 
