@@ -8,6 +8,8 @@
 # A word is one dish wherever it stands, so don't join "goat", which is also meat, to "goat cheese".
 # If a name is another's without its last cheese, sauce, soup, salad, bean or seed, either join the
 # two or keep the short one out of that word's section, which for a salad is "cold".
+# A dish's first mention sets its place on the menu, which the evenings and the hints go by. So a
+# craving that's added to a dish goes at the end of this file, on a "~" line.
 
 = fruit (sweet cold breakfast)
 apple+, apricot+, banana+, blackberry+, blackcurrant+, blueberry+, cantaloupe+, cherry+
@@ -323,9 +325,6 @@ paprika, rhubarb, watermelon, salsa, chili, apple, pepperoni
 ~ rosehip, saffron, salami, salmon, sangria, shiraz, snapper, sriracha, steak, sumac, tabasco
 ~ tandoori, tomato soup, tuna, venison, wine, leicester, cherry pie, onion, cabbage, lamb, habanero
 ~ cranberry juice, cranberry sauce, tomato juice, tomato sauce, chili sauce
-
-# A dish's first mention sets its place on the menu, which the evenings and the hints go by. So a
-# craving that's added to a dish goes here, at the end, on a "~" line.
 
 = meat
 ~ beef stew, bourguignon, bulgogi, carpaccio, cold cuts, coq au vin, corn dog, cottage pie
