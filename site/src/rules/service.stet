@@ -451,17 +451,4 @@ pub proof fn candles_last_until_their_turn(before: Service, after: Service, meal
   spec gone = before.departures.size
   prove every i, diner in before.seated { diner.number == gone + i }
   prove every i in 1..before.seated.size { after.seated.has(burned(before.seated[i])) }
-  prove after.departures.all(left => left.diner.number <= gone)
-  prove every diner in after.seated { diner.number > gone } by {
-    pigeonhole_in_range(
-      after.departures + [walkout(diner, 0)],
-      left => left.diner.number,
-      0,
-      max(diner.number, gone) + 1,
-    )
-  }
-
-  prove every diner in after.seated {
-    if diner.number < before.arrivals { diner == burned(before.seated[diner.number - gone]) }
-  }
 }

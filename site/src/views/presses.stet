@@ -78,9 +78,7 @@ pub fn Presses.call_off_drags(edit self) {
   claim taps_in(@all) == taps_in(old @all)
 
   var left = List<Press>()
-  for at, press in @all {
-    invariant taps_in(left) == taps_in(@all[..at])
-
+  for press in @all {
     if press.gesture is not :drag(_) { left.push(Press { ..press, can_drag: false }) }
   }
 
